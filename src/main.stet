@@ -1,0 +1,51 @@
+// A survey service whose surveys can be edited while people answer them. NOTES.md lists the rules
+// that it keeps. Any number of copies can share the database.
+
+import cores
+import keys
+import settings
+import system
+import server/config
+import server/db { Db }
+import server/http
+import ./access
+import ./accounts
+import ./database
+
+fn add_routes(edit router: http.Router<Text>) {
+  accounts.add_routes(edit router)
+  router.health("/healthz", () => true)
+}
+
+fn main() {
+  system.private_file_modes()
+  host = settings.host("HOST") else "127.0.0.1"
+  port = settings.port("PORT") else 8080
+  admin_token = Keys.get("ADMIN_TOKEN") else fail config.invalid("ADMIN_TOKEN", "it isn't set")
+  if not keys.has_min_size(admin_token, 16) {
+    fail config.invalid("ADMIN_TOKEN", "it's under 16 bytes, so it could be guessed")
+  }
+
+  http_config = http.Config { max_body: 65_536, staff_role: access.admin_rank }
+
+  // Check the settings first, since a migration can't be undone.
+  http_config.validate(host)
+
+  // A survey's writes take turns under a lock. If they were serializable instead, an edit, which
+  // reads every unfinished response, would keep losing to the answers that arrive meanwhile.
+  var opened = db.open_from_settings(db.all_read_committed())
+  opened.migrate<database.Migrations>()
+
+  cores.each(config.core_count(port), _ => {
+    with Db = opened {
+      http.serve(
+        host,
+        port,
+        http_config,
+        request => access.sign_in(request, admin_token),
+        http.json_errors,
+        add_routes,
+      )
+    }
+  })
+}

@@ -1,0 +1,43 @@
+// These tests run the real server beside an empty database, on a simulated network and clock.
+
+import json
+import keys { FakeKeys }
+import server/db { Schema }
+import server/scenarios { TestClient, anonymous, as_user }
+import server/test_db
+
+with scenarios
+
+const admin_token: Str = "the admin's token for tests"
+
+with Keys, KeyChecks =
+  FakeKeys.with_keys([("DATABASE_URL", "".bytes), ("ADMIN_TOKEN", admin_token.bytes)])
+
+fn with_server(scene: fn()) { test_db.run(main, database.Migrations.steps, scene) }
+
+// ## Accounts
+
+fn with_token(name: Str, token: Str) -> TestClient {
+  as_user(name).with_header("authorization", "Bearer {token}")
+}
+
+fn admin() -> TestClient { with_token("admin", admin_token) }
+
+data Person { id: Int, client: TestClient }
+
+fn add_person(name: Str) -> Person {
+  id = admin().post("/accounts", json.object().text("name", name).finish()).int_at("id")
+  Person { id, client: with_token(name, admin().post("/accounts/{id}/token", "").text_at("token")) }
+}
+
+test "only the admin hands out tokens, and a new token ends the last one" {
+  with_server(() => {
+    ann = add_person("ann")
+    path = "/accounts/{ann.id}/token"
+    expect anonymous().post(path, "").status() == 401
+    expect ann.client.post(path, "").status() == 403
+    expect ann.client.post("/accounts", `{"name":"bo"}`).status() == 403
+    expect admin().post(path, "").status() == 201
+    expect ann.client.post(path, "").status() == 401
+  })
+}
