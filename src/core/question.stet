@@ -1,0 +1,71 @@
+// A question, its wording, and the conditions under which it's asked.
+
+import json { Json }
+
+const id_characters = ascii_set("abcdefghijklmnopqrstuvwxyz0123456789_-")
+
+// The name that an author gives a section, a question or a choice.
+pub type Slug = Text where 1 <= it.size <= 40 and it.bytes.all(byte => id_characters.has(byte)),
+  "must be 1 to 40 of a-z, 0-9, _ and -"
+
+pub type Label = Text where not it.is_blank() and it.char_count() <= 200,
+  "must have 1 to 200 characters"
+
+pub type Prompt = Text where not it.is_blank() and it.char_count() <= 1000,
+  "must have 1 to 1000 characters"
+
+pub const max_choices = 50
+
+pub type ChoiceIds = List<Slug> where it.size <= max_choices
+
+pub type Kind = single | multiple | text
+pub Kind is Json
+
+pub data Choice is Json { id: Slug, label: Label }
+pub data Wording is Json { prompt: Prompt, kind: Kind, choices: List<Choice> }
+
+// It's met by an answer to `question` that picks any of these choices.
+pub data Condition is Json { question: Slug, any_of: ChoiceIds }
+pub type Conditions = List<Condition> where it.size <= 10
+
+pub data Question is Json {
+  id: Slug,
+  section: Slug,
+  version: Int,
+  wording: Wording,
+  required: Bool,
+  show_if: Conditions,  // The question is asked if all of them are met.
+}
+
+// A question as its author writes it.
+pub data NewQuestion is Json {
+  id: Slug,
+  section: Slug,
+  prompt: Prompt,
+  kind: Kind,
+  choices: List<Choice> = [],
+  required: Bool = false,
+  show_if: Conditions = [],
+}
+
+pub fn NewQuestion.first_version(self) -> Question {
+  Question {
+    id: @id,
+    section: @section,
+    version: 1,
+    wording: Wording { prompt: @prompt, kind: @kind, choices: @choices },
+    required: @required,
+    show_if: @show_if,
+  }
+}
+
+pub fn Wording.offers(self, id: Str) -> Bool { @choices.any(choice => choice.id == id) }
+
+// Returns the first id that the list has twice.
+pub fn repeated(ids: [Slug]) -> Slug? {
+  for at, id in ids {
+    if ids[..at].has(id) { return id }
+  }
+
+  none
+}

@@ -1,0 +1,126 @@
+// A survey that is known to be sound. Creating or editing one proposes its content, and
+// `Survey.checked` decides.
+
+import json { Json }
+import ./question { Condition, Label, NewQuestion, Question, Slug, max_choices, repeated }
+
+pub const max_questions = 200
+const max_sections = 50
+
+pub data Section is Json { id: Slug, title: Label }
+
+pub data Content is Json { title: Label, sections: List<Section>, questions: List<Question> }
+
+// Its questions are in the order that they're asked.
+pub type Survey { pub readonly content: Content }
+  // A condition only ever refers to an existing choice on an earlier question.
+  // allow(slow-guard): only checked surveys are stored, and those have at most 200 questions
+  claim are_grounded(@content.questions)
+
+pub spec fn are_grounded(questions: [Question]) -> Bool {
+  every at, asked in questions {
+    every condition in asked.show_if { is_grounded(condition, questions[..at]) }
+  }
+}
+
+spec fn is_grounded(condition: Condition, earlier: [Question]) -> Bool {
+  any source in earlier {
+    source.id == condition.question and every id in condition.any_of {
+      any choice in source.wording.choices { choice.id == id }
+    }
+  }
+}
+
+pub Survey is Json
+
+pub type FlawCode = broken_condition | not_found | id_taken | bad_choices | too_large
+
+// Why a survey can't be as its author asked.
+pub data Flaw is Json { code: FlawCode, message: Text }
+
+pub fn Flaw.new(code: FlawCode, take message: Text) -> Flaw { Flaw { code, message } }
+
+// Puts the questions in their sections' order, and keeps their order within each section.
+pub fn Survey.checked(take content: Content) -> Survey {
+  check_outline(content)
+  for asked in content.questions { check_question(asked) }
+
+  questions = content.questions.sorted_by(asked => {
+    content.sections.find_where(section => section.id == asked.section)
+      else panic("check_outline found every question's section")
+  })
+
+  check_conditions(questions)
+  Survey { content: Content { ..content, questions } }
+}
+
+fn check_outline(content: Content) {
+  if content.sections.size > max_sections or content.questions.size > max_questions {
+    fail Flaw(
+      :too_large,
+      "a survey has up to {max_sections} sections and {max_questions} questions",
+    )
+  }
+
+  if repeated(content.sections.map(section => section.id)) is some(id) {
+    fail Flaw(:id_taken, "there's already a section {id}")
+  }
+
+  if repeated(content.questions.map(asked => asked.id)) is some(id) {
+    fail Flaw(:id_taken, "there's already a question {id}")
+  }
+
+  for asked in content.questions {
+    if not content.sections.any(section => section.id == asked.section) {
+      fail Flaw(:not_found, "there's no section {asked.section}")
+    }
+  }
+}
+
+fn check_question(asked: Question) {
+  choices = asked.wording.choices
+  if asked.wording.kind == :text {
+    if not choices.is_empty() {
+      fail Flaw(:bad_choices, "{asked.id} takes text, and not choices")
+    }
+  } else if not (1 <= choices.size <= max_choices) {
+    fail Flaw(:bad_choices, "{asked.id} needs 1 to {max_choices} choices")
+  }
+
+  if repeated(choices.map(choice => choice.id)) is some(id) {
+    fail Flaw(:id_taken, "{asked.id} already has a choice {id}")
+  }
+
+  if asked.show_if.any(condition => condition.any_of.is_empty()) {
+    fail Flaw(:broken_condition, "{asked.id} has a condition that names no choice")
+  }
+}
+
+fn check_conditions(questions: [Question]) {
+  claim if succeeds { are_grounded(questions) }
+
+  for at, asked in questions {
+    for condition in asked.show_if { check_condition(asked.id, condition, questions[..at]) }
+  }
+}
+
+fn check_condition(owner: Str, condition: Condition, earlier: [Question]) {
+  claim if succeeds { is_grounded(condition, earlier) }
+
+  source = earlier.first_where(asked => asked.id == condition.question) else fail Flaw(
+    :broken_condition,
+    "{owner} depends on {condition.question}, which has to come before it",
+  )
+
+  if condition.any_of.first_where(id => not source.wording.offers(id)) is some(missing) {
+    fail Flaw(:broken_condition, "{owner} depends on {source.id} having the choice {missing}")
+  }
+}
+
+// A survey as its author writes it.
+pub data NewSurvey is Json { title: Label, sections: List<Section>, questions: List<NewQuestion> }
+
+pub fn NewSurvey.checked(self) -> Survey {
+  questions = @questions.map(new => new.first_version())
+  Survey.checked(Content { title: @title, sections: @sections, questions })
+}
