@@ -1,10 +1,18 @@
 // Who is calling, and which rows they may reach. Every statement takes its tables from here.
 
+import error
+import json { Json }
 import keys
 import sql { Row }
 import server/auth
-import server/http { Staff }
-import server/tables
+import server/db { Tx }
+import server/http { SignedIn, Staff }
+import server/owned
+import server/row_ids { Id }
+import server/tables { Admits, OfTenant }
+import server/verbs
+
+// ## Accounts
 
 const user_rank = 0
 pub const admin_rank = 1
@@ -37,3 +45,72 @@ Accounts is tables.OfMember {
 pub fn accounts(admin: Staff<Text>) -> sql.Writable<Accounts, sql.Everyone> {
   Accounts.whole().for_staff(admin)
 }
+
+// ## A survey's tables
+// Each survey is a tenant, with members of its own.
+
+pub type Role = respondent | analyst | author
+pub Role is Json
+pub Role is Row
+
+pub data Seat is Row { role: Role }
+type Seats = tables.Seats<Seat>
+
+pub type Surveys {}
+
+Surveys is tables.OfTenant {
+  name = "survey"
+  tenant_column = "id"
+}
+
+pub Surveys is row_ids.Table {
+  fn column() -> row_ids.Column { Surveys.whole().ids_in("id") }
+}
+
+pub type Revisions {}
+
+Revisions is tables.OfTenant {
+  name = "revision"
+  tenant_column = "survey_id"
+}
+
+pub fn surveys_of(user: SignedIn<Text>) -> sql.Rows<Surveys> {
+  Surveys.readable_in(Seats.tenants_of(user.owner()))
+}
+
+// Adds a survey whose only member is its author.
+pub fn add_survey(edit tx: Tx, user: SignedIn<Text>, title: Str) -> Author {
+  if user.role == admin_rank { fail error.forbidden("a survey's author needs an account") }
+  survey = owned.create_tenant(edit tx, user.owner(), Role.author.name)
+  tx.execute("insert into {Surveys.writable(survey)} (title) values ({title})")
+  Author { member: Member { survey, role: :author } }
+}
+
+// ## Members
+// Anyone else gets 404. In a change, admitting a member locks their survey until the commit, so no
+// answer is saved or submitted while an edit is being made.
+
+pub check Member { survey: owned.Tenant, role: Role }
+
+pub data InSurvey { survey: Text }
+
+fn admit_member(user: SignedIn<Text>, path: InSurvey, edit tx: Tx) -> Member {
+  (survey, seat) = Seats.admit_in(edit tx, user.owner(), path.survey)
+  Member { survey, role: seat.role }
+}
+
+pub Member is verbs.Caller<Text> {
+  checks = ["member"]
+  fn admit(take by: SignedIn<Text>, given: InSurvey, edit tx: Tx) -> Member {
+    admit_member(by, given, edit tx)
+  }
+}
+
+pub fn Member.revisions(self) -> sql.Rows<Revisions> { Revisions.readable(@survey) }
+
+// ## Authors
+
+pub check Author { pub readonly member: Member }
+
+pub fn Author.survey_id(self) -> Id<Surveys> { Id<Surveys>(@member.survey.id) }
+pub fn Author.revisions(self) -> sql.Writable<Revisions> { Revisions.writable(@member.survey) }

@@ -1,7 +1,9 @@
 // The tables. To change one, add a step at the end, and never edit a step that has run.
 
 import server/db
+import server/db_rules
 import server/idempotency_sql
+import server/owned
 
 pub type Migrations {}
 
@@ -13,5 +15,19 @@ pub Migrations is db.Schema {
       "create_account",
       "create table account (id bigserial primary key, name text not null, token_hash bytea unique)",
     ),
+    owned.create_memberships_table,
+    db.step(
+      "create_survey",
+      """
+        create table survey (id text primary key, title text not null);
+        create table revision (
+          survey_id text not null references survey,
+          number bigint not null,
+          survey jsonb not null,
+          created_at timestamptz not null default now(),
+          primary key (survey_id, number))
+        """,
+    ),
+    db_rules.on_update("revision_is_final", "revision", "false"),
   ]
 }

@@ -5,14 +5,15 @@ import json { Json }
 const id_characters = ascii_set("abcdefghijklmnopqrstuvwxyz0123456789_-")
 
 // The name that an author gives a section, a question or a choice.
-pub type Slug = Text where 1 <= it.size <= 40 and it.bytes.all(byte => id_characters.has(byte)),
-  "must be 1 to 40 of a-z, 0-9, _ and -"
+pub type Slug = Text
+  where 1 <= it.size <= 40 and it.bytes.all(byte => id_characters.has(byte)),
+    "must be 1 to 40 of a-z, 0-9, _ and -"
 
-pub type Label = Text where not it.is_blank() and it.char_count() <= 200,
-  "must have 1 to 200 characters"
+pub type Label = Text
+  where not it.is_blank() and it.char_count() <= 200, "must have 1 to 200 characters"
 
-pub type Prompt = Text where not it.is_blank() and it.char_count() <= 1000,
-  "must have 1 to 1000 characters"
+pub type Prompt = Text
+  where not it.is_blank() and it.char_count() <= 1000, "must have 1 to 1000 characters"
 
 pub const max_choices = 50
 

@@ -30,4 +30,6 @@ pub fn new_survey() -> NewSurvey { json.decode<NewSurvey>(staff_survey) }
 
 pub fn sample() -> Survey { new_survey().checked() }
 
-pub fn order_of(survey: Survey) -> Text { survey.content.questions.map(asked => asked.id).join(" ") }
+pub fn order_of(survey: Survey) -> Text {
+  survey.content.questions.map(asked => asked.id).join(" ")
+}

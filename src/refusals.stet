@@ -1,0 +1,20 @@
+// Turns the core's failures into replies.
+
+import error
+import json
+import server/http
+import ./core/survey { Flaw }
+
+// A flaw's message names the author's own ids, so it's sent to them and kept out of the log.
+pub fn of_flaw(flaw: Flaw) -> error.Error {
+  refusal = error.new(422, "the survey has a flaw", code: "{flaw.code}")
+  error.with_sentence(refusal, `{why}`, [("why", flaw.message)])
+}
+
+pub fn respond(request: http.Request, failure: error.Error) -> http.Response {
+  (template, values) = failure.sentence() else return http.json_errors(request, failure)
+  var sentence = template
+  for (name, value) in values { sentence = sentence.replace("\{{name}\}", value) }
+  body = json.object().put("error", sentence).put("code", failure.client_code()).finish()
+  http.json(failure.status, body)
+}

@@ -1,0 +1,51 @@
+// A survey is stored as a series of revisions, which never change. The last is the live one.
+
+import error
+import json { Json }
+import sql { Row }
+import server/db { Tx }
+import server/row
+import ./access { Author, Member }
+import ./core/question { Question }
+import ./core/survey { Section, Survey }
+
+// The largest survey, as stored JSON. Every answer reads the live revision, so this bounds its
+// cost.
+pub const max_bytes = 512 * 1024
+
+pub data Revision { number: Int, survey: Survey }
+
+data Stored is Row { number: Int, survey: json.AsText<Survey> }
+
+pub fn current(edit tx: Tx, member: Member) -> Revision {
+  stored = row.required(
+    tx.one<Stored>("select number, survey from {member.revisions()} order by number desc limit 1")
+  )
+  Revision { number: stored.number, survey: stored.survey.value }
+}
+
+pub fn publish(edit tx: Tx, author: Author, revision: Revision) {
+  if json.encode(revision.survey).size > max_bytes {
+    fail error.new(422, "a survey takes up to {max_bytes} bytes", code: "too_large")
+  }
+
+  stored = Stored { number: revision.number, survey: json.AsText(revision.survey) }
+  tx.insert(author.revisions(), stored)
+}
+
+pub data RevisionView is Json {
+  revision: Int,
+  title: Text,
+  sections: List<Section>,
+  questions: List<Question>,
+}
+
+pub fn Revision.view(self) -> RevisionView {
+  content = @survey.content
+  RevisionView {
+    revision: @number,
+    title: content.title,
+    sections: content.sections,
+    questions: content.questions,
+  }
+}

@@ -1,0 +1,39 @@
+// The routes that create surveys and show them.
+
+import json { Json }
+import sql { Row }
+import server/db { Page, Tx }
+import server/http { Created, SignedIn }
+import server/owned
+import server/row_ids { Id }
+import server/verbs { Verbs }
+import ./access { Member, Surveys }
+import ./core/survey { Flaw, NewSurvey }
+import ./refusals
+import ./revisions { Revision, RevisionView }
+
+pub fn add_routes(edit router: http.Router<Text>) {
+  router.with(http.Options { max_body: revisions.max_bytes }, group => {
+    group.change("POST /surveys", create_survey)
+  })
+
+  router.read("GET /surveys", list_surveys)
+  router.query("GET /surveys/:survey", show_survey)
+}
+
+data Summary is Json, Row { id: Id<Surveys>, title: Text }
+
+fn create_survey(user: SignedIn<Text>, edit tx: Tx, new: NewSurvey) -> Created<Summary> {
+  survey = new.checked() catch Flaw(flaw) { fail refusals.of_flaw(flaw) }
+  author = access.add_survey(edit tx, user, new.title)
+  revisions.publish(edit tx, author, Revision { number: 1, survey })
+  Created(Summary { id: author.survey_id(), title: new.title })
+}
+
+fn list_surveys(user: SignedIn<Text>, paging: owned.Wanted<100>) -> Page<Summary> {
+  db.page<Summary>(access.surveys_of(user), "title, id", paging.page())
+}
+
+fn show_survey(member: Member, edit tx: Tx) -> RevisionView {
+  revisions.current(edit tx, member).view()
+}
