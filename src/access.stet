@@ -17,7 +17,7 @@ import server/verbs
 const user_rank = 0
 pub const admin_rank = 1
 
-data TokenOwner is Row { id: Int }
+data AccountId is Row { id: Int }
 
 // The admin's token is a setting, and has no account. Every other is stored as its hash.
 pub fn sign_in(request: http.SignInRequest, admin_token: keys.Key) -> auth.SignIn<Text> {
@@ -30,7 +30,7 @@ pub fn sign_in(request: http.SignInRequest, admin_token: keys.Key) -> auth.SignI
   }
 
   auth.by_hash(request.bearer(), hash => {
-    owner = Accounts.whole().find_by_token<TokenOwner>("token_hash", hash) else return :unknown
+    owner = Accounts.whole().find_by_token<AccountId>("token_hash", hash) else return :unknown
     :found("{owner.id}", user_rank)
   })
 }
@@ -44,6 +44,10 @@ Accounts is tables.OfMember {
 
 pub fn accounts(admin: Staff<Text>) -> sql.Writable<Accounts, sql.Everyone> {
   Accounts.whole().for_staff(admin)
+}
+
+pub fn account_exists(edit tx: Tx, id: Int) -> Bool {
+  tx.find<AccountId>(Accounts.whole().any_owner_read<AccountId>("true"), id) is not none
 }
 
 // ## A survey's tables
@@ -83,20 +87,20 @@ pub fn add_survey(edit tx: Tx, user: SignedIn<Text>, title: Str) -> Author {
   if user.role == admin_rank { fail error.forbidden("a survey's author needs an account") }
   survey = owned.create_tenant(edit tx, user.owner(), Role.author.name)
   tx.execute("insert into {Surveys.writable(survey)} (title) values ({title})")
-  Author { member: Member { survey, role: :author } }
+  Author { member: Member { survey, role: :author, account: user.id } }
 }
 
 // ## Members
 // Anyone else gets 404. In a change, admitting a member locks their survey until the commit, so no
 // answer is saved or submitted while an edit is being made.
 
-pub check Member { survey: owned.Tenant, role: Role }
+pub check Member { survey: owned.Tenant, role: Role, pub readonly account: Text }
 
 pub data InSurvey { survey: Text }
 
 fn admit_member(user: SignedIn<Text>, path: InSurvey, edit tx: Tx) -> Member {
   (survey, seat) = Seats.admit_in(edit tx, user.owner(), path.survey)
-  Member { survey, role: seat.role }
+  Member { survey, role: seat.role, account: user.id }
 }
 
 pub Member is verbs.Caller<Text> {
@@ -112,5 +116,15 @@ pub fn Member.revisions(self) -> sql.Rows<Revisions> { Revisions.readable(@surve
 
 pub check Author { pub readonly member: Member }
 
+pub Author is verbs.Caller<Text> {
+  checks = ["member", "analyst", "author"]
+  fn admit(take by: SignedIn<Text>, given: InSurvey, edit tx: Tx) -> Author {
+    member = admit_member(by, given, edit tx)
+    if member.role != :author { fail error.forbidden() }
+    Author { member }
+  }
+}
+
+pub fn Author.seats(self) -> sql.Writable<Seats> { Seats.writable(@member.survey) }
 pub fn Author.survey_id(self) -> Id<Surveys> { Id<Surveys>(@member.survey.id) }
 pub fn Author.revisions(self) -> sql.Writable<Revisions> { Revisions.writable(@member.survey) }

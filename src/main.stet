@@ -11,12 +11,14 @@ import server/http
 import ./access
 import ./accounts
 import ./database
+import ./members
 import ./refusals
 import ./surveys
 
 fn add_routes(edit router: http.Router<Text>) {
   accounts.add_routes(edit router)
   surveys.add_routes(edit router)
+  members.add_routes(edit router)
   router.health("/healthz", () => true)
 }
 

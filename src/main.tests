@@ -2,6 +2,7 @@
 
 import json
 import keys { FakeKeys }
+import tasks
 import server/db { Schema }
 import server/scenarios { Reply, TestClient, anonymous, as_user }
 import server/test_db
@@ -85,5 +86,45 @@ test "a retry doesn't create a second survey, even if a reply is lost" {
     _ = simulate(only: [:lost_reply], () => ann.post("/surveys", staff_survey))
     expect ann.post("/surveys", staff_survey).status() == 201
     expect ann.get("/surveys").int_at("items.size") == 1
+  })
+}
+
+// ## Members
+
+fn Visit.set_role(self, account: Int, role: Str) -> Reply {
+  @client.put("{@path}/members/{account}", json.object().text("role", role).finish())
+}
+
+fn Visit.remove(self, other: Visit) -> Reply { @client.delete("{@path}/members/{other.id}") }
+
+fn Visit.invite(self, name: Str, role: Str = "respondent") -> Visit {
+  Person { id, client } = add_person(name)
+  expect @set_role(id, role).status() == 204
+  Visit { id, client, path: @path }
+}
+
+test "only an author adds and removes members" {
+  with_server(() => {
+    author = create_survey()
+    ann = author.invite("ann", each("respondent", "analyst"))
+    expect ann.get().status() == 200
+    expect ann.set_role(ann.id, "author").status() == 403
+    expect ann.remove(author).status() == 403 and ann.get("/members").status() == 403
+    expect author.get("/members").int_at("items.1.account") == ann.id
+    expect author.set_role(99, "analyst").status() == 404
+    expect author.remove(ann).status() == 204
+    expect ann.get().status() == 404
+  })
+}
+
+test "a survey keeps an author, even if two remove each other at once" {
+  with_server(() => {
+    first = create_survey()
+    expect first.remove(first).status() == 409
+    expect first.set_role(first.id, "analyst").status() == 409
+
+    authors = [first.invite("second", "author"), first]
+    statuses = tasks.map_index(2, i => authors[i].remove(authors[1 - i]).status())
+    expect statuses.sorted() == [204, 404]
   })
 }
