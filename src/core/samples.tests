@@ -1,6 +1,8 @@
 // The survey that the tests share.
 
 import json
+import ./question { Slug }
+import ./response { Answer, Answers }
 import ./survey { NewSurvey, Survey }
 
 pub const staff_survey: Str = `
@@ -32,4 +34,18 @@ pub fn sample() -> Survey { new_survey().checked() }
 
 pub fn order_of(survey: Survey) -> Text {
   survey.content.questions.map(asked => asked.id).join(" ")
+}
+
+pub fn slug(text: Str) -> Slug { Slug.of(text) else panic("a test's ids are valid") }
+
+// Reads answers to first versions, as in "commute=car meals=lunch,dinner wishes".
+pub fn answers_of(text: Str) -> Answers {
+  var answers = Answers()
+  for word in text.words() {
+    (id, picked) = word.cut('=')
+    choices: List<Slug> = picked.map(ids => ids.split(',').map(slug)) else []
+    answers[slug(id)] = Answer { version: 1, choices }
+  }
+
+  answers
 }

@@ -17,6 +17,15 @@ pub type Survey { pub readonly content: Content }
   // allow(slow-guard): only checked surveys are stored, and those have at most 200 questions
   claim are_grounded(@content.questions)
 
+  // allow(slow-guard): as above
+  claim have_unique_ids(@content.questions)
+
+spec fn have_unique_ids(questions: [Question]) -> Bool {
+  every at, asked in questions {
+    every earlier in questions[..at] { earlier.id != asked.id }
+  }
+}
+
 pub spec fn are_grounded(questions: [Question]) -> Bool {
   every at, asked in questions {
     every condition in asked.show_if { is_grounded(condition, questions[..at]) }
@@ -50,6 +59,7 @@ pub fn Survey.checked(take content: Content) -> Survey {
       else panic("check_outline found every question's section")
   })
 
+  check_unique_ids(questions)
   check_conditions(questions)
   Survey { content: Content { ..content, questions } }
 }
@@ -64,10 +74,6 @@ fn check_outline(content: Content) {
 
   if repeated(content.sections.map(section => section.id)) is some(id) {
     fail Flaw(:id_taken, "there's already a section {id}")
-  }
-
-  if repeated(content.questions.map(asked => asked.id)) is some(id) {
-    fail Flaw(:id_taken, "there's already a question {id}")
   }
 
   for asked in content.questions {
@@ -93,6 +99,14 @@ fn check_question(asked: Question) {
 
   if asked.show_if.any(condition => condition.any_of.is_empty()) {
     fail Flaw(:broken_condition, "{asked.id} has a condition that names no choice")
+  }
+}
+
+fn check_unique_ids(questions: [Question]) {
+  claim if succeeds { have_unique_ids(questions) }
+
+  if repeated(questions.map(asked => asked.id)) is some(id) {
+    fail Flaw(:id_taken, "there's already a question {id}")
   }
 }
 
