@@ -35,6 +35,10 @@ pub fn sign_in(request: http.SignInRequest, admin_token: keys.Key) -> auth.SignI
   })
 }
 
+fn account_of(user: SignedIn<Text>) -> Int {
+  user.id.to_int() else fail error.forbidden("the admin has no account")
+}
+
 pub type Accounts {}
 
 Accounts is tables.OfMember {
@@ -78,29 +82,51 @@ Revisions is tables.OfTenant {
   tenant_column = "survey_id"
 }
 
+pub type Versions {}
+
+Versions is tables.OfTenant {
+  name = "question_version"
+  tenant_column = "survey_id"
+}
+
+pub type Responses {}
+
+Responses is tables.OfTenant {
+  name = "response"
+  tenant_column = "survey_id"
+}
+
+pub type AnswerRows {}
+
+AnswerRows is tables.OfTenant {
+  name = "answer"
+  tenant_column = "survey_id"
+  mentions = ["account_id"]  // Each function below narrows these rows as it does their responses.
+}
+
 pub fn surveys_of(user: SignedIn<Text>) -> sql.Rows<Surveys> {
   Surveys.readable_in(Seats.tenants_of(user.owner()))
 }
 
 // Adds a survey whose only member is its author.
 pub fn add_survey(edit tx: Tx, user: SignedIn<Text>, title: Str) -> Author {
-  if user.role == admin_rank { fail error.forbidden("a survey's author needs an account") }
+  account = account_of(user)
   survey = owned.create_tenant(edit tx, user.owner(), Role.author.name)
   tx.execute("insert into {Surveys.writable(survey)} (title) values ({title})")
-  Author { member: Member { survey, role: :author, account: user.id } }
+  Author { member: Member { survey, role: :author, account } }
 }
 
 // ## Members
 // Anyone else gets 404. In a change, admitting a member locks their survey until the commit, so no
 // answer is saved or submitted while an edit is being made.
 
-pub check Member { survey: owned.Tenant, role: Role, pub readonly account: Text }
+pub check Member { survey: owned.Tenant, role: Role, pub readonly account: Int }
 
 pub data InSurvey { survey: Text }
 
 fn admit_member(user: SignedIn<Text>, path: InSurvey, edit tx: Tx) -> Member {
   (survey, seat) = Seats.admit_in(edit tx, user.owner(), path.survey)
-  Member { survey, role: seat.role, account: user.id }
+  Member { survey, role: seat.role, account: account_of(user) }
 }
 
 pub Member is verbs.Caller<Text> {
@@ -111,6 +137,15 @@ pub Member is verbs.Caller<Text> {
 }
 
 pub fn Member.revisions(self) -> sql.Rows<Revisions> { Revisions.readable(@survey) }
+pub fn Member.versions(self) -> sql.Rows<Versions> { Versions.readable(@survey) }
+
+pub fn Member.own_response(self) -> sql.Writable<Responses> {
+  Responses.writable(@survey).restrict_to("account_id = {@account}")
+}
+
+pub fn Member.own_answers(self) -> sql.Writable<AnswerRows> {
+  AnswerRows.writable(@survey).restrict_to("account_id = {@account}")
+}
 
 // ## Authors
 
@@ -128,3 +163,4 @@ pub Author is verbs.Caller<Text> {
 pub fn Author.seats(self) -> sql.Writable<Seats> { Seats.writable(@member.survey) }
 pub fn Author.survey_id(self) -> Id<Surveys> { Id<Surveys>(@member.survey.id) }
 pub fn Author.revisions(self) -> sql.Writable<Revisions> { Revisions.writable(@member.survey) }
+pub fn Author.versions(self) -> sql.Writable<Versions> { Versions.writable(@member.survey) }

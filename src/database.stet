@@ -29,5 +29,36 @@ pub Migrations is db.Schema {
         """,
     ),
     db_rules.on_update("revision_is_final", "revision", "false"),
+    db.step(
+      "create_response",
+      """
+        create table question_version (
+          survey_id text not null references survey,
+          question text not null,
+          version bigint not null,
+          wording jsonb not null,
+          primary key (survey_id, question, version));
+        create table response (
+          survey_id text not null references survey,
+          account_id bigint not null,
+          primary key (survey_id, account_id));
+        create table answer (
+          survey_id text not null,
+          account_id bigint not null,
+          question text not null,
+          version bigint not null,
+          revision bigint not null,
+          section_title text not null,
+          choices text[] not null,
+          text text,
+          position bigserial,
+          primary key (survey_id, account_id, question),
+          foreign key (survey_id, account_id) references response,
+          foreign key (survey_id, question, version) references question_version,
+          foreign key (survey_id, revision) references revision)
+        """,
+    ),
+    db_rules.on_update("wording_is_final", "question_version", "false"),
+    db_rules.on_update("answer_is_never_rewritten", "answer", "false"),
   ]
 }

@@ -13,12 +13,14 @@ import ./accounts
 import ./database
 import ./members
 import ./refusals
+import ./responding
 import ./surveys
 
 fn add_routes(edit router: http.Router<Text>) {
   accounts.add_routes(edit router)
   surveys.add_routes(edit router)
   members.add_routes(edit router)
+  responding.add_routes(edit router)
   router.health("/healthz", () => true)
 }
 

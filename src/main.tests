@@ -128,3 +128,76 @@ test "a survey keeps an author, even if two remove each other at once" {
     expect statuses.sorted() == [204, 404]
   })
 }
+
+// ## Answering
+
+fn Visit.pick(self, question: Str, choices: Str, revision: Int = 1) -> Reply {
+  ids: List<Text> = choices.split(',').map(id => copy id)
+  body = json.object().put("revision", revision).put("choices", ids).finish()
+  @client.put("{@path}/response/answers/{question}", body)
+}
+
+fn Visit.say(self, question: Str, text: Str, revision: Int = 1) -> Reply {
+  body = json.object().put("revision", revision).put("text", text).finish()
+  @client.put("{@path}/response/answers/{question}", body)
+}
+
+// Answers all five of the sample's questions.
+fn Visit.answer_as_driver(self) {
+  expect @pick("commute", "car").status() == 204
+  expect @pick("parking", "no").status() == 204
+  expect @say("instead", "Outside {@client.name}'s café").status() == 204
+  expect @pick("meals", "breakfast,lunch").status() == 204
+  expect @say("wishes", "Soup").status() == 204
+}
+
+// Returns one field of each item in a reply's list, with spaces between them.
+fn column(reply: Reply, list: Str, field: Str) -> Text {
+  count = Size.of(reply.int_at("{list}.size")) else panic("a size isn't negative")
+  List.filled_by(count, i => reply.text_at("{list}.{i}.{field}")).join(" ")
+}
+
+fn Visit.asked(self) -> Text { column(@get("/response"), "questions", "id") }
+fn Visit.answered(self) -> Text { column(@get("/response"), "answers", "question") }
+
+test "questions appear after the answers that lead to them" {
+  with_server(() => {
+    ann = create_survey().invite("ann")
+    expect ann.asked() == "commute meals wishes"
+    expect ann.pick("parking", "no").text_at("code") == "skipped"
+    expect ann.answered() == ""
+
+    ann.answer_as_driver()
+    expect ann.asked() == "commute parking instead meals wishes"
+    shown = ann.get("/response")
+    expect shown.json_at("questions.3.selected") == `["breakfast","lunch"]`
+    expect shown.json_at("answers.0.picked") == `[{"id":"car","label":"Car"}]`
+    expect shown.text_at("answers.2.text") == "Outside ann's café"
+  })
+}
+
+test "changing or withdrawing an answer drops those behind it, and nobody else's" {
+  with_server(() => {
+    author = create_survey()
+    (ann, bo) = (author.invite("ann"), author.invite("bo"))
+    ann.answer_as_driver()
+    bo.answer_as_driver()
+    expect ann.pick("commute", "bus").status() == 204
+    expect ann.answered() == "meals wishes commute"
+    expect bo.client.delete("{bo.path}/response/answers/parking").status() == 204
+    expect bo.answered() == "commute meals wishes"
+  })
+}
+
+test "an answer that doesn't suit its question is refused" {
+  with_server(() => {
+    ann = create_survey().invite("ann")
+    expect ann.pick("commute", "boat").text_at("code") == "bad_answer"
+    expect ann.say("commute", "By boat").status() == 422
+    expect ann.say("wishes", " ").status() == 400
+    expect ann.say("wishes", "a\0b").status() == 400
+    expect ann.pick("unknown", "car").status() == 404
+    expect ann.pick("commute", "car", revision: 2).status() == 400
+    expect ann.answered() == ""
+  })
+}

@@ -40,7 +40,7 @@ fn remove_member(author: Author, edit tx: Tx, account: Int) {
 
 // This leaves every survey with an author.
 fn check_is_other(author: Author, account: Int) {
-  if author.member.account == "{account}" {
+  if author.member.account == account {
     fail error.conflict("only another author can change your role", code: "own_role")
   }
 }

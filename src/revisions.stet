@@ -6,7 +6,7 @@ import sql { Row }
 import server/db { Tx }
 import server/row
 import ./access { Author, Member }
-import ./core/question { Question }
+import ./core/question { Question, Wording }
 import ./core/survey { Section, Survey }
 
 // The largest survey, as stored JSON. Every answer reads the live revision, so this bounds its
@@ -17,12 +17,21 @@ pub data Revision { number: Int, survey: Survey }
 
 data Stored is Row { number: Int, survey: json.AsText<Survey> }
 
+fn Stored.revision(take self) -> Revision { Revision { number: @number, survey: @survey.value } }
+
 pub fn current(edit tx: Tx, member: Member) -> Revision {
-  stored = row.required(
+  last =
     tx.one<Stored>("select number, survey from {member.revisions()} order by number desc limit 1")
-  )
-  Revision { number: stored.number, survey: stored.survey.value }
+  row.required(last).revision()
 }
+
+pub fn find(edit tx: Tx, member: Member, number: Int) -> Revision? {
+  stored =
+    try tx.one<Stored>("select number, survey from {member.revisions()} where number = {number}")
+  stored.revision()
+}
+
+data Version is Row { question: Text, version: Int, wording: json.AsText<Wording> }
 
 pub fn publish(edit tx: Tx, author: Author, revision: Revision) {
   if json.encode(revision.survey).size > max_bytes {
@@ -31,6 +40,16 @@ pub fn publish(edit tx: Tx, author: Author, revision: Revision) {
 
   stored = Stored { number: revision.number, survey: json.AsText(revision.survey) }
   tx.insert(author.revisions(), stored)
+
+  versions = revision.survey.content.questions.map(asked => {
+    Version { question: asked.id, version: asked.version, wording: json.AsText(asked.wording) }
+  })
+
+  _ = tx.insert_all(
+    author.versions(),
+    versions,
+    on_conflict: "(survey_id, question, version) do nothing",
+  )
 }
 
 pub data RevisionView is Json {

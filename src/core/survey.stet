@@ -42,6 +42,16 @@ spec fn is_grounded(condition: Condition, earlier: [Question]) -> Bool {
 
 pub Survey is Json
 
+pub fn Survey.question(self, id: Str) -> read Question? {
+  @content.questions.first_where(asked => asked.id == id)
+}
+
+pub fn Survey.section_title(self, asked: Question) -> Text {
+  section = @content.sections.first_where(section => section.id == asked.section)
+    else panic("a checked survey has each of its questions' sections")
+  section.title
+}
+
 pub type FlawCode = broken_condition | not_found | id_taken | bad_choices | too_large
 
 // Why a survey can't be as its author asked.
