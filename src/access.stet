@@ -8,6 +8,7 @@ import server/auth
 import server/db { Tx }
 import server/http { SignedIn, Staff }
 import server/owned
+import server/row
 import server/row_ids { Id }
 import server/tables { Admits, OfTenant }
 import server/verbs
@@ -104,6 +105,14 @@ AnswerRows is tables.OfTenant {
   mentions = ["account_id"]  // Each function below narrows these rows as it does their responses.
 }
 
+pub type Submissions {}
+
+Submissions is tables.OfTenant {
+  name = "submission"
+  tenant_column = "survey_id"
+  mentions = ["account_id"]
+}
+
 pub fn surveys_of(user: SignedIn<Text>) -> sql.Rows<Surveys> {
   Surveys.readable_in(Seats.tenants_of(user.owner()))
 }
@@ -145,6 +154,38 @@ pub fn Member.own_response(self) -> sql.Writable<Responses> {
 
 pub fn Member.own_answers(self) -> sql.Writable<AnswerRows> {
   AnswerRows.writable(@survey).restrict_to("account_id = {@account}")
+}
+
+pub fn Member.own_submission(self) -> sql.Writable<Submissions> {
+  Submissions.writable(@survey).restrict_to("account_id = {@account}")
+}
+
+// Under the survey's lock, numbers are committed in order, so an analyst who pages misses none.
+pub fn Member.next_submission_number(self, edit tx: Tx) -> Int {
+  row.required(
+    tx.one<Int>("select coalesce(max(number), 0) + 1 from {Submissions.readable(@survey)}")
+  )
+}
+
+// ## Analysts
+// An author counts as one.
+
+pub check Analyst { pub readonly member: Member }
+
+pub Analyst is verbs.Caller<Text> {
+  checks = ["member", "analyst"]
+  fn admit(take by: SignedIn<Text>, given: InSurvey, edit tx: Tx) -> Analyst {
+    member = admit_member(by, given, edit tx)
+    if member.role is not (:analyst | :author) { fail error.forbidden() }
+    Analyst { member }
+  }
+}
+
+pub fn Analyst.submissions(self) -> sql.Rows<Submissions> { Submissions.readable(@member.survey) }
+
+pub fn Analyst.submitted_answers(self) -> sql.Rows<AnswerRows> {
+  AnswerRows.readable(@member.survey)
+    .where("account_id in (select submission.account_id from {@submissions()})")
 }
 
 // ## Authors

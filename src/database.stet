@@ -60,5 +60,40 @@ pub Migrations is db.Schema {
     ),
     db_rules.on_update("wording_is_final", "question_version", "false"),
     db_rules.on_update("answer_is_never_rewritten", "answer", "false"),
+
+    // A response is unfinished until it has a row here.
+    db.step(
+      "create_submission",
+      """
+        create table submission (
+          survey_id text not null,
+          account_id bigint not null,
+          number bigint not null,
+          revision bigint not null,
+          submitted_at timestamptz not null default now(),
+          primary key (survey_id, account_id),
+          unique (survey_id, number),
+          foreign key (survey_id, account_id) references response,
+          foreign key (survey_id, revision) references revision)
+        """,
+    ),
+    db_rules.on_update("submission_is_final", "submission", "false"),
+    db_rules.on_delete("submission_is_kept", "submission", "false"),
+    db_rules.on_insert(
+      "no_answer_after_submission",
+      "answer",
+      """
+        not exists (
+          select 1 from submission where survey_id = new.survey_id and account_id = new.account_id)
+        """,
+    ),
+    db_rules.on_delete(
+      "submitted_answer_is_kept",
+      "answer",
+      """
+        not exists (
+          select 1 from submission where survey_id = old.survey_id and account_id = old.account_id)
+        """,
+    ),
   ]
 }

@@ -14,6 +14,7 @@ import ./database
 import ./members
 import ./refusals
 import ./responding
+import ./results
 import ./surveys
 
 fn add_routes(edit router: http.Router<Text>) {
@@ -21,6 +22,7 @@ fn add_routes(edit router: http.Router<Text>) {
   surveys.add_routes(edit router)
   members.add_routes(edit router)
   responding.add_routes(edit router)
+  results.add_routes(edit router)
   router.health("/healthz", () => true)
 }
 

@@ -1,5 +1,6 @@
 // These tests run the real server beside an empty database, on a simulated network and clock.
 
+import error
 import json
 import keys { FakeKeys }
 import tasks
@@ -199,5 +200,71 @@ test "an answer that doesn't suit its question is refused" {
     expect ann.pick("unknown", "car").status() == 404
     expect ann.pick("commute", "car", revision: 2).status() == 400
     expect ann.answered() == ""
+  })
+}
+
+// ## Submitting
+
+fn Visit.submit(self, revision: Int = 1) -> Reply {
+  @client.post("{@path}/response/submit", json.object().put("revision", revision).finish())
+}
+
+test "a response needs the required questions that it reaches, and is then final" {
+  with_server(() => {
+    ann = create_survey().invite("ann")
+    expect ann.pick("commute", "car").status() == 204
+    expect ann.submit().text_at("error") == "these need an answer: parking"
+    expect ann.pick("commute", "bus").status() == 204
+    expect ann.submit().int_at("number") == 1
+
+    expect ann.submit().text_at("code") == "submitted"
+    expect ann.pick("commute", "bike").text_at("code") == "submitted"
+    expect ann.client.delete("{ann.path}/response/answers/commute").text_at("code") == "submitted"
+    expect ann.get("/response").int_at("submitted.number") == 1 and ann.answered() == "commute"
+  })
+}
+
+test "analysts page through submitted responses, and see no unfinished one" {
+  with_server(() => {
+    author = create_survey()
+    (ann, bo, cy) = (author.invite("ann"), author.invite("bo"), author.invite("cy"))
+    analyst = author.invite("analyst", "analyst")
+    for member in [ann, bo, cy] { member.answer_as_driver() }
+    expect cy.submit().status() == 200 and ann.submit().status() == 200
+
+    first = analyst.get("/responses?limit=1")
+    expect column(first, "items", "answers.2.text") == "Outside cy's café"
+    rest = analyst.get("/responses?after={first.text_at("next")}")
+    expect column(rest, "items", "answers.2.text") == "Outside ann's café"
+    expect author.get("/responses/2").body == rest.json_at("items.0")
+    expect analyst.get("/responses/3").status() == 404
+    expect ann.get("/responses").status() == 403 and ann.get("/responses/1").status() == 403
+  })
+}
+
+test "the database itself refuses to alter what was submitted" {
+  with_server(() => {
+    author = create_survey()
+    expect author.pick("commute", "bus").status() == 204 and author.submit().status() == 200
+    before = author.get("/responses/1").body
+
+    with db.Pool = db.new_pool(), db.Db = test_db.of_scene() {
+      expect db.execute("update answer set choices = array['car']") fails error.Error { .. }
+      expect db.execute("delete from answer") fails error.Error { .. }
+      expect db.execute("""
+        insert into answer (survey_id, account_id, question, version, revision, section_title, choices)
+        select survey_id, account_id, 'meals', 1, 1, 'The canteen', array['lunch'] from answer
+        """) fails error.Error { .. }
+      expect db.execute("update question_version set wording = '1'") fails error.Error { .. }
+      expect db.execute("delete from question_version") fails error.Error { .. }
+      expect db.execute("update revision set survey = '1'") fails error.Error { .. }
+      expect db.execute("update submission set number = 2") fails error.Error { .. }
+      expect db.execute("delete from submission") fails error.Error { .. }
+
+      // This shows that it's the rules that refuse those, and not this way of sending them.
+      expect db.execute("update survey set title = 'Renamed'") == 1
+    }
+
+    expect author.get("/responses/1").body == before
   })
 }

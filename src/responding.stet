@@ -2,8 +2,10 @@
 
 import error
 import json { Json }
+import sql { Row }
 import server/db { Tx }
 import server/http
+import server/row
 import server/verbs { Verbs }
 import ./access { Member }
 import ./answers { AnswerView }
@@ -15,11 +17,31 @@ pub fn add_routes(edit router: http.Router<Text>) {
   router.query("GET /surveys/:survey/response", show_response)
   router.change("PUT /surveys/:survey/response/answers/:question", save_answer)
   router.change("DELETE /surveys/:survey/response/answers/:question", withdraw_answer)
+  router.change("POST /surveys/:survey/response/submit", submit)
 }
 
 fn own_answers(edit tx: Tx, member: Member) -> Answers {
   var by_account = answers.load(edit tx, member.own_answers().read_only())
   by_account.swap_remove(member.account) else Answers()
+}
+
+fn begin_response(edit tx: Tx, member: Member) {
+  tx.execute("""
+    insert into {member.own_response()} (account_id) values ({member.account})
+    on conflict (survey_id, account_id) do nothing
+    """)
+}
+
+data Receipt is Json, Row { number: Int, revision: Int, submitted_at: Moment }
+
+fn own_receipt(edit tx: Tx, member: Member) -> Receipt? {
+  tx.one<Receipt>("select * from {member.own_submission()}")
+}
+
+fn check_is_unfinished(edit tx: Tx, member: Member) {
+  if own_receipt(edit tx, member) is not none {
+    fail error.conflict("your response has been submitted", code: "submitted")
+  }
 }
 
 // A question that the respondent's answers lead to, as it's worded now.
@@ -31,16 +53,23 @@ data Asked is Json {
   selected: List<Slug>?,  // It's none if there's no answer.
 }
 
-data ResponseView is Json { revision: Int, questions: List<Asked>, answers: List<AnswerView> }
+data ResponseView is Json {
+  revision: Int,
+  submitted: Receipt? = none,
+  questions: List<Asked> = [],
+  answers: List<AnswerView>,
+}
 
 fn show_response(member: Member, edit tx: Tx) -> ResponseView {
-  var given = answers.as_given(edit tx, member, member.own_answers().read_only())
-  live = revisions.current(edit tx, member)
-  ResponseView {
-    revision: live.number,
-    questions: questions_to_ask(live, own_answers(edit tx, member)),
-    answers: given.swap_remove(member.account) else [],
+  var by_account = answers.as_given(edit tx, member, member.own_answers().read_only())
+  given = by_account.swap_remove(member.account) else []
+  if own_receipt(edit tx, member) is some(receipt) {
+    return ResponseView { revision: receipt.revision, submitted: receipt, answers: given }
   }
+
+  live = revisions.current(edit tx, member)
+  questions = questions_to_ask(live, own_answers(edit tx, member))
+  ResponseView { revision: live.number, questions, answers: given }
 }
 
 fn questions_to_ask(live: Revision, given: Answers) -> List<Asked> {
@@ -62,6 +91,7 @@ type AnswerText = Text
 data NewAnswer is Json { revision: Int, choices: ChoiceIds = [], text: AnswerText? = none }
 
 fn save_answer(member: Member, edit tx: Tx, question: Str, new: NewAnswer) {
+  check_is_unfinished(edit tx, member)
   live = revisions.current(edit tx, member)
   shown = if new.revision == live.number {
     copy live
@@ -82,9 +112,7 @@ fn save_answer(member: Member, edit tx: Tx, question: Str, new: NewAnswer) {
     )
   }
 
-  tx.execute(
-    "insert into {member.own_response()} (account_id) values ({member.account}) on conflict (survey_id, account_id) do nothing"
-  )
+  begin_response(edit tx, member)
   tx.execute("delete from {member.own_answers()} where question = {question}")
   tx.execute("""
     insert into {member.own_answers()}
@@ -100,6 +128,7 @@ fn save_answer(member: Member, edit tx: Tx, question: Str, new: NewAnswer) {
 }
 
 fn withdraw_answer(member: Member, edit tx: Tx, question: Str) {
+  check_is_unfinished(edit tx, member)
   tx.must_change("delete from {member.own_answers()} where question = {question}")
   live = revisions.current(edit tx, member)
   _ = drop_skipped(edit tx, member, live)
@@ -112,4 +141,28 @@ fn drop_skipped(edit tx: Tx, member: Member, live: Revision) -> List<Slug> {
   skipped = given.keys().filter(id => not picks.has(id))
   tx.execute("delete from {member.own_answers()} where question = any({skipped})")
   skipped
+}
+
+// It names a revision so that nobody submits without knowing that an edit took one of their
+// answers.
+data Confirmation is Json { revision: Int }
+
+fn submit(member: Member, edit tx: Tx, confirmed: Confirmation) -> Receipt {
+  check_is_unfinished(edit tx, member)
+  live = revisions.current(edit tx, member)
+  live.check_was_seen(confirmed.revision)
+
+  picks = response.standing(live.survey, own_answers(edit tx, member))
+  missing = response.missing(live.survey, picks)
+  if not missing.is_empty() {
+    refusal = error.new(422, "required questions have no answer", code: "incomplete")
+    fail error.with_sentence(refusal, `these need an answer: {ids}`, [("ids", missing.join(", "))])
+  }
+
+  begin_response(edit tx, member)
+  number = member.next_submission_number(edit tx)
+  row.required(tx.execute_one<Receipt>("""
+    insert into {member.own_submission()} (account_id, number, revision)
+    values ({member.account}, {number}, {live.number}) returning *
+    """))
 }

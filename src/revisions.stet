@@ -15,6 +15,13 @@ pub const max_bytes = 512 * 1024
 
 pub data Revision { number: Int, survey: Survey }
 
+// Keeps a caller from acting on a survey that has been edited since they looked at it.
+pub fn Revision.check_was_seen(self, seen: Int) {
+  if seen != @number {
+    fail error.conflict("the survey is now at revision {@number}", code: "survey_changed")
+  }
+}
+
 data Stored is Row { number: Int, survey: json.AsText<Survey> }
 
 fn Stored.revision(take self) -> Revision { Revision { number: @number, survey: @survey.value } }

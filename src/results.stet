@@ -1,0 +1,48 @@
+// The routes by which analysts read submitted responses. These don't say whose a response is.
+
+import error
+import json { Json }
+import sql { Row }
+import server/db { Page, Tx }
+import server/http
+import server/owned
+import server/verbs { Verbs }
+import ./access { Analyst }
+import ./answers { AnswerView }
+
+pub fn add_routes(edit router: http.Router<Text>) {
+  router.query("GET /surveys/:survey/responses", list_responses)
+  router.query("GET /surveys/:survey/responses/:number", show_response)
+}
+
+data Submitted is Row { account_id: Int, number: Int, revision: Int, submitted_at: Moment }
+
+data SubmittedView is Json {
+  number: Int,
+  revision: Int,
+  submitted_at: Moment,
+  answers: List<AnswerView>,
+}
+
+fn list_responses(analyst: Analyst, edit tx: Tx, paging: owned.Wanted<20>) -> Page<SubmittedView> {
+  page = tx.page<Submitted>(analyst.submissions(), "number", paging.page())
+  Page { items: with_answers(edit tx, analyst, page.items), next: page.next }
+}
+
+fn show_response(analyst: Analyst, edit tx: Tx, number: Int) -> SubmittedView {
+  found =
+    error.found(tx.one<Submitted>("select * from {analyst.submissions()} where number = {number}"))
+  with_answers(edit tx, analyst, [found])[0]
+}
+
+fn with_answers(edit tx: Tx, analyst: Analyst, responses: [Submitted]) -> List<SubmittedView> {
+  accounts = responses.map(response => response.account_id)
+  rows = analyst.submitted_answers().where("account_id = any({accounts})")
+  var given = answers.as_given(edit tx, analyst.member, rows)
+  responses.map(response => SubmittedView {
+    number: response.number,
+    revision: response.revision,
+    submitted_at: response.submitted_at,
+    answers: given.swap_remove(response.account_id) else [],
+  })
+}
