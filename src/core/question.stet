@@ -38,6 +38,11 @@ pub data Question is Json {
   show_if: Conditions,  // The question is asked if all of them are met.
 }
 
+// Conditions count, since "Why?" means something else after another answer.
+pub fn Question.asks_the_same_as(self, other: Question) -> Bool {
+  @wording == other.wording and @show_if == other.show_if
+}
+
 // A question as its author writes it.
 pub data NewQuestion is Json {
   id: Slug,

@@ -9,7 +9,22 @@ const max_sections = 50
 
 pub data Section is Json { id: Slug, title: Label }
 
-pub data Content is Json { title: Label, sections: List<Section>, questions: List<Question> }
+pub data Content is Json {
+  title: Label,
+  sections: List<Section>,
+  questions: List<Question>,
+  removed_questions: List<Slug> = [],
+}
+
+pub fn Content.section_at(self, id: Str) -> Int {
+  @sections.find_where(section => section.id == id)
+    else fail Flaw(:not_found, "there's no section {id}")
+}
+
+pub fn Content.question_at(self, id: Str) -> Int {
+  @questions.find_where(asked => asked.id == id)
+    else fail Flaw(:not_found, "there's no question {id}")
+}
 
 // Its questions are in the order that they're asked.
 pub type Survey { pub readonly content: Content }
@@ -74,6 +89,20 @@ pub fn Survey.checked(take content: Content) -> Survey {
   Survey { content: Content { ..content, questions } }
 }
 
+// Returns the survey that follows this one, in which each question that differs has a new version.
+pub fn Survey.revised(self, take content: Content) -> Survey {
+  for was in @content.questions {
+    if not content.questions.any(now => now.id == was.id) { content.removed_questions.push(was.id) }
+  }
+
+  for edit now in content.questions {
+    was = @question(now.id) else continue
+    now.version = if now.asks_the_same_as(was) { was.version } else { was.version + 1 }
+  }
+
+  Survey.checked(content)
+}
+
 fn check_outline(content: Content) {
   if content.sections.size > max_sections or content.questions.size > max_questions {
     fail Flaw(
@@ -87,8 +116,11 @@ fn check_outline(content: Content) {
   }
 
   for asked in content.questions {
-    if not content.sections.any(section => section.id == asked.section) {
-      fail Flaw(:not_found, "there's no section {asked.section}")
+    _ = content.section_at(asked.section)
+
+    // An id and a version have to name one wording for good.
+    if content.removed_questions.has(asked.id) {
+      fail Flaw(:id_taken, "{asked.id} was the id of a question that has been removed")
     }
   }
 }
