@@ -4,6 +4,7 @@
 import json { Json }
 import ./layout
 import ./question { Slug }
+import ./rewrites
 import ./survey { Content, Flaw, Survey }
 
 pub type Edit =
@@ -14,6 +15,14 @@ pub type Edit =
   | add_question(layout.AddQuestion)
   | move_question(layout.MoveQuestion)
   | remove_question(layout.RemoveQuestion)
+  | reword_question(rewrites.RewordQuestion)
+  | replace_question(rewrites.ReplaceQuestion)
+  | set_conditions(rewrites.SetConditions)
+  | set_required(rewrites.SetRequired)
+  | add_choice(rewrites.AddChoice)
+  | relabel_choice(rewrites.RelabelChoice)
+  | remove_choice(rewrites.RemoveChoice)
+  | merge_choices(rewrites.MergeChoices)
 
 pub Edit is Json { tag = :member("op") }
 
@@ -26,6 +35,14 @@ fn Edit.make(self, edit content: Content) {
     :add_question(change) => change.make(edit content)
     :move_question(change) => change.make(edit content)
     :remove_question(change) => change.make(edit content)
+    :reword_question(change) => change.make(edit content)
+    :replace_question(change) => change.make(edit content)
+    :set_conditions(change) => change.make(edit content)
+    :set_required(change) => change.make(edit content)
+    :add_choice(change) => change.make(edit content)
+    :relabel_choice(change) => change.make(edit content)
+    :remove_choice(change) => change.make(edit content)
+    :merge_choices(change) => change.make(edit content)
   }
 }
 

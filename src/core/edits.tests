@@ -86,3 +86,76 @@ test "an edit of something that isn't there is impossible" {
     )
   ) == "not_found"
 }
+
+test "a change to what a question asks, or of whom, needs a new version" {
+  (survey, class) = edited(
+    each(
+      `{"op":"reword_question","question":"meals","prompt":"Which meals?"}`,
+      `{"op":"replace_question","question":"meals","prompt":"Any allergies?","kind":"text"}`,
+      `{"op":"set_conditions","question":"meals","show_if":[{"question":"commute","any_of":["bus"]}]}`,
+      `{"op":"add_choice","question":"meals","choice":{"id":"tea","label":"Tea"},"before":"dinner"}`,
+      `{"op":"relabel_choice","question":"meals","choice":"dinner","label":"Supper"}`,
+      `{"op":"remove_choice","question":"meals","choice":"dinner"}`,
+    )
+  )
+  expect class == "new:meals"
+  expect survey.content.questions.map(asked => asked.version) == [1, 1, 1, 2, 1]
+}
+
+expect classes(`{"op":"reword_question","question":"parking","prompt":"Can you park?"}`)
+  == "harmless"
+
+expect classes(
+  `{"op":"replace_question","question":"wishes","prompt":"What's missing?","kind":"text"}`
+) == "new:wishes"
+
+test "requiring an answer is harmless" {
+  (survey, class) = edited(`{"op":"set_required","question":"wishes","required":true}`)
+  expect class == "harmless" and survey.content.questions[4].required
+}
+
+test "a choice that a condition names can't go, even if its id would stay" {
+  expect classes(`
+    {"op":"remove_choice","question":"commute","choice":"car"},
+    {"op":"replace_question","question":"parking","prompt":"Were you fined?","kind":"single",
+     "choices":[{"id":"yes","label":"Yes"},{"id":"no","label":"No"}]},
+    {"op":"merge_choices","question":"commute","choices":["car","bike"],
+     "into":{"id":"own","label":"My own vehicle"}}
+    `)
+    == "broken_condition broken_condition broken_condition"
+}
+
+test "conditions follow a merge of choices that they treat alike" {
+  (survey, verdicts) = edited(`
+    {"op":"set_conditions","question":"parking",
+     "show_if":[{"question":"commute","any_of":["car","train","bike"]}]},
+    {"op":"merge_choices","question":"commute","choices":["car","bike"],
+     "into":{"id":"own","label":"My own vehicle"}}
+    `)
+  expect verdicts == "new:parking new:commute,parking"
+  expect survey.content.questions[0].wording.choices.map(choice => choice.id).join(" ")
+    == "own bus train"
+  expect survey.content.questions[1].show_if[0].any_of.join(" ") == "train own"
+}
+
+test "a choice's id isn't used again" {
+  expect classes(`
+    {"op":"merge_choices","question":"commute","choices":["bus","train"],"into":{"id":"bus","label":"B"}},
+    {"op":"merge_choices","question":"commute","choices":["bus","train"],"into":{"id":"t","label":"T"}},
+    {"op":"add_choice","question":"commute","choice":{"id":"bus","label":"Shuttle"}},
+    {"op":"remove_choice","question":"commute","choice":"bike"},
+    {"op":"add_choice","question":"commute","choice":{"id":"bike","label":"Motorbike"}}
+    `)
+    == "id_taken new:commute id_taken new:commute id_taken"
+}
+
+test "a merge takes several choices that exist, and a question keeps one" {
+  expect classes(`
+    {"op":"merge_choices","question":"commute","choices":["bus"],"into":{"id":"t","label":"T"}},
+    {"op":"merge_choices","question":"commute","choices":["bus","bus"],"into":{"id":"t","label":"T"}},
+    {"op":"merge_choices","question":"commute","choices":["bus","boat"],"into":{"id":"t","label":"T"}},
+    {"op":"remove_choice","question":"parking","choice":"yes"},
+    {"op":"remove_choice","question":"parking","choice":"no"}
+    `)
+    == "bad_choices bad_choices not_found new:parking bad_choices"
+}

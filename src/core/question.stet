@@ -35,12 +35,18 @@ pub data Question is Json {
   version: Int,
   wording: Wording,
   required: Bool,
-  show_if: Conditions,  // The question is asked if all of them are met.
+  show_if: Conditions,                   // The question is asked if all of them are met.
+  same_since: Int = 1,                   // The versions before this one asked something else.
+  merged_into: Map<Slug, Slug> = Map(),  // After several merges, it has the last one's choice.
+  removed_choices: List<Slug> = [],
 }
+
+// Returns the choice that now stands for one that was picked earlier. It may have been removed.
+pub fn Question.successor_of(self, choice: Slug) -> Slug { @merged_into.get(choice) else choice }
 
 // Conditions count, since "Why?" means something else after another answer.
 pub fn Question.asks_the_same_as(self, other: Question) -> Bool {
-  @wording == other.wording and @show_if == other.show_if
+  @wording == other.wording and @show_if == other.show_if and @same_since == other.same_since
 }
 
 // A question as its author writes it.

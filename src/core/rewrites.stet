@@ -1,0 +1,126 @@
+// Edits to one question's wording, choices and conditions. Whether the result is sound, and which
+// questions get a new version, is left to `Survey.revised`.
+
+import ./question {
+  Choice, ChoiceIds, Conditions, Kind, Label, Prompt, Question, Slug, Wording, repeated,
+}
+import ./survey { Content, Flaw }
+
+fn change_question(edit content: Content, id: Str, change: fn(edit Question) fails Flaw) {
+  at = content.question_at(id)
+  change(edit content.questions[at])
+}
+
+// The same question in other words, so its answers stand.
+pub data RewordQuestion { question: Slug, prompt: Prompt }
+
+pub fn RewordQuestion.make(self, edit content: Content) {
+  change_question(edit content, @question, asked => asked.wording.prompt = @prompt)
+}
+
+// A different question in the same place, so nothing that was said to the old one carries over.
+pub data ReplaceQuestion { question: Slug, prompt: Prompt, kind: Kind, choices: List<Choice> = [] }
+
+pub fn ReplaceQuestion.make(self, edit content: Content) {
+  // The new question may have a choice with the same id, but it isn't the choice that was meant.
+  for other in content.questions {
+    if other.show_if.any(condition => condition.question == @question) {
+      fail Flaw(:broken_condition, "{other.id} depends on {@question}, which would be replaced")
+    }
+  }
+
+  change_question(edit content, @question, asked => {
+    asked.wording = Wording { prompt: @prompt, kind: @kind, choices: @choices }
+    asked.same_since = asked.version + 1
+    asked.merged_into.clear()
+    asked.removed_choices.clear()
+  })
+}
+
+pub data SetConditions { question: Slug, show_if: Conditions }
+
+pub fn SetConditions.make(self, edit content: Content) {
+  change_question(edit content, @question, asked => asked.show_if = @show_if)
+}
+
+pub data SetRequired { question: Slug, required: Bool }
+
+pub fn SetRequired.make(self, edit content: Content) {
+  change_question(edit content, @question, asked => asked.required = @required)
+}
+
+pub data AddChoice { question: Slug, choice: Choice, before: Slug? = none }
+
+pub fn AddChoice.make(self, edit content: Content) {
+  change_question(edit content, @question, asked => {
+    at = if @before is some(id) { choice_at(asked, id) } else { asked.wording.choices.size }
+    insert_choice(edit asked, at, @choice)
+  })
+}
+
+pub data RelabelChoice { question: Slug, choice: Slug, label: Label }
+
+pub fn RelabelChoice.make(self, edit content: Content) {
+  change_question(edit content, @question, asked => {
+    at = choice_at(asked, @choice)
+    asked.wording.choices[at].label = @label
+  })
+}
+
+pub data RemoveChoice { question: Slug, choice: Slug }
+
+pub fn RemoveChoice.make(self, edit content: Content) {
+  change_question(edit content, @question, asked => {
+    at = choice_at(asked, @choice)
+    _ = asked.wording.choices.remove(at)
+    asked.removed_choices.push(@choice)
+  })
+}
+
+// The new choice takes the place of the first that's listed.
+pub data MergeChoices { question: Slug, choices: ChoiceIds, into: Choice }
+
+pub fn MergeChoices.make(self, edit content: Content) {
+  if @choices.size < 2 or repeated(@choices) is not none {
+    fail Flaw(:bad_choices, "a merge takes two or more different choices")
+  }
+
+  change_question(edit content, @question, asked => {
+    places = @choices.map(id => choice_at(asked, id))
+    insert_choice(edit asked, places[0], @into)
+    asked.wording.choices.retain(choice => not @choices.has(choice.id))
+
+    merged_earlier = asked.merged_into.keys().filter(id => @choices.has(asked.successor_of(id)))
+    for id in merged_earlier + @choices { asked.merged_into[id] = @into.id }
+  })
+
+  for edit other in content.questions { @follow_in_conditions(edit other) }
+}
+
+// A condition that names only some of the choices can't go on asking the same people.
+fn MergeChoices.follow_in_conditions(self, edit dependent: Question) {
+  for edit condition in dependent.show_if {
+    named = @choices.count(id => condition.any_of.has(id))
+    if condition.question != @question or named == 0 { continue }
+    if named < @choices.size {
+      fail Flaw(:broken_condition, "{dependent.id} depends on telling those choices apart")
+    }
+
+    condition.any_of = condition.any_of.filter(id => not @choices.has(id)) + [@into.id]
+  }
+}
+
+fn choice_at(asked: Question, id: Str) -> Int {
+  asked.wording.choices.find_where(choice => choice.id == id)
+    else fail Flaw(:not_found, "{asked.id} has no choice {id}")
+}
+
+// If an id were used again, old answers would seem to have picked the new choice.
+fn insert_choice(edit asked: Question, at: Int, choice: Choice) {
+  id = choice.id
+  if asked.wording.offers(id) or asked.merged_into.has(id) or asked.removed_choices.has(id) {
+    fail Flaw(:id_taken, "{asked.id} has or had a choice {id}")
+  }
+
+  asked.wording.choices.insert(at, choice)
+}
