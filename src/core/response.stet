@@ -1,5 +1,7 @@
 // Which questions a respondent is asked, and which of their answers stand.
 
+import json { Json }
+import sql { Row }
 import ./question { ChoiceIds, Condition, Question, Slug, Wording, repeated }
 import ./survey { Survey }
 
@@ -10,12 +12,41 @@ pub data Answer { version: Int, choices: ChoiceIds }
 pub type Answers = Map<Slug, Answer>
 pub type Picks = Map<Slug, List<Slug>>
 
+// ## The rules, in the claims' terms
+
+spec fn leads_to(picks: Picks, asked: Question) -> Bool {
+  every condition in asked.show_if {
+    picks.get(condition.question) is some(picked) and any id in condition.any_of { picked.has(id) }
+  }
+}
+
+spec fn still_answers(answer: Answer, asked: Question) -> Bool {
+  answer.version >= asked.same_since and every id in answer.choices {
+    any choice in asked.wording.choices { choice.id == (asked.merged_into.get(id) else id) }
+  }
+}
+
+spec fn stands(asked: Question, answers: Answers, picks: Picks) -> Bool {
+  answers.get(asked.id) is some(answer) and still_answers(answer, asked) and leads_to(picks, asked)
+}
+
+// ## Fitting answers to a survey
+
 fn is_met(condition: Condition, picks: Picks) -> Bool {
   picks.get(condition.question) is some(picked) and picked.any(id => condition.any_of.has(id))
 }
 
 pub fn is_reachable(asked: Question, picks: Picks) -> Bool {
+  claim result == leads_to(picks, asked)
+
   asked.show_if.all(condition => is_met(condition, picks))
+}
+
+fn is_replaced(asked: Question, answer: Answer) -> Bool {
+  claim result == not still_answers(answer, asked)
+
+  answer.version < asked.same_since
+    or answer.choices.any(id => not asked.wording.offers(asked.successor_of(id)))
 }
 
 // An answer that doesn't stand meets no condition, so skipping a question skips those behind it.
@@ -25,7 +56,14 @@ pub fn standing(survey: Survey, answers: Answers) -> Picks {
   }
 
   claim every asked in survey.content.questions {
-    result.has(asked.id) == (answers.has(asked.id) and is_reachable(asked, result))
+    result.has(asked.id) == stands(asked, answers, result)
+  }
+
+  // Nobody is taken to have picked what they didn't.
+  claim every asked in survey.content.questions {
+    if result.get(asked.id) is some(picked) and answers.get(asked.id) is some(answer) {
+      picked == answer.choices.map(id => asked.merged_into.get(id) else id)
+    }
   }
 
   var picks = Picks()
@@ -35,18 +73,16 @@ pub fn standing(survey: Survey, answers: Answers) -> Picks {
       any done in questions[..at] { done.id == id }
     }
 
-    invariant every done in questions[..at] {
-      picks.has(done.id) == (answers.has(done.id) and is_reachable(done, picks))
-    }
+    invariant every done in questions[..at] { picks.has(done.id) == stands(done, answers, picks) }
 
     prove not picks.has(asked.id)
     answer = answers.get(asked.id) else continue
-    if not is_reachable(asked, picks) { continue }
+    if is_replaced(asked, answer) or not is_reachable(asked, picks) { continue }
 
     spec before = picks
-    picks[asked.id] = answer.choices
+    picks[asked.id] = answer.choices.map(id => asked.successor_of(id))
     prove every i in 0..=at {
-      is_reachable(questions[i], picks) == is_reachable(questions[i], before)
+      leads_to(picks, questions[i]) == leads_to(before, questions[i])
     } by {
       later_answer_is_ignored(survey, i, at, before, picks)
     }
@@ -61,13 +97,56 @@ proof fn later_answer_is_ignored(survey: Survey, at: Int, later: Int, a: Picks, 
     id == survey.content.questions[later].id or a.get(id) == b.get(id)
   }
 
-  claim is_reachable(survey.content.questions[at], a)
-    == is_reachable(survey.content.questions[at], b)
+  claim leads_to(a, survey.content.questions[at]) == leads_to(b, survey.content.questions[at])
 
   prove every condition in survey.content.questions[at].show_if {
     condition.question != survey.content.questions[later].id
   }
 }
+
+pub type Reason = removed | replaced | unreachable
+pub Reason is Json
+pub Reason is Row
+
+pub data Loss { question: Slug, reason: Reason }
+
+// Returns the answers that an unfinished response has to lose to fit the survey.
+pub fn losses(survey: Survey, answers: Answers) -> List<Loss> {
+  // An answer is only lost for one of the three reasons, and the reason that's given is true.
+  claim every loss in result {
+    answers.get(loss.question) is some(answer) and every asked in survey.content.questions {
+      if asked.id == loss.question {
+        match loss.reason {
+          :removed => false
+          :replaced => not still_answers(answer, asked)
+          :unreachable => not leads_to(standing(survey, answers), asked)
+        }
+      }
+    }
+  }
+
+  // Every answer that's left stands.
+  claim every id, _ in answers {
+    standing(survey, answers).has(id) or any loss in result { loss.question == id }
+  }
+
+  picks = standing(survey, answers)
+  var lost = List<Loss>()
+  for id, answer in answers {
+    if not picks.has(id) {
+      lost.push(Loss { question: id, reason: why_lost(survey, id, answer) })
+    }
+  }
+
+  lost
+}
+
+fn why_lost(survey: Survey, id: Str, answer: Answer) -> Reason {
+  asked = survey.question(id) else return :removed
+  if is_replaced(asked, answer) { :replaced } else { :unreachable }
+}
+
+// ## Answering and submitting
 
 // Returns the questions that have to be answered before the response can be submitted.
 pub fn missing(survey: Survey, picks: Picks) -> List<Slug> {
