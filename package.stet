@@ -7,4 +7,7 @@ limits src/main.stet
 
   // One file says which rows a statement can reach. Plain SQL can reach any.
   only src/access may use server/tables
+  only src/unfinished may use src/access.Author.unfinished_responses
+  only src/unfinished may use src/access.Author.unfinished_answers
+  only src/unfinished may use src/access.Author.notices
   nobody may use db.unchecked

@@ -113,6 +113,14 @@ Submissions is tables.OfTenant {
   mentions = ["account_id"]
 }
 
+pub type Notices {}
+
+Notices is tables.OfTenant {
+  name = "lost_answer"
+  tenant_column = "survey_id"
+  mentions = ["account_id"]
+}
+
 pub fn surveys_of(user: SignedIn<Text>) -> sql.Rows<Surveys> {
   Surveys.readable_in(Seats.tenants_of(user.owner()))
 }
@@ -154,6 +162,10 @@ pub fn Member.own_response(self) -> sql.Writable<Responses> {
 
 pub fn Member.own_answers(self) -> sql.Writable<AnswerRows> {
   AnswerRows.writable(@survey).restrict_to("account_id = {@account}")
+}
+
+pub fn Member.own_notices(self) -> sql.Writable<Notices> {
+  Notices.writable(@survey).restrict_to("account_id = {@account}")
 }
 
 pub fn Member.own_submission(self) -> sql.Writable<Submissions> {
@@ -205,3 +217,21 @@ pub fn Author.seats(self) -> sql.Writable<Seats> { Seats.writable(@member.survey
 pub fn Author.survey_id(self) -> Id<Surveys> { Id<Surveys>(@member.survey.id) }
 pub fn Author.revisions(self) -> sql.Writable<Revisions> { Revisions.writable(@member.survey) }
 pub fn Author.versions(self) -> sql.Writable<Versions> { Versions.writable(@member.survey) }
+
+// An edit has to reach other people's unfinished responses, but its author mustn't see them. So
+// package.stet lets only src/unfinished call these three.
+pub fn Author.unfinished_responses(self) -> sql.Rows<Responses> {
+  submissions = Submissions.readable(@member.survey)
+  Responses.readable(@member.survey).where(
+    "not exists (select 1 from {submissions} where submission.account_id = response.account_id)"
+  )
+}
+
+pub fn Author.unfinished_answers(self) -> sql.Writable<AnswerRows> {
+  submissions = Submissions.readable(@member.survey)
+  AnswerRows.writable(@member.survey).where(
+    "not exists (select 1 from {submissions} where submission.account_id = answer.account_id)"
+  )
+}
+
+pub fn Author.notices(self) -> sql.Writable<Notices> { Notices.writable(@member.survey) }

@@ -95,5 +95,17 @@ pub Migrations is db.Schema {
           select 1 from submission where survey_id = old.survey_id and account_id = old.account_id)
         """,
     ),
+    db.step(
+      "create_lost_answer",
+      """
+        create table lost_answer (
+          survey_id text not null,
+          account_id bigint not null,
+          question text not null,
+          reason text not null,
+          primary key (survey_id, account_id, question),
+          foreign key (survey_id, account_id) references response)
+        """,
+    ),
   ]
 }

@@ -11,6 +11,7 @@ import server/http
 import ./access
 import ./accounts
 import ./database
+import ./editing
 import ./members
 import ./refusals
 import ./responding
@@ -23,6 +24,7 @@ fn add_routes(edit router: http.Router<Text>) {
   members.add_routes(edit router)
   responding.add_routes(edit router)
   results.add_routes(edit router)
+  editing.add_routes(edit router)
   router.health("/healthz", () => true)
 }
 

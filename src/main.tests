@@ -268,3 +268,130 @@ test "the database itself refuses to alter what was submitted" {
     expect author.get("/responses/1").body == before
   })
 }
+
+// ## Editing
+
+fn edit_request(changes: Str, revision: Int) -> Text {
+  `{"revision":` + "{revision}" + `,"edits":[` + changes + "]\}"
+}
+
+fn Visit.change(self, changes: Str, revision: Int = 1) -> Reply {
+  @client.post("{@path}/edits", edit_request(changes, revision))
+}
+
+fn Visit.preview(self, changes: Str, revision: Int = 1) -> Reply {
+  @client.post("{@path}/edits/preview", edit_request(changes, revision))
+}
+
+const merge_transit: Str = `
+  {"op":"merge_choices","question":"commute","choices":["bus","train"],
+   "into":{"id":"transit","label":"Public transport"}}
+  `
+
+const drop_food: Str = `{"op":"remove_section","section":"food"}`
+
+const parking_for_bikes: Str = `
+  {"op":"set_conditions","question":"parking","show_if":[{"question":"commute","any_of":["bike"]}]}
+  `
+
+test "halfway through, an author reorders questions, combines two choices and drops a section" {
+  with_server(() => {
+    author = create_survey()
+    (done, halfway) = (author.invite("done"), author.invite("halfway"))
+    for member in [done, halfway] {
+      expect member.pick("commute", "train").status() == 204
+      expect member.pick("meals", "lunch").status() == 204
+      expect member.say("wishes", "Soup").status() == 204
+    }
+
+    expect done.submit().status() == 200
+    (submitted, own) = (author.get("/responses").body, done.get("/response").body)
+
+    reorder = `{"op":"move_question","question":"wishes","section":"travel","before":"commute"}`
+    changes = "{reorder},{merge_transit},{drop_food}"
+    previewed = author.preview(changes)
+    expect column(previewed, "verdicts", "class") == "harmless new_version harmless"
+    expect previewed.json_at("impact")
+      == `{"unfinished":1,"affected":1,"lost":[{"question":"meals","reason":"removed","answers":1}]}`
+    expect halfway.answered() == "commute meals wishes" and author.get().int_at("revision") == 1
+
+    made = author.change(changes)
+    expect made.int_at("revision") == 2
+    for part in ["verdicts", "impact"] { expect made.json_at(part) == previewed.json_at(part) }
+    expect author.get("/responses").body == submitted and done.get("/response").body == own
+
+    expect halfway.asked() == "wishes commute" and halfway.answered() == "commute wishes"
+    fitted = halfway.get("/response")
+    expect fitted.json_at("questions.1.selected") == `["transit"]`
+    expect fitted.json_at("lost") == `[{"question":"meals","reason":"removed"}]`
+    expect halfway.submit(1).text_at("code") == "survey_changed"
+    expect halfway.submit(2).status() == 200
+
+    late = author.invite("late")
+    expect late.pick("commute", "transit", 2).status() == 204 and late.submit(2).status() == 200
+    all = author.get("/responses")
+    expect column(all, "items", "answers.0.picked.0.label") == "Train Train Public transport"
+    expect all.text_at("items.1.answers.1.section_title") == "The canteen"
+  })
+}
+
+test "one impossible edit stops them all, and each is still classed" {
+  with_server(() => {
+    author = create_survey()
+    author.answer_as_driver()
+    before = author.get("/response").body
+    changes = drop_food + `,{"op":"remove_question","question":"commute"},` + merge_transit
+
+    refused = author.change(changes)
+    expect refused.status() == 422
+    expect column(refused, "verdicts", "class") == "harmless impossible new_version"
+    expect refused.text_at("verdicts.1.code") == "broken_condition"
+    expect author.preview(changes).json_at("verdicts") == refused.json_at("verdicts")
+    expect author.get("/response").body == before
+  })
+}
+
+test "an answer isn't lost to a step that a later one in the request undoes" {
+  with_server(() => {
+    author = create_survey()
+    author.answer_as_driver()
+    made = author.change("{parking_for_bikes},{parking_for_bikes.replace("bike", "car")}")
+    expect made.int_at("impact.affected") == 0
+    expect author.answered() == "commute parking instead meals wishes"
+  })
+}
+
+test "an answer that's sent from an old page is saved as it was shown, or refused" {
+  with_server(() => {
+    author = create_survey()
+    expect author.change(
+      merge_transit + "," + `
+        {"op":"rename_section","section":"food","title":"Vending machines"},
+        {"op":"remove_question","question":"meals"}
+        `
+    ).status() == 200
+    expect author.pick("commute", "car", revision: 1).text_at("code") == "question_changed"
+    expect author.pick("meals", "lunch", revision: 1).text_at("code") == "question_changed"
+    expect author.say("wishes", "Soup", revision: 1).status() == 204
+    expect author.get("/response").text_at("answers.0.section_title") == "The canteen"
+  })
+}
+
+test "a notice of a lost answer stays until the question is answered again" {
+  with_server(() => {
+    author = create_survey()
+    author.answer_as_driver()
+    expect author.change(parking_for_bikes).status() == 200
+    expect column(author.get("/response"), "lost", "reason") == "unreachable unreachable"
+    expect author.pick("commute", "bike", 2).status() == 204
+    expect author.pick("parking", "yes", 2).status() == 204
+    expect column(author.get("/response"), "lost", "question") == "instead"
+  })
+}
+
+test "only an author edits or previews" {
+  with_server(() => {
+    other = create_survey().invite("other", each("respondent", "analyst"))
+    expect other.change(drop_food).status() == 403 and other.preview(drop_food).status() == 403
+  })
+}

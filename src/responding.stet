@@ -10,7 +10,7 @@ import server/verbs { Verbs }
 import ./access { Member }
 import ./answers { AnswerView }
 import ./core/question { ChoiceIds, Question, Slug, Wording }
-import ./core/response { Answers }
+import ./core/response { Answers, Reason }
 import ./revisions { Revision }
 
 pub fn add_routes(edit router: http.Router<Text>) {
@@ -53,11 +53,15 @@ data Asked is Json {
   selected: List<Slug>?,  // It's none if there's no answer.
 }
 
+// An answer that an edit took away.
+data Notice is Json, Row { question: Text, reason: Reason }
+
 data ResponseView is Json {
   revision: Int,
   submitted: Receipt? = none,
   questions: List<Asked> = [],
   answers: List<AnswerView>,
+  lost: List<Notice> = [],
 }
 
 fn show_response(member: Member, edit tx: Tx) -> ResponseView {
@@ -69,7 +73,8 @@ fn show_response(member: Member, edit tx: Tx) -> ResponseView {
 
   live = revisions.current(edit tx, member)
   questions = questions_to_ask(live, own_answers(edit tx, member))
-  ResponseView { revision: live.number, questions, answers: given }
+  lost = tx.all<Notice>("select question, reason from {member.own_notices()} order by question")
+  ResponseView { revision: live.number, questions, answers: given, lost }
 }
 
 fn questions_to_ask(live: Revision, given: Answers) -> List<Asked> {
@@ -80,7 +85,7 @@ fn questions_to_ask(live: Revision, given: Answers) -> List<Asked> {
     section_title: live.survey.section_title(asked),
     wording: asked.wording,
     required: asked.required,
-    selected: picks.get(asked.id),
+    selected: picks.get(asked.id).map(ids => Set.of(ids).keys()),  // Two may have been merged.
   })
 }
 
@@ -114,6 +119,7 @@ fn save_answer(member: Member, edit tx: Tx, question: Str, new: NewAnswer) {
 
   begin_response(edit tx, member)
   tx.execute("delete from {member.own_answers()} where question = {question}")
+  tx.execute("delete from {member.own_notices()} where question = {question}")
   tx.execute("""
     insert into {member.own_answers()}
       (account_id, question, version, revision, section_title, choices, text)

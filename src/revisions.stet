@@ -38,13 +38,15 @@ pub fn find(edit tx: Tx, member: Member, number: Int) -> Revision? {
   stored.revision()
 }
 
+pub fn check_size(survey: Survey) {
+  if json.encode(survey).size > max_bytes {
+    fail error.new(422, "a survey takes up to {max_bytes} bytes", code: "too_large")
+  }
+}
+
 data Version is Row { question: Text, version: Int, wording: json.AsText<Wording> }
 
 pub fn publish(edit tx: Tx, author: Author, revision: Revision) {
-  if json.encode(revision.survey).size > max_bytes {
-    fail error.new(422, "a survey takes up to {max_bytes} bytes", code: "too_large")
-  }
-
   stored = Stored { number: revision.number, survey: json.AsText(revision.survey) }
   tx.insert(author.revisions(), stored)
 

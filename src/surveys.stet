@@ -25,6 +25,7 @@ data Summary is Json, Row { id: Id<Surveys>, title: Text }
 
 fn create_survey(user: SignedIn<Text>, edit tx: Tx, new: NewSurvey) -> Created<Summary> {
   survey = new.checked() catch Flaw(flaw) { fail refusals.of_flaw(flaw) }
+  revisions.check_size(survey)
   author = access.add_survey(edit tx, user, new.title)
   revisions.publish(edit tx, author, Revision { number: 1, survey })
   Created(Summary { id: author.survey_id(), title: new.title })

@@ -1,0 +1,65 @@
+// The routes by which authors edit a live survey, or see what their edits would do.
+
+import json { Json }
+import server/db { Tx }
+import server/http
+import server/verbs { Verbs }
+import ./access { Author }
+import ./core/edits { Edit, Verdict }
+import ./revisions { Revision }
+import ./unfinished { Impact }
+
+pub fn add_routes(edit router: http.Router<Text>) {
+  // These read every unfinished response.
+  router.with(http.Options { max_body: revisions.max_bytes, time_limit: 2m, cpu: 5s }, group => {
+    group.change("POST /surveys/:survey/edits", edit_survey)
+    group.query("POST /surveys/:survey/edits/preview", preview)
+  })
+}
+
+type Edits = List<Edit> where 1 <= it.size <= 100
+
+// `revision` is the one that the author was looking at.
+data EditRequest is Json { revision: Int, edits: Edits }
+
+data Plan { verdicts: List<Verdict>, next: Revision? }  // With an impossible edit, there's no next.
+
+// Each edit is judged on the survey as the possible edits before it leave it.
+fn plan(edit tx: Tx, author: Author, request: EditRequest) -> Plan {
+  live = revisions.current(edit tx, author.member)
+  live.check_was_seen(request.revision)
+
+  var survey = live.survey, verdicts = List<Verdict>()
+  for change in request.edits { verdicts.push(edits.apply(edit survey, change)) }
+  if verdicts.any(verdict => verdict is :impossible(_)) { return Plan { verdicts, next: none } }
+
+  revisions.check_size(survey)
+  Plan { verdicts, next: Revision { number: live.number + 1, survey } }
+}
+
+data Report is Json { revision: Int? = none, verdicts: List<Verdict>, impact: Impact? = none }
+
+fn preview(author: Author, edit tx: Tx, request: EditRequest) -> Report {
+  Plan { verdicts, next } = plan(edit tx, author, request)
+  revision = next else return Report { verdicts }
+  Report { verdicts, impact: unfinished.preview(edit tx, author, revision.survey) }
+}
+
+fn edit_survey(author: Author, edit tx: Tx, request: EditRequest) -> http.Response {
+  Plan { verdicts, next } = plan(edit tx, author, request)
+  revision = next else return refusal(verdicts)
+
+  // Responses are only fitted to the last survey, so none loses an answer to a step on the way.
+  revisions.publish(edit tx, author, revision)
+  impact = unfinished.fit(edit tx, author, revision.survey)
+  http.json(200, json.encode(Report { revision: revision.number, verdicts, impact })).any_repeat()
+}
+
+fn refusal(verdicts: List<Verdict>) -> http.Response {
+  body = json.object()
+    .put("error", "an edit is impossible, so none was made")
+    .put("code", "impossible")
+    .put("verdicts", verdicts)
+    .finish()
+  http.json(422, body)
+}
