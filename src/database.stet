@@ -107,5 +107,9 @@ pub Migrations is db.Schema {
           foreign key (survey_id, account_id) references response)
         """,
     ),
+    db.step(
+      "add_revision_steps",
+      "alter table revision add column steps jsonb not null default '[]'",
+    ),
   ]
 }

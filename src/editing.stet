@@ -6,7 +6,7 @@ import server/http
 import server/verbs { Verbs }
 import ./access { Author }
 import ./core/edits { Edit, Verdict }
-import ./revisions { Revision }
+import ./revisions { Revision, Step }
 import ./unfinished { Impact }
 
 pub fn add_routes(edit router: http.Router<Text>) {
@@ -48,9 +48,11 @@ fn preview(author: Author, edit tx: Tx, request: EditRequest) -> Report {
 fn edit_survey(author: Author, edit tx: Tx, request: EditRequest) -> http.Response {
   Plan { verdicts, next } = plan(edit tx, author, request)
   revision = next else return refusal(verdicts)
+  steps =
+    List.filled_by(verdicts.size, i => Step { change: request.edits[i], verdict: verdicts[i] })
+  revisions.publish(edit tx, author, revision, steps)
 
   // Responses are only fitted to the last survey, so none loses an answer to a step on the way.
-  revisions.publish(edit tx, author, revision)
   impact = unfinished.fit(edit tx, author, revision.survey)
   http.json(200, json.encode(Report { revision: revision.number, verdicts, impact })).any_repeat()
 }

@@ -12,6 +12,7 @@ import ./access
 import ./accounts
 import ./database
 import ./editing
+import ./history
 import ./members
 import ./refusals
 import ./responding
@@ -25,6 +26,7 @@ fn add_routes(edit router: http.Router<Text>) {
   responding.add_routes(edit router)
   results.add_routes(edit router)
   editing.add_routes(edit router)
+  history.add_routes(edit router)
   router.health("/healthz", () => true)
 }
 

@@ -6,6 +6,7 @@ import sql { Row }
 import server/db { Tx }
 import server/row
 import ./access { Author, Member }
+import ./core/edits { Edit, Verdict }
 import ./core/question { Question, Wording }
 import ./core/survey { Section, Survey }
 
@@ -46,9 +47,14 @@ pub fn check_size(survey: Survey) {
 
 data Version is Row { question: Text, version: Int, wording: json.AsText<Wording> }
 
-pub fn publish(edit tx: Tx, author: Author, revision: Revision) {
-  stored = Stored { number: revision.number, survey: json.AsText(revision.survey) }
-  tx.insert(author.revisions(), stored)
+// One of the edits that led to a revision.
+pub data Step is Json { change: Edit, verdict: Verdict }
+
+pub fn publish(edit tx: Tx, author: Author, revision: Revision, take steps: List<Step> = []) {
+  tx.execute("""
+    insert into {author.revisions()} (number, survey, steps)
+    values ({revision.number}, {json.AsText(revision.survey)}, {json.AsText(steps)})
+    """)
 
   versions = revision.survey.content.questions.map(asked => {
     Version { question: asked.id, version: asked.version, wording: json.AsText(asked.wording) }
