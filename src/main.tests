@@ -4,6 +4,7 @@ import error
 import json
 import keys { FakeKeys }
 import tasks
+import server/access_test { Customer }
 import server/db { Schema }
 import server/scenarios { Reply, TestClient, anonymous, as_user }
 import server/test_db
@@ -411,4 +412,125 @@ test "analysts see each revision, and the edits that led to it" {
     expect analyst.get("/revisions/3").status() == 404
     expect ann.get("/revisions").status() == 403 and ann.get("/revisions/1").status() == 403
   })
+}
+
+// ## Races and failures
+
+test "of two edits to one revision, only one is made" {
+  with_server(() => {
+    author = create_survey()
+    statuses = tasks.map_index(2, i => author.change([drop_food, merge_transit][i]).status())
+    expect statuses.sorted() == [200, 409]
+    expect author.get().int_at("revision") == 2
+  })
+}
+
+test "an answer that races with an edit doesn't outlive its question" {
+  with_server(() => {
+    author = create_survey()
+    (ann, editor) = (author.invite("ann"), each(0, 1))
+    replies = tasks.map_index(2, i => {
+      if i == editor { author.change(drop_food) } else { ann.pick("meals", "lunch") }
+    })
+
+    was_first = replies[editor].int_at("impact.affected") == 1
+    expect replies[1 - editor].status() == if was_first { 204 } else { 409 }
+    expect ann.answered() == ""
+  })
+}
+
+test "a submission that races with an edit is kept whole, or refused" {
+  with_server(() => {
+    author = create_survey()
+    (ann, editor) = (author.invite("ann"), each(0, 1))
+    ann.answer_as_driver()
+    replies =
+      tasks.map_index(2, i => if i == editor { author.change(drop_food) } else { ann.submit() })
+
+    if replies[editor].int_at("impact.unfinished") == 0 {
+      expect replies[1 - editor].status() == 200
+      expect author.get("/responses/1").int_at("answers.size") == 5
+    } else {
+      expect replies[1 - editor].text_at("code") == "survey_changed"
+      expect ann.answered() == "commute parking instead"
+    }
+  })
+}
+
+test "two tabs can't leave an answer to a skipped question" {
+  with_server(() => {
+    (ann, first) = (create_survey(), each(0, 1))
+    expect ann.pick("commute", "car").status() == 204
+    _ = tasks.map_index(2, i => if i == first {
+      ann.pick("commute", "bus")
+    } else {
+      ann.pick("parking", "no")
+    })
+
+    expect ann.answered() == "commute"
+  })
+}
+
+test "whatever fails, a survey and its unfinished responses change together, and once" {
+  set_time_limit(5m)
+  with_server(() => {
+    author = create_survey()
+    expect author.pick("meals", "lunch").status() == 204
+    retrying = Visit { ..copy author, client: author.client.with_header("idempotency-key", "k") }
+    _ = simulate(() => retrying.change(drop_food))
+
+    shown = author.get("/response")
+    expect (shown.int_at("revision"), shown.int_at("answers.size"), shown.int_at("lost.size")) is (
+      1,
+      1,
+      0,
+    ) | (2, 0, 1)
+    expect retrying.change(drop_food).int_at("impact.affected") == 1
+    expect author.get().int_at("revision") == 2 and author.answered() == ""
+  })
+}
+
+// ## Access
+
+fn set_up_survey(name: Str) -> Customer {
+  author = create_survey(name)
+  (done, halfway) = (author.invite("{name}-done", "analyst"), author.invite("{name}-halfway"))
+  spare = author.invite("{name}-spare", "author")
+  for member in [author, done, halfway] {
+    _ = member.say("wishes", "Soup for {member.client.name}")
+  }
+
+  for member in [author, done] { _ = member.pick("commute", "bike") }
+  expect done.submit().status() == 200
+
+  rename = `{"op":"rename_section","section":"food","title":"NAME's canteen"}`.replace("NAME", name)
+  expect author.preview(rename).status() == 200 and author.change(rename).status() == 200
+  Customer {
+    people: [author.client, done.client, halfway.client],
+    never_sees: [
+      ([author.client, done.client], "select text from answer where account_id = {halfway.id}"),
+      ([halfway.client], "select text from answer where account_id <> {halfway.id}"),
+    ],
+    leavers: [
+      (spare.client, author.client.new_request("DELETE", "{author.path}/members/{spare.id}", "")),
+    ],
+  }
+}
+
+test "each route keeps surveys apart, and unfinished responses private" {
+  set_time_limit(10m)
+  access_test.run(
+    with_server,
+    set_up_survey,
+    [
+      :untested("/accounts/*"),  // Only the admin can call these, as the first test shows.
+
+      // Each survey numbers its own revisions, so one's number is also another's.
+      :shared_input("POST /surveys/:survey/edits/preview", "revision"),
+
+      // Accounts belong to no survey, and an author may invite any of them.
+      :shared_input("PUT /surveys/:survey/members/:account", "account"),
+    ],
+    read_rows: test_db.rows,
+  )
 }
