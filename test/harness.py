@@ -1,0 +1,79 @@
+"""Starts the built program in PROGRAM, on the database in DATABASE_URL, and calls it."""
+import contextlib
+import http.client
+import json
+import os
+import subprocess
+import sys
+import tempfile
+import time
+
+ADMIN = "the-admin-token-for-scripts"
+PORT = int(os.environ["PORT"])
+
+
+def call(token, method, path, body=None, port=PORT):
+    with contextlib.closing(http.client.HTTPConnection("127.0.0.1", port, timeout=150)) as link:
+        text = json.dumps(body, ensure_ascii=False, separators=(",", ":"))
+        headers = {"authorization": f"Bearer {token}", "content-type": "application/json"}
+        link.request(method, path, None if body is None else text.encode(), headers)
+        reply = link.getresponse()
+        return reply.status, json.loads(reply.read() or "null")
+
+
+def ok(token, method, path, body=None, port=PORT):
+    status, reply = call(token, method, path, body, port)
+    assert status < 300, (method, path, status, reply)
+    return reply
+
+
+@contextlib.contextmanager
+def server(port=PORT):
+    with tempfile.TemporaryFile() as log:
+        settings = {**os.environ, "PORT": str(port), "ADMIN_TOKEN": ADMIN}
+        process = subprocess.Popen([os.environ["PROGRAM"]], env=settings, stdout=log, stderr=log)
+        try:
+            for _ in range(600):
+                assert process.poll() is None, "the server stopped"
+                with contextlib.suppress(ConnectionError):
+                    call(ADMIN, "GET", "/surveys", port=port)
+                    break
+                time.sleep(0.1)
+            yield process
+        except BaseException:
+            log.seek(0)
+            sys.stderr.buffer.write(log.read()[-2000:])
+            raise
+        finally:
+            process.terminate()
+            process.wait()
+
+
+@contextlib.contextmanager
+def timed(what):
+    began = time.monotonic()
+    yield
+    print(f"{what}: {time.monotonic() - began:.2f} s", flush=True)
+
+
+def add_account():
+    account = ok(ADMIN, "POST", "/accounts", {"name": "someone"})["id"]
+    return account, ok(ADMIN, "POST", f"/accounts/{account}/token")["token"]
+
+
+def create_survey(questions):
+    """Returns the token of its author, and its path. It has one section, `s`."""
+    _, author = add_account()
+    survey = {"title": "Test", "sections": [{"id": "s", "title": "S"}], "questions": questions}
+    return author, "/surveys/" + ok(author, "POST", "/surveys", survey)["id"]
+
+
+def invite(author, survey):
+    account, token = add_account()
+    ok(author, "PUT", f"{survey}/members/{account}", {"role": "respondent"})
+    return token
+
+
+def yes_or_no(number):
+    choices = [{"id": "yes", "label": "Yes"}, {"id": "no", "label": "No"}]
+    return {"id": f"q{number}", "section": "s", "prompt": "?", "kind": "single", "choices": choices}

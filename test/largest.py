@@ -1,0 +1,60 @@
+#!/usr/bin/env python3
+"""Sends surveys and responses that are near every limit through the routes. The argument is how
+many responses to fill in. 20 makes the largest page of results, and takes a few minutes."""
+import sys
+
+from harness import call, create_survey, invite, ok, server, timed
+
+RESPONSES = int(sys.argv[1]) if len(sys.argv) > 1 else 1
+CHOICES = [str(number) for number in range(50)]
+
+
+def wordy(number):
+    return {"id": f"q{number}", "section": "s", "prompt": "é" * 1000, "kind": "text"}
+
+
+def tangled(number):
+    sources = range(number - 10, number) if number >= 140 else []
+    return {
+        "id": f"q{number}", "section": "s", "prompt": "?", "kind": "multiple",
+        "choices": [{"id": choice, "label": "x"} for choice in CHOICES],
+        "show_if": [{"question": f"q{source}", "any_of": CHOICES} for source in sources],
+    }
+
+
+def exercise(question, answer):
+    print(question.__name__)
+    author, survey = create_survey([question(number) for number in range(200)])
+    people = [invite(author, survey) for _ in range(RESPONSES)]
+    with timed(f"{200 * RESPONSES} answers"):
+        for person in people:
+            for number in range(200):
+                ok(person, "PUT", f"{survey}/response/answers/q{number}", {"revision": 1, **answer})
+
+    def edit(edits, route="edits"):
+        return call(author, "POST", f"{survey}/{route}", {"revision": 1, "edits": edits})
+
+    def reword(prompt):
+        return [{"op": "reword_question", "question": f"q{n}", "prompt": prompt} for n in range(99)]
+
+    one_more = {"op": "add_question", "question": wordy(200)}
+    assert edit([one_more])[1]["verdicts"][0]["code"] == "too_large"
+    assert edit(reword("🙂" * 1000))[1]["code"] == "too_large"
+    for route in ["edits/preview", "edits"]:
+        with timed(f"100 {route}"):
+            status, report = edit(reword("!") + [{"op": "remove_question", "question": "q199"}], route)
+        assert status == 200 and report["impact"]["affected"] == RESPONSES, report
+
+    for person in people:
+        assert len(ok(person, "GET", f"{survey}/response")["answers"]) == 199
+        ok(person, "POST", f"{survey}/response/submit", {"revision": 2})
+    with timed("a page of results"):
+        page = ok(author, "GET", f"{survey}/responses")
+    assert [len(item["answers"]) for item in page["items"]] == [199] * RESPONSES
+    assert len(ok(author, "GET", f"{survey}/revisions")["items"][1]["steps"]) == 100
+    assert len(ok(author, "GET", f"{survey}/revisions/1")["questions"]) == 200
+
+
+with server():
+    exercise(wordy, {"text": "\x01" * 2000})  # Each of these takes six bytes in JSON.
+    exercise(tangled, {"choices": CHOICES})
