@@ -18,6 +18,7 @@ import ./refusals
 import ./responding
 import ./results
 import ./surveys
+import ./turns
 
 fn add_routes(edit router: http.Router<Text>) {
   accounts.add_routes(edit router)
@@ -39,7 +40,7 @@ fn main() {
     fail config.invalid("ADMIN_TOKEN", "it's under 16 bytes, so it could be guessed")
   }
 
-  http_config = http.Config { max_body: 65_536, staff_role: access.admin_rank }
+  http_config = http.Config { max_body: turns.max_body, staff_role: access.admin_rank }
 
   // Check the settings first, since a migration can't be undone.
   http_config.validate(host)
@@ -58,6 +59,7 @@ fn main() {
         request => access.sign_in(request, admin_token),
         refusals.respond,
         add_routes,
+        order: turns.BySurvey {},
       )
     }
   })

@@ -1,0 +1,37 @@
+// A survey's writes wait for its lock, which a large edit holds for seconds. If they all waited in
+// the database they'd take every connection, and stall the other surveys. So most of them wait
+// here.
+
+import error
+import server/http
+import server/slots
+
+// For the routes that don't take a whole survey.
+pub const max_body = 65_536
+
+const writers_per_survey = 3
+const longest_wait = 10s
+
+pub data BySurvey {}
+
+pub BySurvey is http.Order<Text> {
+  fn answer(self, edit arrived: http.Arrived<Text>, steps: http.OrderSteps<Text>) -> http.Response {
+    arrived.require_path()
+    route = arrived.require_route()
+    if arrived.request().method is "GET" | "HEAD" { return arrived.run(steps, route) }
+
+    named = arrived.values(route).filter(((name, _)) => name == "survey")
+    survey: Text = named.first()?.1 else return arrived.run(steps, route)
+
+    // Neither a stranger nor a slow sender gets to hold a turn.
+    arrived.require_caller()
+    arrived.read_body(steps, max_body)
+
+    slots.run_when_free(
+      survey,
+      () => writers_per_survey,
+      longest_wait,
+      () => arrived.run(steps, route),
+    ) else fail error.with_retry_after(error.new(429, "the survey is busy", code: "busy"), 5s)
+  }
+}
