@@ -54,6 +54,8 @@ pub Verdict is Json { tag = :member("class") }
 // Makes the edit, unless it's impossible.
 pub fn apply(edit survey: Survey, change: Edit) -> Verdict {
   claim if result is :impossible(_) { identical(survey, old survey) }
+
+  // A question only asks something else in a later version, and never after a harmless edit.
   claim every now in survey.content.questions {
     every was in (old survey).content.questions {
       if was.id == now.id and (result is :harmless or now.version <= was.version) {

@@ -125,6 +125,10 @@ pub fn losses(survey: Survey, answers: Answers) -> List<Loss> {
     }
   }
 
+  claim every loss in result {
+    loss.reason == :removed or any asked in survey.content.questions { asked.id == loss.question }
+  }
+
   // Every answer that's left stands.
   claim every id, _ in answers {
     standing(survey, answers).has(id) or any loss in result { loss.question == id }
