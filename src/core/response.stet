@@ -99,6 +99,7 @@ proof fn later_answer_is_ignored(survey: Survey, at: Int, later: Int, a: Picks, 
 
   claim leads_to(a, survey.content.questions[at]) == leads_to(b, survey.content.questions[at])
 
+  // Conditions only look back, and no two questions share an id.
   prove every condition in survey.content.questions[at].show_if {
     condition.question != survey.content.questions[later].id
   }

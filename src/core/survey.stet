@@ -91,6 +91,16 @@ pub fn Survey.checked(take content: Content) -> Survey {
 
 // Returns the survey that follows this one, in which each question that differs has a new version.
 pub fn Survey.revised(self, take content: Content) -> Survey {
+  claim if succeeds {
+    every now in result.content.questions {
+      every was in @content.questions {
+        if was.id == now.id and now.version != was.version + 1 {
+          now.version == was.version and now.wording == was.wording and now.show_if == was.show_if
+        }
+      }
+    }
+  }
+
   for was in @content.questions {
     if not content.questions.any(now => now.id == was.id) { content.removed_questions.push(was.id) }
   }
