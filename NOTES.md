@@ -20,3 +20,19 @@
    impossible one changes nothing at all.
 6. Only a survey's authors edit it, only they and its analysts read what was submitted, and nobody
    else reads my unfinished response.
+
+## Other rules
+- Each member has one response to a survey. It stays if they're removed, and is theirs again if
+  they're added back.
+- Changing or withdrawing an answer deletes the answers that it led to, with no notice. A notice of
+  an answer that an edit took stays until the question is answered again, or the response submitted.
+- An answer that was lost doesn't come back if a later request undoes the edit.
+- Answers are listed in the order that they were given. A question that was passed over isn't listed.
+- Results don't say whose a response is, but that isn't anonymity. They have the time of submission,
+  and with few unfinished responses, a preview's counts can show an author what those picked.
+- A removed question's id can't be used again, and nor can a removed or merged choice's, until its
+  question is replaced.
+- A merge also gives a new version to each question whose conditions it rewrites. An edit that changes
+  nothing is harmless. Several edits to one question in a request skip version numbers.
+- An author can invite any account, and can't change their own role. Surveys aren't closed or deleted.
+- There's no quota on surveys or revisions, since only the admin can add accounts.
