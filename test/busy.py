@@ -36,5 +36,6 @@ with server(), ThreadPoolExecutor(41) as pool:
 
     assert editing.result()["impact"]["affected"] == 1
     for person, sent in zip(people, waiting):
+        status, reply = sent.result()
         saved = len(ok(person, "GET", f"{survey}/response")["answers"])
-        assert (sent.result()[0], saved) in [(204, 1), (429, 0)]
+        assert (status, saved) in [(204, 1), (429, 0)], (status, reply, saved)
