@@ -111,5 +111,21 @@ pub Migrations is db.Schema {
       "add_revision_steps",
       "alter table revision add column steps jsonb not null default '[]'",
     ),
+
+    // Answers are read in their version's wording, so that has to be what each revision shows.
+    db_rules.on_insert(
+      "revision_matches_its_versions",
+      "revision",
+      """
+        not exists (
+          select 1 from jsonb_array_elements(new.survey -> 'content' -> 'questions') as asked
+          where not exists (
+            select 1 from question_version
+            where survey_id = new.survey_id and question = asked.value ->> 'id'
+              and version = (asked.value ->> 'version')::bigint
+              and wording = asked.value -> 'wording'))
+        """,
+    ),
+    db_rules.on_delete("wording_is_kept", "question_version", "false"),
   ]
 }

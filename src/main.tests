@@ -390,6 +390,28 @@ test "a notice of a lost answer stays until the question is answered again" {
   })
 }
 
+test "the database itself refuses a second wording for a question's version" {
+  with_server(() => {
+    author = create_survey()
+    author.answer_as_driver()
+    before = author.get("/response").body
+
+    // No edit can get there, so this takes the version that the merge is about to use.
+    with db.Pool = db.new_pool(), db.Db = test_db.of_scene() {
+      expect db.execute("""
+        insert into question_version
+        select survey_id, question, 2, wording from question_version where question = 'commute'
+        """)
+        == 1
+      expect db.execute("delete from question_version where version = 2") fails error.Error { .. }
+    }
+
+    expect author.change("{drop_food},{merge_transit}").status() == 500
+    expect author.get("/response").body == before
+    expect author.change(drop_food).status() == 200
+  })
+}
+
 test "only an author edits or previews" {
   with_server(() => {
     other = create_survey().invite("other", each("respondent", "analyst"))

@@ -60,6 +60,7 @@ pub fn publish(edit tx: Tx, author: Author, revision: Revision, take steps: List
     Version { question: asked.id, version: asked.version, wording: json.AsText(asked.wording) }
   })
 
+  // Most are there already. If one of those has another wording, the database refuses the commit.
   _ = tx.insert_all(
     author.versions(),
     versions,
