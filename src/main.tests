@@ -9,6 +9,7 @@ import server/db { Schema }
 import server/scenarios { Reply, TestClient, anonymous, as_user }
 import server/test_db
 import ./core/samples { staff_survey }
+import ./unfinished
 
 with scenarios
 
@@ -387,6 +388,45 @@ test "a notice of a lost answer stays until the question is answered again" {
     expect author.pick("commute", "bike", 2).status() == 204
     expect author.pick("parking", "yes", 2).status() == 204
     expect column(author.get("/response"), "lost", "question") == "instead"
+  })
+}
+
+// What one person in a crowd has done, and the answers that they have after the crowd's edit.
+table Habit | commute: Str | meals: Str | kept: Str               | lost: Str {
+  drives    | "car"        | "lunch"    | "commute"               | "meals parking"
+  diets     | "bus"        | "lunch"    | "commute"               | "meals"
+  dines     | "bus"        | "dinner"   | "commute meals"         | ""
+  submits   | "car"        | "lunch"    | "commute meals parking" | ""
+}
+
+test "an edit fits every unfinished response, however many batches they make" {
+  set_time_limit(5m)
+  with_server(() => {
+    author = create_survey()
+
+    // That's two full batches and two responses more, with submitted ones in between.
+    each_habit = unfinished.batch_size * 2 / 3 + 1
+    crowd = List.filled_by(4 * each_habit, i => (author.invite("member-{i}"), Habit.all[i % 4]))
+    for (member, habit) in crowd {
+      expect member.pick("commute", habit.commute).status() == 204
+      expect member.pick("meals", habit.meals).status() == 204
+      if habit.commute == "car" { expect member.pick("parking", "yes").status() == 204 }
+      if habit == :submits { expect member.submit().status() == 200 }
+    }
+
+    changes = parking_for_bikes + `,{"op":"remove_choice","question":"meals","choice":"lunch"}`
+    for report in [author.preview(changes), author.change(changes)] {
+      expect report.int_at("impact.unfinished") == 3 * each_habit
+      expect report.int_at("impact.affected") == 2 * each_habit
+      expect column(report, "impact.lost", "question") == "meals parking"
+      expect column(report, "impact.lost", "answers") == "{2 * each_habit} {each_habit}"
+    }
+
+    for (member, habit) in crowd {
+      shown = member.get("/response")
+      expect column(shown, "answers", "question") == habit.kept
+      expect column(shown, "lost", "question") == habit.lost
+    }
   })
 }
 

@@ -10,7 +10,7 @@ import ./core/response { Reason }
 import ./core/survey { Survey }
 
 // How many responses are in memory at once.
-const batch_size = 50
+pub const batch_size = 50
 
 pub data LostCount { question: Text, reason: Reason, answers: Int }
 
