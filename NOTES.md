@@ -1,6 +1,12 @@
 # Notes
 
 ## Open questions
+- **Should an author be told how many unfinished responses an edit would cost?** Those counts, the
+  `affected` and `lost` of a report's `impact`, break rule 6: by previewing `remove_choice`, an author
+  can read every pick of a lone unfinished response. Hiding small counts wouldn't mend that, since an
+  author can preview before and after someone answers, or subtract one preview from another. Only
+  dropping both fields would, and then a preview no longer shows an edit's cost. They stay until the
+  owner chooses. Nothing else about an unfinished response may be given away, except how many there are.
 - **Is every new version of a question a "replacement"?** Taken as no. After a rewording or a merge,
   unfinished responses keep their answers, in the wording that was answered. An author who changes
   what a question means has to use `replace_question`, since the service can't tell that from a typo.
@@ -28,8 +34,8 @@
   an answer that an edit took stays until the question is answered again, or the response submitted.
 - An answer that was lost doesn't come back if a later request undoes the edit.
 - Answers are listed in the order that they were given. A question that was passed over isn't listed.
-- Results don't say whose a response is, but that isn't anonymity. They have the time of submission,
-  and with few unfinished responses, a preview's counts can show an author what those picked.
+- Results don't say whose a response is, but that isn't anonymity, since they have the time of
+  submission.
 - A removed question's id can't be used again, and nor can a removed or merged choice's, until its
   question is replaced.
 - A merge also gives a new version to each question whose conditions it rewrites. An edit that changes

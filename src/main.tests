@@ -414,7 +414,7 @@ test "an edit fits every unfinished response, however many batches they make" {
       if habit == :submits { expect member.submit().status() == 200 }
     }
 
-    changes = parking_for_bikes + `,{"op":"remove_choice","question":"meals","choice":"lunch"}`
+    changes = "{parking_for_bikes},{drop_lunch}"
     for report in [author.preview(changes), author.change(changes)] {
       expect report.int_at("impact.unfinished") == 3 * each_habit
       expect report.int_at("impact.affected") == 2 * each_habit
@@ -596,3 +596,87 @@ test "each route keeps surveys apart, and unfinished responses private" {
     read_rows: test_db.rows,
   )
 }
+
+// ## What others can tell about an unfinished response
+// These play one scene in two surveys that differ only in a secret, and compare all that an
+// outsider is sent. server/two_worlds would find the routes by itself, but it can't finish for an
+// author.
+
+// Gives answers such as "commute=car meals=lunch,dinner wishes:Soup".
+fn Visit.fill_in(self, answers: Str) {
+  for word in answers.words() {
+    reply = match (word.cut('='), word.cut(':')) {
+      ((question, some(choices)), _) => @pick(question, choices)
+      (_, (question, text)) => @say(question, text else panic("an answer has = or :"))
+    }
+
+    expect reply.status() == 204
+  }
+}
+
+const drop_lunch: Str = `{"op":"remove_choice","question":"meals","choice":"lunch"}`
+const drop_commute: Str = `{"op":"remove_question","question":"commute"}`
+
+const replace_wishes: Str =
+  `{"op":"replace_question","question":"wishes","prompt":"Any allergies?","kind":"text"}`
+
+// Returns a reply without the times in it, which differ between two plays of a scene.
+fn timeless(reply: Reply) -> Text {
+  "{reply.status()} {reply.body.split('"').filter(part => not part.starts_with("2027-")).join("'")}"
+}
+
+// Returns what someone in `role` is sent, around an edit of a survey that Ann and Bo have begun.
+fn sent_to(role: Str, people: [Person], by_ann: Str, by_bo: Str) -> List<Text> {
+  path = "/surveys/{people[0].client.post("/surveys", staff_survey).text_at("id")}"
+  [author, ann, bo, cy] = people.map(person => Visit { id: person.id, client: person.client, path })
+    else panic("there are four people")
+  for member in [ann, bo] {
+    expect author.set_role(member.id, "respondent").status() == 204
+  }
+
+  expect author.set_role(cy.id, role).status() == 204
+  ann.fill_in(by_ann)
+  bo.fill_in(by_bo)
+
+  costly = "{drop_lunch},{parking_for_bikes},{replace_wishes}"
+  reads = ["", "/response", "/responses", "/responses/1", "/revisions", "/revisions/1", "/members"]
+  var sent = [cy.pick("commute", "bike"), cy.say("instead", "Here"), cy.submit()]
+    + reads.map(rest => cy.get(rest))
+    + [drop_lunch, merge_transit, drop_food, drop_commute, costly].map(edits => cy.preview(edits))
+
+  for edits in ["{costly},{drop_commute}", costly] { sent.push(cy.change(edits)) }
+  expect author.change(costly).status() == if role == "author" { 409 } else { 200 }
+  sent += [cy.remove(ann), cy.preview(drop_food, 2)] + reads.map(rest => cy.get(rest))
+  sent.map(timeless)
+}
+
+fn four_people() -> List<Person> { ["author", "ann", "bo", "cy"].map(add_person) }
+
+test "an analyst or a respondent can't tell that an unfinished response is there at all" {
+  with_server(() => {
+    (role, people) = (each("analyst", "respondent"), four_people())
+    expect sent_to(role, people, "commute=car parking=no meals=lunch wishes:Soup", "meals=dinner")
+      == sent_to(role, people, "", "")
+  })
+}
+
+test "an author is told the counts of an edit's losses, and nothing else of what was answered" {
+  with_server(() => {
+    (people, driver) = (four_people(), "commute=car parking=no instead:Roof")
+    diner = "commute=bus meals=lunch wishes:Soup"
+    told = sent_to("author", people, driver, diner)
+
+    // Whose each response is, its texts, its order, and picks that these edits cost the same.
+    expect sent_to("author", people, diner, driver) == told
+    expect sent_to("author", people, driver.replace("Roof", "Street"), diner) == told
+    expect sent_to("author", people, driver, "wishes:Soup meals=lunch commute=bus") == told
+    expect sent_to("author", people, driver, "commute=bike meals=dinner,lunch wishes:Soup") == told
+
+    // The counts do show what was picked, even by one person. NOTES.md asks whether they should.
+    other = sent_to("author", people, driver, diner.replace("lunch", "dinner"))
+    expect other != told and other.map(without_counts) == told.map(without_counts)
+  })
+}
+
+// The counts come last in a report.
+fn without_counts(reply: Text) -> Text { reply.cut_text("'affected'").0 }
