@@ -1,3 +1,8 @@
+import random
+import ./actions
+import ./model { Model, people }
+import ./question { Wording }
+import ./response { Answer, Answers }
 import ./samples { order_of, sample }
 
 // Makes some edits to the sample, and returns it with each one's class or flaw.
@@ -158,4 +163,104 @@ test "a merge takes several choices that exist, and a question keeps one" {
     {"op":"remove_choice","question":"parking","choice":"no"}
     `)
     == "bad_choices bad_choices not_found new:parking bad_choices"
+}
+
+// ## Against the model
+
+// The real survey and unfinished responses, beside the model of them.
+type Trial {
+  survey: Survey = sample(),
+  answers: List<Answers> = List.filled(people, Answers()),
+  model: Model = Model(),
+  wordings: Map<(Slug, Int), Wording> = Map(),
+  seen: Set<Text> = Set(),  // The kinds of edit that were made, and the reasons for losses.
+}
+
+fn Trial.run(edit self, seed: u64) {
+  var rng = random.new(seed)
+  for _ in 0..100 {
+    match actions.draw(edit rng, @model) {
+      :answer(person, item, picked) => if @model.answer(person, item, picked) {
+        @answers[person].retain((id, _) => id != item.asked.id)
+        if picked is some(choices) {
+          @answers[person][item.asked.id] = Answer { version: item.version, choices }
+        }
+
+        _ = @fit(person)
+      }
+      :submit(_) => {}
+      :request(changes) => @request(changes)
+    }
+
+    @compare()
+  }
+}
+
+fn Trial.fit(edit self, person: Int) -> List<response.Loss> {
+  lost = response.losses(@survey, @answers[person])
+  @answers[person].retain((id, _) => lost.all(loss => loss.question != id))
+  lost
+}
+
+fn Trial.request(edit self, changes: [Edit]) {
+  for change in changes {
+    paths = @model.sheets.map(sheet => @model.path(sheet).map(item => item.asked.id))
+    new_versions: List<Slug>? = match apply(edit @survey, change) {
+      :harmless => some([])
+      :new_version(new) => new.questions
+      :impossible(_) => none
+    }
+
+    expect new_versions == @model.apply(change)
+    if new_versions is not none { @seen.add(json.parse(json.encode(change)).at("op").text()) }
+    if change is :merge_choices(_) {
+      expect @model.sheets.map(sheet => @model.path(sheet).map(item => item.asked.id)) == paths
+    }
+
+    for asked in @survey.content.questions {
+      expect @wordings.get_or_insert((copy asked.id, asked.version), asked.wording) == asked.wording
+    }
+  }
+
+  for person in 0..people {
+    lost = @fit(person)
+    expect lost == @model.fit(person)
+    for loss in lost { @seen.add(loss.reason.name) }
+  }
+}
+
+fn Trial.compare(self) {
+  questions = @survey.content.questions
+  expect @survey.content.sections == @model.sections and questions.size == @model.items.size
+  for at, item in @model.items {
+    (real, asked) = (questions[at], item.asked)
+    expect real.id == asked.id and real.section == asked.section and real.version == item.version
+    expect real.wording == item.wording() and real.show_if == asked.show_if
+    expect real.required == asked.required
+  }
+
+  for person, sheet in @model.sheets {
+    picks = response.standing(@survey, @answers[person])
+    expect @answers[person].keys() == sheet.answers.keys()
+    expect picks == Map.of_pairs(sheet.answers.map((id, given) => (copy id, copy given.means)))
+    expect response.missing(@survey, picks) == @model.missing(sheet)
+    expect questions.map(asked => response.is_reachable(asked, picks))
+      == @model.items.map(item => @model.asks(sheet, item))
+  }
+}
+
+test "after any answers and edits, the survey and its responses match the model" (seed: u64) {
+  var trial = Trial {}
+  trial.run(seed)
+}
+
+test "those runs make every kind of edit, and lose answers for each reason" {
+  var seen = Set<Text>()
+  for seed in 0..20 {
+    var trial = Trial {}
+    trial.run(u64(seed))
+    seen.add_all(trial.seen)
+  }
+
+  expect seen.size == actions.edit_kinds + response.Reason.all.size
 }
