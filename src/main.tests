@@ -3,11 +3,16 @@
 import error
 import json
 import keys { FakeKeys }
+import random
 import tasks
 import server/access_test { Customer }
 import server/db { Schema }
 import server/scenarios { Reply, TestClient, anonymous, as_user }
 import server/test_db
+import ./core/actions
+import ./core/edits { Edit }
+import ./core/model { Item, Model, Sheet, people }
+import ./core/question { Slug }
 import ./core/samples { staff_survey }
 import ./unfinished
 
@@ -476,6 +481,121 @@ test "analysts see each revision, and the edits that led to it" {
   })
 }
 
+// ## Against the model
+
+fn Visit.answer(self, item: Item, picked: List<Slug>?, revision: Int) -> Reply {
+  id = item.asked.id
+  ids = picked else return @client.delete("{@path}/response/answers/{id}")
+  if ids.is_empty() { @say(id, "Words", revision) } else { @pick(id, ids.join(","), revision) }
+}
+
+// Expects a reply to list the sheet's answers, each in the wording that it was given to.
+fn expect_answers(reply: Reply, sheet: Sheet) {
+  expect column(reply, "answers", "question") == sheet.answers.keys().join(" ")
+  for at, given in sheet.answers.values() {
+    picked = given.shown.asked.choices.filter(choice => given.picked.has(choice.id))
+    expect reply.int_at("answers.{at}.version") == given.shown.version
+    expect reply.json_at("answers.{at}.wording") == json.encode(given.shown.wording())
+    expect reply.json_at("answers.{at}.picked") == json.encode(picked)
+  }
+}
+
+fn Visit.expect_response(self, model: Model, sheet: Sheet) {
+  shown = @get("/response")
+  expect_answers(shown, sheet)
+  if sheet.is_submitted {
+    return expect_answers(@get("/responses/{shown.int_at("submitted.number")}"), sheet)
+  }
+
+  expect column(shown, "questions", "id") == model.path(sheet).map(item => item.asked.id).join(" ")
+  lost = sheet.notices.map((id, reason) => (copy id, reason)).sorted_by(notice => notice.0[..])
+  expect column(shown, "lost", "question") == lost.map(notice => notice.0).join(" ")
+  expect column(shown, "lost", "reason") == lost.map(notice => notice.1.name).join(" ")
+}
+
+// Previews the edits and then sends them. Returns whether they were made.
+fn Visit.expect_report(self, edit model: Model, changes: [Edit], revision: Int) -> Bool {
+  sent = changes.map(change => json.encode(change)).join(",")
+  (previewed, made) = (@preview(sent, revision), @change(sent, revision))
+  var next = copy model, classes = List<Str>()
+  for change in changes {
+    classes.push(match next.apply(change) {
+      none => "impossible"
+      some(changed) => if changed.is_empty() { "harmless" } else { "new_version" }
+    })
+  }
+
+  expect column(made, "verdicts", "class") == classes.join(" ")
+  verdicts = made.json_at("verdicts")
+  if classes.has("impossible") {
+    expect made.status() == 422 and previewed.body == "\{\"verdicts\":{verdicts}\}"
+    return false
+  }
+
+  // These are the whole replies, so there's nothing else in them about anyone's answers.
+  model = next
+  report = "\"verdicts\":{verdicts},\"impact\":{json.encode(fit_all(edit model))}"
+  expect previewed.body == "\{{report}\}"
+    and made.body == "\{\"revision\":{revision + 1},{report}\}"
+  true
+}
+
+data Count is json.Json { question: Text, reason: Text, answers: Int }
+data Counts is json.Json { unfinished: Int, affected: Int, lost: List<Count> }
+
+fn fit_all(edit model: Model) -> Counts {
+  var affected = 0, tally = Map<(Text, Text), Int>()
+  for person in 0..people {
+    lost = model.fit(person)
+    if not lost.is_empty() { affected += 1 }
+    for loss in lost { tally.increment(("{loss.question}", "{loss.reason}")) }
+  }
+
+  lost =
+    tally.keys().sorted().map(key => Count { question: key.0, reason: key.1, answers: tally[key] })
+  Counts { unfinished: model.sheets.count(sheet => not sheet.is_submitted), affected, lost }
+}
+
+test "after any answers, edits and submissions, the server matches the model" {
+  set_time_limit(5m)
+  seed = each(0..6)
+  with_server(() => {
+    author = create_survey()
+    members = List.filled_by(people, i => author.invite("member-{i}", "analyst"))
+    var model = Model(), rng = random.new(u64(seed)), revision = 1
+
+    // A response is only counted once it has been begun.
+    for person, member in members {
+      expect model.answer(person, model.items[4], some([]))
+      expect member.say("wishes", "Words").status() == 204
+    }
+
+    for step in 0..80 {
+      // One response is submitted halfway, and has to stay as it is from then on.
+      is_finishing = step >= 40 and not model.sheets[0].is_submitted
+      match if is_finishing { actions.finish(model, 0) } else { actions.draw(edit rng, model) } {
+        :answer(person, item, picked) => {
+          refusal = if picked is none and not model.sheets[person].is_submitted { 404 } else { 409 }
+          expect members[person].answer(item, picked, revision).status()
+            == if model.answer(person, item, picked) { 204 } else { refusal }
+        }
+        :submit(person) => {
+          refusal = if model.sheets[person].is_submitted { 409 } else { 422 }
+          expect members[person].submit(revision).status()
+            == if model.submit(person) { 200 } else { refusal }
+        }
+        :request(changes) => if author.expect_report(edit model, changes, revision) {
+          revision += 1
+        }
+      }
+
+      for person, member in members { member.expect_response(model, model.sheets[person]) }
+    }
+
+    expect model.sheets[0].is_submitted
+  })
+}
+
 // ## Races and failures
 
 test "of two edits to one revision, only one is made" {
@@ -626,9 +746,9 @@ fn timeless(reply: Reply) -> Text {
 }
 
 // Returns what someone in `role` is sent, around an edit of a survey that Ann and Bo have begun.
-fn sent_to(role: Str, people: [Person], by_ann: Str, by_bo: Str) -> List<Text> {
-  path = "/surveys/{people[0].client.post("/surveys", staff_survey).text_at("id")}"
-  [author, ann, bo, cy] = people.map(person => Visit { id: person.id, client: person.client, path })
+fn sent_to(role: Str, cast: [Person], by_ann: Str, by_bo: Str) -> List<Text> {
+  path = "/surveys/{cast[0].client.post("/surveys", staff_survey).text_at("id")}"
+  [author, ann, bo, cy] = cast.map(person => Visit { id: person.id, client: person.client, path })
     else panic("there are four people")
   for member in [ann, bo] {
     expect author.set_role(member.id, "respondent").status() == 204
@@ -654,26 +774,26 @@ fn four_people() -> List<Person> { ["author", "ann", "bo", "cy"].map(add_person)
 
 test "an analyst or a respondent can't tell that an unfinished response is there at all" {
   with_server(() => {
-    (role, people) = (each("analyst", "respondent"), four_people())
-    expect sent_to(role, people, "commute=car parking=no meals=lunch wishes:Soup", "meals=dinner")
-      == sent_to(role, people, "", "")
+    (role, cast) = (each("analyst", "respondent"), four_people())
+    expect sent_to(role, cast, "commute=car parking=no meals=lunch wishes:Soup", "meals=dinner")
+      == sent_to(role, cast, "", "")
   })
 }
 
 test "an author is told the counts of an edit's losses, and nothing else of what was answered" {
   with_server(() => {
-    (people, driver) = (four_people(), "commute=car parking=no instead:Roof")
+    (cast, driver) = (four_people(), "commute=car parking=no instead:Roof")
     diner = "commute=bus meals=lunch wishes:Soup"
-    told = sent_to("author", people, driver, diner)
+    told = sent_to("author", cast, driver, diner)
 
     // Whose each response is, its texts, its order, and picks that these edits cost the same.
-    expect sent_to("author", people, diner, driver) == told
-    expect sent_to("author", people, driver.replace("Roof", "Street"), diner) == told
-    expect sent_to("author", people, driver, "wishes:Soup meals=lunch commute=bus") == told
-    expect sent_to("author", people, driver, "commute=bike meals=dinner,lunch wishes:Soup") == told
+    expect sent_to("author", cast, diner, driver) == told
+    expect sent_to("author", cast, driver.replace("Roof", "Street"), diner) == told
+    expect sent_to("author", cast, driver, "wishes:Soup meals=lunch commute=bus") == told
+    expect sent_to("author", cast, driver, "commute=bike meals=dinner,lunch wishes:Soup") == told
 
     // The counts do show what was picked, even by one person. NOTES.md asks whether they should.
-    other = sent_to("author", people, driver, diner.replace("lunch", "dinner"))
+    other = sent_to("author", cast, driver, diner.replace("lunch", "dinner"))
     expect other != told and other.map(without_counts) == told.map(without_counts)
   })
 }

@@ -35,6 +35,13 @@ pub fn draw(edit rng: Rng, model: Model) -> Action {
   :answer(person, item, some_choices(edit rng, item, count))
 }
 
+// Returns the next thing that the person has to do to get their response submitted.
+pub fn finish(model: Model, person: Int) -> Action {
+  missing = model.missing(model.sheets[person])
+  item = model.items.first_where(each => missing.has(each.asked.id)) else return :submit(person)
+  :answer(person, item, some(copy item.choice_ids().first_items(1)))
+}
+
 // One impossible edit stops a whole request, so most of those are left out.
 fn draw_request(edit rng: Rng, take model: Model) -> List<Edit> {
   var changes = List<Edit>()
