@@ -142,9 +142,7 @@ fn withdraw_answer(member: Member, edit tx: Tx, question: Str) {
 
 // Deletes the answers that the member's others no longer lead to, and returns their questions.
 fn drop_skipped(edit tx: Tx, member: Member, live: Revision) -> List<Slug> {
-  given = own_answers(edit tx, member)
-  picks = response.standing(live.survey, given)
-  skipped = given.keys().filter(id => not picks.has(id))
+  skipped = response.losses(live.survey, own_answers(edit tx, member)).map(loss => loss.question)
   tx.execute("delete from {member.own_answers()} where question = any({skipped})")
   skipped
 }

@@ -44,6 +44,13 @@ pub data Question is Json {
 // Returns the choice that now stands for one that was picked earlier. It may have been removed.
 pub fn Question.successor_of(self, choice: Slug) -> Slug { @merged_into.get(choice) else choice }
 
+// The claims have their own words for these, so that a slip in the code isn't in both.
+pub spec fn Question.means(self, id: Slug) -> Slug { @merged_into.get(id) else id }
+
+pub spec fn Question.has_choice(self, id: Slug) -> Bool {
+  any choice in @wording.choices { choice.id == id }
+}
+
 // Conditions count, since "Why?" means something else after another answer.
 pub fn Question.asks_the_same_as(self, other: Question) -> Bool {
   @wording == other.wording and @show_if == other.show_if and @same_since == other.same_since

@@ -1,5 +1,7 @@
 // Which questions a respondent is asked, and which of their answers stand.
 
+part proofs/fitting
+
 import json { Json }
 import sql { Row }
 import ./question { ChoiceIds, Condition, Question, Slug, Wording, repeated }
@@ -14,20 +16,41 @@ pub type Picks = Map<Slug, List<Slug>>
 
 // ## The rules, in the claims' terms
 
-spec fn leads_to(picks: Picks, asked: Question) -> Bool {
-  every condition in asked.show_if {
-    picks.get(condition.question) is some(picked) and any id in condition.any_of { picked.has(id) }
-  }
+spec fn is_met_by(picks: Picks, condition: Condition) -> Bool {
+  picks.get(condition.question) is some(picked) and any id in condition.any_of { picked.has(id) }
 }
 
-spec fn still_answers(answer: Answer, asked: Question) -> Bool {
-  answer.version >= asked.same_since and every id in answer.choices {
-    any choice in asked.wording.choices { choice.id == (asked.merged_into.get(id) else id) }
-  }
+spec fn leads_to(picks: Picks, asked: Question) -> Bool {
+  every condition in asked.show_if { is_met_by(picks, condition) }
+}
+
+pub spec fn still_answers(answer: Answer, asked: Question) -> Bool {
+  answer.version >= asked.same_since
+    and every id in answer.choices { asked.has_choice(asked.means(id)) }
 }
 
 spec fn stands(asked: Question, answers: Answers, picks: Picks) -> Bool {
   answers.get(asked.id) is some(answer) and still_answers(answer, asked) and leads_to(picks, asked)
+}
+
+pub spec fn meets(survey: Survey, answers: Answers, condition: Condition) -> Bool {
+  answers.get(condition.question) is some(answer) and any source in survey.content.questions {
+    source.id == condition.question
+      and any id in answer.choices { condition.any_of.has(source.means(id)) }
+  }
+}
+
+pub spec fn is_on_path(survey: Survey, answers: Answers, asked: Question) -> Bool {
+  every condition in asked.show_if { meets(survey, answers, condition) }
+}
+
+// Each answer is to a question that's still there, and that the other answers don't skip.
+pub spec fn fits(survey: Survey, answers: Answers) -> Bool {
+  every id, answer in answers {
+    any asked in survey.content.questions {
+      asked.id == id and still_answers(answer, asked) and is_on_path(survey, answers, asked)
+    }
+  }
 }
 
 // ## Fitting answers to a survey
@@ -62,8 +85,17 @@ pub fn standing(survey: Survey, answers: Answers) -> Picks {
   // Nobody is taken to have picked what they didn't.
   claim every asked in survey.content.questions {
     if result.get(asked.id) is some(picked) and answers.get(asked.id) is some(answer) {
-      picked == answer.choices.map(id => asked.merged_into.get(id) else id)
+      picked == answer.choices.map(id => asked.means(id))
     }
+  }
+
+  // A response that fits is asked just the questions on its path.
+  claim if fits(survey, answers) {
+    every asked in survey.content.questions {
+      leads_to(result, asked) == is_on_path(survey, answers, asked)
+    }
+  } by {
+    what_fits_stands(survey, answers, result, survey.content.questions.size)
   }
 
   var picks = Picks()
@@ -111,6 +143,12 @@ pub Reason is Row
 
 pub data Loss { question: Slug, reason: Reason }
 
+spec fn is_left_after(lost: [Loss], answers: Answers, left: Answers) -> Bool {
+  every id: Slug {
+    left.get(id) == if any loss in lost { loss.question == id } { none } else { answers.get(id) }
+  }
+}
+
 // Returns the answers that an unfinished response has to lose to fit the survey.
 pub fn losses(survey: Survey, answers: Answers) -> List<Loss> {
   // An answer is only lost for one of the three reasons, and the reason that's given is true.
@@ -133,6 +171,18 @@ pub fn losses(survey: Survey, answers: Answers) -> List<Loss> {
   // Every answer that's left stands.
   claim every id, _ in answers {
     standing(survey, answers).has(id) or any loss in result { loss.question == id }
+  }
+
+  // A response that fits loses nothing.
+  claim if fits(survey, answers) { result.is_empty() } by {
+    what_fits_stands(survey, answers, standing(survey, answers), survey.content.questions.size)
+  }
+
+  // What's left of any response fits, so it has no answer that the others skip.
+  claim every left: Answers {
+    if is_left_after(result, answers, left) { fits(survey, left) }
+  } by {
+    what_stands_fits(survey, answers, standing(survey, answers), left)
   }
 
   picks = standing(survey, answers)

@@ -163,7 +163,8 @@ fn check_unique_ids(questions: [Question]) {
 }
 
 fn check_conditions(questions: [Question]) {
-  claim if succeeds { are_grounded(questions) }
+  proved require have_unique_ids(questions)
+  claim succeeds == are_grounded(questions)
 
   for at, asked in questions {
     for condition in asked.show_if { check_condition(asked.id, condition, questions[..at]) }
@@ -171,7 +172,8 @@ fn check_conditions(questions: [Question]) {
 }
 
 fn check_condition(owner: Str, condition: Condition, earlier: [Question]) {
-  claim if succeeds { is_grounded(condition, earlier) }
+  proved require have_unique_ids(earlier)
+  claim succeeds == is_grounded(condition, earlier)
 
   source = earlier.first_where(asked => asked.id == condition.question) else fail Flaw(
     :broken_condition,
