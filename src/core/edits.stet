@@ -1,11 +1,17 @@
 // The edits that an author can ask for, and how each is classed. An edit's class comes from what it
 // does to the survey, so a new kind of edit needs no rule of its own.
 
+part proofs/edits
+
 import json { Json }
+import ./effects
 import ./layout
-import ./question { Slug }
+import ./question { Question, Slug }
 import ./rewrites
-import ./survey { Content, Flaw, Survey }
+import ./survey {
+  Content, Flaw, Survey, differ_only_in_versions, have_unique_ids, is_renumbered,
+  offer_nothing_retired,
+}
 
 pub type Edit =
   | add_section(layout.AddSection)
@@ -27,6 +33,15 @@ pub type Edit =
 pub Edit is Json { tag = :member("op") }
 
 fn Edit.make(self, edit content: Content) {
+  proved require have_unique_ids(content.questions)
+  claim if succeeds and offer_nothing_retired((old content).questions) {
+    offer_nothing_retired(content.questions)
+  }
+
+  claim if succeeds and offer_nothing_retired((old content).questions) {
+    effects.is_made(self, (old content).questions, content.questions)
+  }
+
   match self {
     :add_section(change) => change.make(edit content)
     :rename_section(change) => change.make(edit content)
@@ -55,6 +70,11 @@ pub Verdict is Json { tag = :member("class") }
 pub fn apply(edit survey: Survey, change: Edit) -> Verdict {
   claim if result is :impossible(_) { identical(survey, old survey) }
 
+  claim if (old survey).reuses_no_id() { survey.reuses_no_id() }
+  claim if (old survey).reuses_no_id() and result is not :impossible(_) {
+    effects.is_made(change, (old survey).content.questions, survey.content.questions)
+  }
+
   // A question only asks something else in a later version, and never after a harmless edit.
   claim every now in survey.content.questions {
     every was in (old survey).content.questions {
@@ -66,7 +86,14 @@ pub fn apply(edit survey: Survey, change: Edit) -> Verdict {
 
   var content = copy survey.content
   change.make(edit content) catch flaw { return :impossible(flaw) }
+  spec proposed = content.questions
   next = survey.revised(content) catch flaw { return :impossible(flaw) }
+  prove if survey.reuses_no_id() {
+    effects.is_made(change, survey.content.questions, next.content.questions)
+  } by {
+    versions_are_ignored(change, survey.content.questions, proposed, next.content.questions)
+  }
+
   changed = next.content.questions.filter(now => {
     survey.question(now.id) is some(was) and was.version != now.version
   })

@@ -51,6 +51,14 @@ pub spec fn Question.has_choice(self, id: Slug) -> Bool {
   any choice in @wording.choices { choice.id == id }
 }
 
+pub spec fn Question.has_retired(self, id: Slug) -> Bool {
+  @merged_into.has(id) or @removed_choices.has(id)
+}
+
+pub spec fn Question.offers_nothing_retired(self) -> Bool {
+  every choice in @wording.choices { not @has_retired(choice.id) }
+}
+
 // Conditions count, since "Why?" means something else after another answer.
 pub fn Question.asks_the_same_as(self, other: Question) -> Bool {
   @wording == other.wording and @show_if == other.show_if and @same_since == other.same_since

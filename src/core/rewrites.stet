@@ -1,10 +1,11 @@
 // Edits to one question's wording, choices and conditions. Whether the result is sound, and which
 // questions get a new version, is left to `Survey.revised`.
 
+import ./effects
 import ./question {
-  Choice, ChoiceIds, Conditions, Kind, Label, Prompt, Question, Slug, Wording, repeated,
+  Choice, ChoiceIds, Condition, Conditions, Kind, Label, Prompt, Question, Slug, Wording, repeated,
 }
-import ./survey { Content, Flaw }
+import ./survey { Content, Flaw, have_unique_ids, offer_nothing_retired }
 
 fn change_question(edit content: Content, id: Str, change: fn(edit Question) fails Flaw) {
   at = content.question_at(id)
@@ -71,8 +72,8 @@ pub data RemoveChoice { question: Slug, choice: Slug }
 
 pub fn RemoveChoice.make(self, edit content: Content) {
   change_question(edit content, @question, asked => {
-    at = choice_at(asked, @choice)
-    _ = asked.wording.choices.remove(at)
+    _ = choice_at(asked, @choice)
+    asked.wording.choices.retain(choice => choice.id != @choice)
     asked.removed_choices.push(@choice)
   })
 }
@@ -81,33 +82,78 @@ pub fn RemoveChoice.make(self, edit content: Content) {
 pub data MergeChoices { question: Slug, choices: ChoiceIds, into: Choice }
 
 pub fn MergeChoices.make(self, edit content: Content) {
+  proved require have_unique_ids(content.questions)
+  claim identical(content.removed_questions, (old content).removed_questions)
+  claim if succeeds { content.questions.size == (old content).questions.size }
+  claim if succeeds and offer_nothing_retired((old content).questions) {
+    every at, was in (old content).questions {
+      now = content.questions[at]
+      now.id == was.id and now.offers_nothing_retired() and effects.goes_through(self, was, now)
+    }
+  }
+
   if @choices.size < 2 or repeated(@choices) is not none {
     fail Flaw(:bad_choices, "a merge takes two or more different choices")
   }
 
-  change_question(edit content, @question, asked => {
-    places = @choices.map(id => choice_at(asked, id))
-    insert_choice(edit asked, places[0], @into)
-    asked.wording.choices.retain(choice => not @choices.has(choice.id))
-
-    merged_earlier = asked.merged_into.keys().filter(id => @choices.has(asked.successor_of(id)))
-    for id in merged_earlier + @choices { asked.merged_into[id] = @into.id }
-  })
-
+  change_question(edit content, @question, asked => @merge_in(edit asked))
   for edit other in content.questions { @follow_in_conditions(edit other) }
 }
 
-// A condition that names only some of the choices can't go on asking the same people.
-fn MergeChoices.follow_in_conditions(self, edit dependent: Question) {
-  for edit condition in dependent.show_if {
-    named = @choices.count(id => condition.any_of.has(id))
-    if condition.question != @question or named == 0 { continue }
-    if named < @choices.size {
-      fail Flaw(:broken_condition, "{dependent.id} depends on telling those choices apart")
-    }
+fn MergeChoices.merge_in(self, edit asked: Question) {
+  claim identical(asked, Question {
+    ..old asked,
+    wording: asked.wording,
+    merged_into: asked.merged_into,
+  })
 
-    condition.any_of = condition.any_of.filter(id => not @choices.has(id)) + [@into.id]
+  claim if succeeds and (old asked).offers_nothing_retired() {
+    asked.offers_nothing_retired()
+      and effects.carries_on(old asked, asked)
+      and effects.has_merged(self, old asked, asked)
   }
+
+  spec was = asked
+  places = @choices.map(id => choice_at(asked, id))
+  prove every id in @choices { was.has_choice(id) }
+  insert_choice(edit asked, places[0], @into)
+  asked.wording.choices.retain(choice => not @choices.has(choice.id))
+  prove every id: Slug {
+    asked.has_choice(id) == (id == @into.id or (was.has_choice(id) and not @choices.has(id)))
+  }
+
+  merged_earlier = asked.merged_into.keys().filter(id => @choices.has(asked.successor_of(id)))
+  prove every id: Slug {
+    merged_earlier.has(id) == (was.merged_into.has(id) and @choices.has(was.means(id)))
+  }
+
+  merged = merged_earlier + @choices
+  for id in merged { asked.merged_into[id] = @into.id }
+  prove every id: Slug {
+    asked.merged_into.get(id)
+      == if merged.has(id) { some(@into.id) } else { was.merged_into.get(id) }
+  }
+}
+
+fn MergeChoices.follow_in_conditions(self, edit dependent: Question) {
+  claim identical(dependent, Question { ..old dependent, show_if: dependent.show_if })
+  claim if succeeds {
+    effects.follow_merge(self, (old dependent).show_if, dependent.show_if)
+  }
+
+  for edit condition in dependent.show_if { @follow_in(dependent.id, edit condition) }
+}
+
+// A condition that names only some of the choices can't go on asking the same people.
+fn MergeChoices.follow_in(self, owner: Str, edit condition: Condition) {
+  claim if succeeds { effects.follows_merge(self, old condition, condition) }
+
+  if condition.question != @question or not @choices.any(id => condition.any_of.has(id)) { return }
+  if not @choices.all(id => condition.any_of.has(id)) {
+    fail Flaw(:broken_condition, "{owner} depends on telling those choices apart")
+  }
+
+  condition.any_of = condition.any_of.filter(id => not @choices.has(id)) + [@into.id]
 }
 
 fn choice_at(asked: Question, id: Str) -> Int {

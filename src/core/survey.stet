@@ -35,7 +35,18 @@ pub type Survey { pub readonly content: Content }
   // allow(slow-guard): as above
   claim have_unique_ids(@content.questions)
 
-spec fn have_unique_ids(questions: [Question]) -> Bool {
+// A new survey meets this, and each edit keeps it. As a claim of the type's it would be tested at
+// each load.
+pub spec fn Survey.reuses_no_id(self) -> Bool {
+  offer_nothing_retired(@content.questions)
+    and every asked in @content.questions { not @content.removed_questions.has(asked.id) }
+}
+
+pub spec fn offer_nothing_retired(questions: [Question]) -> Bool {
+  every asked in questions { asked.offers_nothing_retired() }
+}
+
+pub spec fn have_unique_ids(questions: [Question]) -> Bool {
   every at, asked in questions {
     every earlier in questions[..at] { earlier.id != asked.id }
   }
@@ -76,6 +87,11 @@ pub fn Flaw.new(code: FlawCode, take message: Text) -> Flaw { Flaw { code, messa
 
 // Puts the questions in their sections' order, and keeps their order within each section.
 pub fn Survey.checked(take content: Content) -> Survey {
+  claim if succeeds and offer_nothing_retired((old content).questions) { result.reuses_no_id() }
+  claim if succeeds {
+    is_permutation(result.content.questions, (old content).questions)
+  }
+
   check_outline(content)
   for asked in content.questions { check_question(asked) }
 
@@ -89,8 +105,28 @@ pub fn Survey.checked(take content: Content) -> Survey {
   Survey { content: Content { ..content, questions } }
 }
 
+pub spec fn is_renumbered(asked: Question, now: Question) -> Bool {
+  identical(now, Question { ..asked, version: now.version })
+}
+
+pub spec fn differ_only_in_versions(proposed: [Question], after: [Question]) -> Bool {
+  are_all_kept = every asked in proposed {
+    any now in after { is_renumbered(asked, now) }
+  }
+
+  are_all_kept and every now in after {
+    any asked in proposed { asked.id == now.id }
+  }
+}
+
 // Returns the survey that follows this one, in which each question that differs has a new version.
 pub fn Survey.revised(self, take content: Content) -> Survey {
+  claim if succeeds and offer_nothing_retired((old content).questions) { result.reuses_no_id() }
+
+  claim if succeeds {
+    differ_only_in_versions((old content).questions, result.content.questions)
+  }
+
   claim if succeeds {
     every now in result.content.questions {
       every was in @content.questions {
@@ -114,6 +150,10 @@ pub fn Survey.revised(self, take content: Content) -> Survey {
 }
 
 fn check_outline(content: Content) {
+  claim if succeeds {
+    every asked in content.questions { not content.removed_questions.has(asked.id) }
+  }
+
   if content.sections.size > max_sections or content.questions.size > max_questions {
     fail Flaw(
       :too_large,
@@ -189,6 +229,8 @@ fn check_condition(owner: Str, condition: Condition, earlier: [Question]) {
 pub data NewSurvey is Json { title: Label, sections: List<Section>, questions: List<NewQuestion> }
 
 pub fn NewSurvey.checked(self) -> Survey {
+  claim if succeeds { result.reuses_no_id() }
+
   questions = @questions.map(new => new.first_version())
   Survey.checked(Content { title: @title, sections: @sections, questions })
 }
