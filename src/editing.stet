@@ -24,13 +24,12 @@ data EditRequest is Json { revision: Int, edits: Edits }
 
 data Plan { verdicts: List<Verdict>, next: Revision? }  // With an impossible edit, there's no next.
 
-// Each edit is judged on the survey as the possible edits before it leave it.
 fn plan(edit tx: Tx, author: Author, request: EditRequest) -> Plan {
   live = revisions.current(edit tx, author.member)
   live.check_was_seen(request.revision)
 
-  var survey = live.survey, verdicts = List<Verdict>()
-  for change in request.edits { verdicts.push(edits.apply(edit survey, change)) }
+  var survey = live.survey
+  verdicts = edits.apply_all(edit survey, request.edits)
   if verdicts.any(verdict => verdict is :impossible(_)) { return Plan { verdicts, next: none } }
 
   revisions.check_size(survey)

@@ -6,6 +6,7 @@ part proofs/edits
 import json { Json }
 import ./effects
 import ./layout
+import ./lineage
 import ./question { Question, Slug }
 import ./rewrites
 import ./survey {
@@ -34,6 +35,7 @@ pub Edit is Json { tag = :member("op") }
 
 fn Edit.make(self, edit content: Content) {
   proved require have_unique_ids(content.questions)
+  claim identical(content.removed_questions, (old content).removed_questions)
   claim if succeeds and offer_nothing_retired((old content).questions) {
     offer_nothing_retired(content.questions)
   }
@@ -75,6 +77,8 @@ pub fn apply(edit survey: Survey, change: Edit) -> Verdict {
     effects.is_made(change, (old survey).content.questions, survey.content.questions)
   }
 
+  claim if (old survey).reuses_no_id() { lineage.descends((old survey).content, survey.content) }
+
   // A question only asks something else in a later version, and never after a harmless edit.
   claim every now in survey.content.questions {
     every was in (old survey).content.questions {
@@ -101,4 +105,56 @@ pub fn apply(edit survey: Survey, change: Edit) -> Verdict {
   survey = next
   if changed.is_empty() { return :harmless }
   :new_version(NewVersions { questions: changed.map(asked => asked.id) })
+}
+
+// Makes each edit that's possible, on the survey as those before it leave it. The claims hold for
+// any number of edits, so they also compare any two revisions of a survey.
+pub fn apply_all(edit survey: Survey, changes: [Edit]) -> List<Verdict> {
+  spec first = old survey
+  claim result.size == changes.size
+  claim if first.reuses_no_id() {
+    survey.reuses_no_id() and lineage.descends(first.content, survey.content)
+  }
+
+  // An id and a version name one wording for good, and versions never go back.
+  claim if first.reuses_no_id() {
+    every was in first.content.questions {
+      every now in survey.content.questions {
+        if now.id == was.id and now.version <= was.version {
+          now.version == was.version and now.wording == was.wording and now.show_if == was.show_if
+        }
+      }
+    }
+  }
+
+  // A removed question's id stays out of use.
+  claim if first.reuses_no_id() {
+    every now in survey.content.questions { not first.content.removed_questions.has(now.id) }
+  }
+
+  // So does a removed or merged choice's, unless its question has been replaced since.
+  claim if first.reuses_no_id() {
+    every was in first.content.questions {
+      every now in survey.content.questions {
+        if now.id == was.id and now.same_since <= was.version {
+          every choice in now.wording.choices { not was.has_retired(choice.id) }
+        }
+      }
+    }
+  }
+
+  var verdicts = List<Verdict>()
+  for change in changes {
+    invariant if first.reuses_no_id() {
+      survey.reuses_no_id() and lineage.descends(first.content, survey.content)
+    }
+
+    spec before = survey
+    verdicts.push(apply(edit survey, change))
+    prove if first.reuses_no_id() { lineage.descends(first.content, survey.content) } by {
+      lineage.descent_adds_up(first.content, before.content, survey.content)
+    }
+  }
+
+  verdicts
 }

@@ -92,6 +92,10 @@ pub fn Survey.checked(take content: Content) -> Survey {
     is_permutation(result.content.questions, (old content).questions)
   }
 
+  claim if succeeds {
+    result.content.removed_questions == (old content).removed_questions
+  }
+
   check_outline(content)
   for asked in content.questions { check_question(asked) }
 
@@ -134,6 +138,17 @@ pub fn Survey.revised(self, take content: Content) -> Survey {
           now.version == was.version and now.wording == was.wording and now.show_if == was.show_if
         }
       }
+    }
+  }
+
+  claim if succeeds {
+    every id in (old content).removed_questions { result.content.removed_questions.has(id) }
+  }
+
+  claim if succeeds {
+    every was in @content.questions {
+      result.content.removed_questions.has(was.id)
+        or any asked in (old content).questions { asked.id == was.id }
     }
   }
 
