@@ -4,10 +4,12 @@
 part proofs/edits
 
 import json { Json }
+import ./costs
 import ./effects
 import ./layout
 import ./lineage
 import ./question { Question, Slug }
+import ./response { Answer, Answers, fits }
 import ./rewrites
 import ./survey {
   Content, Flaw, Survey, differ_only_in_versions, have_unique_ids, is_renumbered,
@@ -79,6 +81,15 @@ pub fn apply(edit survey: Survey, change: Edit) -> Verdict {
 
   claim if (old survey).reuses_no_id() { lineage.descends((old survey).content, survey.content) }
 
+  // Only a replacement, or the removal of a choice that it picked, spoils an answer.
+  claim every answer: Answer {
+    if (old survey).reuses_no_id() and result is not :impossible(_) {
+      costs.spoils_no_other(change, old survey, survey, answer)
+    }
+  } by {
+    costs.edit_spoils_no_other(change, old survey, survey, answer)
+  }
+
   // A question only asks something else in a later version, and never after a harmless edit.
   claim every now in survey.content.questions {
     every was in (old survey).content.questions {
@@ -143,8 +154,36 @@ pub fn apply_all(edit survey: Survey, changes: [Edit]) -> List<Verdict> {
     }
   }
 
+  // `costs.each_loss_is_asked_for` goes on from this to rule 3.
+  claim every answers: Answers {
+    if first.reuses_no_id() and fits(first, answers) {
+      costs.carries_over(changes, first, survey, answers)
+    }
+  }
+
+  // Moves, merges, new words and additions cost nobody an answer, and change nobody's path.
+  claim every answers: Answers {
+    if first.reuses_no_id() and fits(first, answers) and costs.are_free(changes) {
+      fits(survey, answers) and costs.keeps_path(first, survey, answers)
+    }
+  } by {
+    costs.free_edits_cost_nothing(changes, first, survey, answers)
+  }
+
+  prove every answers: Answers {
+    if fits(first, answers) { costs.carries_over(changes[..0], first, survey, answers) }
+  } by {
+    costs.no_edit(first, answers)
+  }
+
   var verdicts = List<Verdict>()
-  for change in changes {
+  for at, change in changes {
+    invariant every answers: Answers {
+      if first.reuses_no_id() and fits(first, answers) {
+        costs.carries_over(changes[..at], first, survey, answers)
+      }
+    }
+
     invariant if first.reuses_no_id() {
       survey.reuses_no_id() and lineage.descends(first.content, survey.content)
     }
@@ -153,6 +192,19 @@ pub fn apply_all(edit survey: Survey, changes: [Edit]) -> List<Verdict> {
     verdicts.push(apply(edit survey, change))
     prove if first.reuses_no_id() { lineage.descends(first.content, survey.content) } by {
       lineage.descent_adds_up(first.content, before.content, survey.content)
+    }
+
+    prove identical(changes[..at + 1], changes[..at] + [change])
+    prove every answers: Answers {
+      if first.reuses_no_id() and fits(first, answers) {
+        costs.carries_over(changes[..at + 1], first, survey, answers)
+      }
+    } by {
+      if verdicts[at] is :impossible(_) {
+        costs.one_impossible_edit(changes[..at], change, first, before, answers)
+      } else {
+        costs.one_more_edit(changes[..at], change, first, before, survey, answers)
+      }
     }
   }
 

@@ -143,6 +143,12 @@ pub Reason is Row
 
 pub data Loss { question: Slug, reason: Reason }
 
+pub spec fn depends_on_any(asked: Question, lost: [Loss]) -> Bool {
+  any condition in asked.show_if {
+    any loss in lost { loss.question == condition.question }
+  }
+}
+
 spec fn is_left_after(lost: [Loss], answers: Answers, left: Answers) -> Bool {
   every id: Slug {
     left.get(id) == if any loss in lost { loss.question == id } { none } else { answers.get(id) }
@@ -171,6 +177,17 @@ pub fn losses(survey: Survey, answers: Answers) -> List<Loss> {
   // Every answer that's left stands.
   claim every id, _ in answers {
     standing(survey, answers).has(id) or any loss in result { loss.question == id }
+  }
+
+  // An answer is only unreachable if the others skip it, or if one that led to it is lost too.
+  claim every loss in result {
+    every asked in survey.content.questions {
+      if asked.id == loss.question and loss.reason == :unreachable {
+        not is_on_path(survey, answers, asked) or depends_on_any(asked, result)
+      }
+    }
+  } by {
+    why_unreached(survey, answers, standing(survey, answers), result, asked)
   }
 
   // A response that fits loses nothing.

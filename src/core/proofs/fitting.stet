@@ -58,3 +58,25 @@ proof fn what_fits_stands(survey: Survey, answers: Answers, picks: Picks, count:
     picks_meet(survey, answers, picks, condition)
   }
 }
+
+proof fn why_unreached(
+  survey: Survey,
+  answers: Answers,
+  picks: Picks,
+  lost: [Loss],
+  asked: Question,
+) {
+  require are_standing(survey, answers, picks), not leads_to(picks, asked)
+  require every id, _ in answers {
+    picks.has(id) or any loss in lost { loss.question == id }
+  }
+
+  claim not is_on_path(survey, answers, asked) or depends_on_any(asked, lost)
+
+  prove every condition in asked.show_if {
+    is_met_by(picks, condition)
+      == (picks.has(condition.question) and meets(survey, answers, condition))
+  } by {
+    picks_meet(survey, answers, picks, condition)
+  }
+}

@@ -1,0 +1,132 @@
+// What edits may cost an unfinished response, in the claims' terms. None of this runs.
+
+part proofs/costs
+
+import ./edits { Edit }
+import ./effects
+import ./lineage
+import ./question { Condition, Question, Slug }
+import ./response { Answer, Answers, Loss, fits, is_on_path, meets, still_answers }
+import ./survey { Survey }
+
+// ## One edit
+
+pub spec fn spoils(change: Edit, asked: Question, answer: Answer) -> Bool {
+  effects.replaces(change, asked)
+    or any id in answer.choices { effects.removes_choice(change, asked, asked.means(id)) }
+}
+
+// An answer goes on answering its question unless the edit replaces that, or removes a choice that
+// it picked.
+pub spec fn spoils_no_other(change: Edit, before: Survey, after: Survey, answer: Answer) -> Bool {
+  every was in before.content.questions {
+    every now in after.content.questions {
+      if now.id == was.id and answer.version <= was.version and still_answers(answer, was) {
+        still_answers(answer, now) == not spoils(change, was, answer)
+      }
+    }
+  }
+}
+
+// ## A series of edits
+
+spec fn may_remove(changes: [Edit], id: Slug) -> Bool {
+  any change in changes {
+    change is :remove_section(_) or (change is :remove_question(it) and it.question == id)
+  }
+}
+
+spec fn may_spoil(changes: [Edit], id: Slug) -> Bool {
+  any change in changes {
+    (change is :replace_question(it) and it.question == id)
+      or (change is :remove_choice(gone) and gone.question == id)
+  }
+}
+
+spec fn may_reroute(changes: [Edit], asked: Question) -> Bool {
+  are_set = any change in changes { change is :set_conditions(it) and it.question == asked.id }
+  are_set or any condition in asked.show_if { may_spoil(changes, condition.question) }
+}
+
+// It has conditions on the same questions as before, and the answers meet the same ones.
+spec fn is_reached_alike(
+  before: Survey,
+  after: Survey,
+  answers: Answers,
+  was: Question,
+  now: Question,
+) -> Bool {
+  now.show_if.size == was.show_if.size and every at, condition in was.show_if {
+    now.show_if[at].question == condition.question
+      and meets(after, answers, now.show_if[at]) == meets(before, answers, condition)
+  }
+}
+
+// The edits do nothing to a response, except through the questions that they name.
+pub spec fn carries_over(changes: [Edit], before: Survey, after: Survey, answers: Answers) -> Bool {
+  every was in before.content.questions {
+    (may_remove(changes, was.id) and after.content.removed_questions.has(was.id))
+      or any now in after.content.questions {
+        now.id == was.id and is_carried(changes, before, after, answers, was, now)
+      }
+  }
+}
+
+spec fn is_carried(
+  changes: [Edit],
+  before: Survey,
+  after: Survey,
+  answers: Answers,
+  was: Question,
+  now: Question,
+) -> Bool {
+  is_answered_alike = if answers.get(was.id) is some(answer) {
+    may_spoil(changes, was.id) or still_answers(answer, now)
+  }
+
+  is_answered_alike
+    and (may_reroute(changes, was) or is_reached_alike(before, after, answers, was, now))
+}
+
+// Any other edit is free: a move, a merge, new words, or something added.
+pub spec fn are_free(changes: [Edit]) -> Bool {
+  every change in changes {
+    change is not (:remove_section(_)
+      | :remove_question(_)
+      | :replace_question(_)
+      | :remove_choice(_)
+      | :set_conditions(_))
+  }
+}
+
+pub spec fn keeps_path(before: Survey, after: Survey, answers: Answers) -> Bool {
+  every was in before.content.questions {
+    any now in after.content.questions {
+      now.id == was.id and is_on_path(after, answers, now) == is_on_path(before, answers, was)
+    }
+  }
+}
+
+// Rule 3, from the edits that `apply_all` is given to the answers that `losses` takes.
+pub proof fn each_loss_is_asked_for(
+  changes: [Edit],
+  before: Survey,
+  after: Survey,
+  answers: Answers,
+  lost: [Loss],
+) {
+  require fits(before, answers), carries_over(changes, before, after, answers), after.reuses_no_id()
+  require response.losses(after, answers) == lost
+
+  claim every loss in lost {
+    every was in before.content.questions {
+      if was.id == loss.question {
+        match loss.reason {
+          :removed => may_remove(changes, was.id)
+          :replaced => may_spoil(changes, was.id)
+          :unreachable => may_reroute(changes, was) or response.depends_on_any(was, lost)
+        }
+      }
+    }
+  }
+}

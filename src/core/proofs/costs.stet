@@ -1,0 +1,274 @@
+// Lemmas that lead from what an edit does to each question, to what it does to a response.
+part of costs
+
+proof fn answer_after_edit(change: Edit, was: Question, now: Question, answer: Answer) {
+  require effects.turns_into(change, was, now), still_answers(answer, was)
+
+  claim if not spoils(change, was, answer) { still_answers(answer, now) }
+  claim if spoils(change, was, answer) and answer.version <= was.version {
+    not still_answers(answer, now)
+  }
+}
+
+pub proof fn edit_spoils_no_other(change: Edit, before: Survey, after: Survey, answer: Answer) {
+  require effects.is_made(change, before.content.questions, after.content.questions)
+
+  claim spoils_no_other(change, before, after, answer)
+
+  prove every was in before.content.questions {
+    every now in after.content.questions {
+      if now.id == was.id and answer.version <= was.version and still_answers(answer, was) {
+        still_answers(answer, now) == not spoils(change, was, answer)
+      }
+    }
+  } by {
+    find_turned(change, before, after, was, now)
+    answer_after_edit(change, was, now, answer)
+  }
+}
+
+proof fn find_turned(change: Edit, before: Survey, after: Survey, was: Question, now: Question) {
+  require effects.is_made(change, before.content.questions, after.content.questions)
+  require is_in(before, was), is_in(after, now), was.id == now.id
+
+  claim effects.turns_into(change, was, now)
+}
+
+spec fn is_in(survey: Survey, asked: Question) -> Bool {
+  any other in survey.content.questions { identical(other, asked) }
+}
+
+spec fn picks_any(source: Question, answer: Answer, condition: Condition) -> Bool {
+  any id in answer.choices { condition.any_of.has(source.means(id)) }
+}
+
+spec fn is_followed(change: Edit, was: Condition, now: Condition) -> Bool {
+  if change is :merge_choices(merge) { effects.follows_merge(merge, was, now) } else { now == was }
+}
+
+proof fn picks_after_edit(
+  change: Edit,
+  source: Question,
+  next: Question,
+  answer: Answer,
+  was: Condition,
+  now: Condition,
+) {
+  require effects.turns_into(change, source, next), not effects.replaces(change, source)
+  require still_answers(answer, source), is_followed(change, was, now)
+  require was.question == source.id, every id in was.any_of { source.has_choice(id) }
+
+  claim picks_any(next, answer, now) == picks_any(source, answer, was)
+
+  prove every id in answer.choices {
+    now.any_of.has(next.means(id)) == was.any_of.has(source.means(id))
+  }
+}
+
+spec fn has_sound_answer(survey: Survey, answers: Answers, id: Slug) -> Bool {
+  every source in survey.content.questions {
+    if source.id == id and answers.get(id) is some(answer) { still_answers(answer, source) }
+  }
+}
+
+proof fn condition_after_edit(
+  change: Edit,
+  before: Survey,
+  after: Survey,
+  answers: Answers,
+  was: Question,
+  now: Question,
+  at: Int,
+) {
+  require effects.is_made(change, before.content.questions, after.content.questions)
+  require is_in(before, was), is_in(after, now), 0 <= at < was.show_if.size, at < now.show_if.size
+  require is_followed(change, was.show_if[at], now.show_if[at])
+  require not may_spoil([change], was.show_if[at].question)
+  require has_sound_answer(before, answers, was.show_if[at].question)
+
+  claim now.show_if[at].question == was.show_if[at].question
+  claim meets(after, answers, now.show_if[at]) == meets(before, answers, was.show_if[at])
+
+  spec source = source_of(before, was, at)
+  spec next = source_of(after, now, at)
+  prove now.show_if[at].question == was.show_if[at].question
+  find_turned(change, before, after, source, next)
+  if answers.get(source.id) is some(answer) {
+    prove [change][0] == change
+    picks_after_edit(change, source, next, answer, was.show_if[at], now.show_if[at])
+    prove meets(before, answers, was.show_if[at]) == picks_any(source, answer, was.show_if[at])
+    prove meets(after, answers, now.show_if[at]) == picks_any(next, answer, now.show_if[at])
+  }
+}
+
+spec fn source_of(survey: Survey, asked: Question, at: Int) -> Question {
+  require is_in(survey, asked), 0 <= at < asked.show_if.size
+  claim is_in(survey, result) and result.id == asked.show_if[at].question
+  claim every id in asked.show_if[at].any_of { result.has_choice(id) }
+
+  survey.content.questions.first_where(source => source.id == asked.show_if[at].question) else asked
+}
+
+proof fn question_after_edit(
+  done: [Edit],
+  change: Edit,
+  first: Survey,
+  before: Survey,
+  after: Survey,
+  answers: Answers,
+  start: Question,
+  was: Question,
+  now: Question,
+) {
+  require carries_over(done, first, before, answers), before.reuses_no_id()
+  require effects.is_made(change, before.content.questions, after.content.questions)
+  require is_in(first, start),
+    is_in(before, was),
+    is_in(after, now),
+    start.id == was.id,
+    was.id == now.id
+  require is_carried(done, first, before, answers, start, was)
+
+  claim is_carried(done + [change], first, after, answers, start, now)
+
+  spec all = done + [change]
+  prove identical(all[done.size], change)
+  prove every id: Slug {
+    may_spoil(all, id) == (may_spoil(done, id) or may_spoil([change], id))
+  }
+
+  find_turned(change, before, after, was, now)
+  if answers.get(was.id) is some(answer) and not may_spoil(all, was.id) {
+    answer_after_edit(change, was, now, answer)
+    prove still_answers(answer, now)
+  }
+
+  if may_reroute(all, start) { return }
+  prove not may_reroute(done, start) and not effects.sets_conditions(change, was)
+  conditions_after_edit(change, was, now)
+  prove every at in 0..start.show_if.size {
+    now.show_if[at].question == was.show_if[at].question
+      and meets(after, answers, now.show_if[at]) == meets(before, answers, was.show_if[at])
+  } by {
+    source_is_sound(done, first, before, answers, start, at)
+    condition_after_edit(change, before, after, answers, was, now, at)
+  }
+}
+
+proof fn conditions_after_edit(change: Edit, was: Question, now: Question) {
+  require effects.turns_into(change, was, now), not effects.sets_conditions(change, was)
+
+  claim now.show_if.size == was.show_if.size
+  claim every at in 0..was.show_if.size { is_followed(change, was.show_if[at], now.show_if[at]) }
+}
+
+proof fn source_is_sound(
+  done: [Edit],
+  first: Survey,
+  before: Survey,
+  answers: Answers,
+  start: Question,
+  at: Int,
+) {
+  require carries_over(done, first, before, answers), before.reuses_no_id()
+  require is_in(first, start), 0 <= at < start.show_if.size
+  require not may_spoil(done, start.show_if[at].question)
+
+  claim has_sound_answer(before, answers, start.show_if[at].question)
+
+  spec source = source_of(first, start, at)
+  prove is_in(first, source)
+}
+
+pub proof fn one_more_edit(
+  done: [Edit],
+  change: Edit,
+  first: Survey,
+  before: Survey,
+  after: Survey,
+  answers: Answers,
+) {
+  require carries_over(done, first, before, answers), before.reuses_no_id()
+  require effects.is_made(change, before.content.questions, after.content.questions)
+  require lineage.descends(before.content, after.content)
+
+  claim carries_over(done + [change], first, after, answers)
+
+  spec all = done + [change]
+  prove identical(all[done.size], change)
+  prove every id: Slug {
+    if may_remove(done, id) { may_remove(all, id) }
+  }
+
+  prove every was in before.content.questions {
+    if effects.removes(change, was) {
+      may_remove(all, was.id) and after.content.removed_questions.has(was.id)
+    }
+  }
+
+  prove every start in first.content.questions {
+    every was in before.content.questions {
+      every now in after.content.questions {
+        if start.id == was.id
+            and was.id == now.id
+            and is_carried(done, first, before, answers, start, was) {
+          is_carried(all, first, after, answers, start, now)
+        }
+      }
+    }
+  } by {
+    question_after_edit(done, change, first, before, after, answers, start, was, now)
+  }
+}
+
+pub proof fn one_impossible_edit(
+  done: [Edit],
+  change: Edit,
+  first: Survey,
+  before: Survey,
+  answers: Answers,
+) {
+  require carries_over(done, first, before, answers)
+
+  claim carries_over(done + [change], first, before, answers)
+
+  spec all = done + [change]
+  prove every id: Slug {
+    if may_remove(done, id) { may_remove(all, id) }
+  }
+
+  prove every id: Slug {
+    if may_spoil(done, id) { may_spoil(all, id) }
+  }
+
+  prove every start in first.content.questions {
+    if may_reroute(done, start) { may_reroute(all, start) }
+  }
+}
+
+pub proof fn no_edit(first: Survey, answers: Answers) {
+  require fits(first, answers)
+
+  claim carries_over([], first, first, answers)
+}
+
+pub proof fn free_edits_cost_nothing(
+  changes: [Edit],
+  before: Survey,
+  after: Survey,
+  answers: Answers,
+) {
+  require fits(before, answers), carries_over(changes, before, after, answers), are_free(changes)
+
+  claim fits(after, answers) and keeps_path(before, after, answers)
+
+  prove every id: Slug { not may_remove(changes, id) and not may_spoil(changes, id) }
+  prove every was in before.content.questions { not may_reroute(changes, was) }
+  prove every was in before.content.questions {
+    every now in after.content.questions {
+      if is_reached_alike(before, after, answers, was, now) {
+        is_on_path(after, answers, now) == is_on_path(before, answers, was)
+      }
+    }
+  }
+}
