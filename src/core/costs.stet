@@ -30,9 +30,14 @@ pub spec fn spoils_no_other(change: Edit, before: Survey, after: Survey, answer:
 
 // ## A series of edits
 
-spec fn may_remove(changes: [Edit], id: Slug) -> Bool {
+spec fn may_move(changes: [Edit], id: Slug) -> Bool {
+  any change in changes { effects.moves(change, id) }
+}
+
+// A question that the edits move may be in any section by the time that one is removed.
+spec fn may_remove(changes: [Edit], asked: Question) -> Bool {
   any change in changes {
-    change is :remove_section(_) or (change is :remove_question(it) and it.question == id)
+    effects.removes(change, asked) or (change is :remove_section(_) and may_move(changes, asked.id))
   }
 }
 
@@ -65,7 +70,7 @@ spec fn is_reached_alike(
 // The edits do nothing to a response, except through the questions that they name.
 pub spec fn carries_over(changes: [Edit], before: Survey, after: Survey, answers: Answers) -> Bool {
   every was in before.content.questions {
-    (may_remove(changes, was.id) and after.content.removed_questions.has(was.id))
+    (may_remove(changes, was) and after.content.removed_questions.has(was.id))
       or any now in after.content.questions {
         now.id == was.id and is_carried(changes, before, after, answers, was, now)
       }
@@ -85,6 +90,7 @@ spec fn is_carried(
   }
 
   is_answered_alike
+    and (may_move(changes, was.id) or now.section == was.section)
     and (may_reroute(changes, was) or is_reached_alike(before, after, answers, was, now))
 }
 
@@ -122,7 +128,7 @@ pub proof fn each_loss_is_asked_for(
     every was in before.content.questions {
       if was.id == loss.question {
         match loss.reason {
-          :removed => may_remove(changes, was.id)
+          :removed => may_remove(changes, was)
           :replaced => may_spoil(changes, was.id)
           :unreachable => may_reroute(changes, was) or response.depends_on_any(was, lost)
         }

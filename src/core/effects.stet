@@ -10,6 +10,10 @@ pub spec fn removes(change: Edit, asked: Question) -> Bool {
     or (change is :remove_section(dropped) and dropped.section == asked.section)
 }
 
+pub spec fn moves(change: Edit, id: Slug) -> Bool {
+  change is :move_question(it) and it.question == id
+}
+
 pub spec fn replaces(change: Edit, asked: Question) -> Bool {
   change is :replace_question(it) and it.question == asked.id
 }
@@ -35,6 +39,7 @@ pub spec fn is_made(change: Edit, before: [Question], after: [Question]) -> Bool
 
 pub spec fn turns_into(change: Edit, was: Question, now: Question) -> Bool {
   opaque
+  if now.section != was.section and not moves(change, was.id) { return false }
   if replaces(change, was) {
     return now.same_since > was.version and now.show_if == was.show_if
   }

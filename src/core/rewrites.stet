@@ -88,7 +88,10 @@ pub fn MergeChoices.make(self, edit content: Content) {
   claim if succeeds and offer_nothing_retired((old content).questions) {
     every at, was in (old content).questions {
       now = content.questions[at]
-      now.id == was.id and now.offers_nothing_retired() and effects.goes_through(self, was, now)
+      now.id == was.id
+        and now.section == was.section
+        and now.offers_nothing_retired()
+        and effects.goes_through(self, was, now)
     }
   }
 

@@ -196,13 +196,14 @@ pub proof fn one_more_edit(
 
   spec all = done + [change]
   prove identical(all[done.size], change)
-  prove every id: Slug {
-    if may_remove(done, id) { may_remove(all, id) }
-  }
-
-  prove every was in before.content.questions {
-    if effects.removes(change, was) {
-      may_remove(all, was.id) and after.content.removed_questions.has(was.id)
+  more_edits_allow_more(done, change, first)
+  prove every start in first.content.questions {
+    every was in before.content.questions {
+      if start.id == was.id
+          and is_carried(done, first, before, answers, start, was)
+          and effects.removes(change, was) {
+        may_remove(all, start) and after.content.removed_questions.has(was.id)
+      }
     }
   }
 
@@ -232,17 +233,18 @@ pub proof fn one_impossible_edit(
 
   claim carries_over(done + [change], first, before, answers)
 
+  more_edits_allow_more(done, change, first)
+}
+
+proof fn more_edits_allow_more(done: [Edit], change: Edit, first: Survey) {
   spec all = done + [change]
-  prove every id: Slug {
-    if may_remove(done, id) { may_remove(all, id) }
+  claim every id: Slug {
+    (if may_move(done, id) { may_move(all, id) }) and if may_spoil(done, id) { may_spoil(all, id) }
   }
 
-  prove every id: Slug {
-    if may_spoil(done, id) { may_spoil(all, id) }
-  }
-
-  prove every start in first.content.questions {
-    if may_reroute(done, start) { may_reroute(all, start) }
+  claim every start in first.content.questions {
+    (if may_remove(done, start) { may_remove(all, start) })
+      and if may_reroute(done, start) { may_reroute(all, start) }
   }
 }
 
@@ -262,8 +264,11 @@ pub proof fn free_edits_cost_nothing(
 
   claim fits(after, answers) and keeps_path(before, after, answers)
 
-  prove every id: Slug { not may_remove(changes, id) and not may_spoil(changes, id) }
-  prove every was in before.content.questions { not may_reroute(changes, was) }
+  prove every id: Slug { not may_spoil(changes, id) }
+  prove every was in before.content.questions {
+    not may_remove(changes, was) and not may_reroute(changes, was)
+  }
+
   prove every was in before.content.questions {
     every now in after.content.questions {
       if is_reached_alike(before, after, answers, was, now) {
