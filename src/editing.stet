@@ -6,8 +6,9 @@ import server/http
 import server/verbs { Verbs }
 import ./access { Author }
 import ./core/edits { Edit, Verdict }
+import ./core/impact { Impact }
 import ./revisions { Revision, Step }
-import ./unfinished { Impact }
+import ./unfinished
 
 pub fn add_routes(edit router: http.Router<Text>) {
   // These read every unfinished response.
