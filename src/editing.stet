@@ -1,7 +1,7 @@
 // The routes by which authors edit a live survey, or see what their edits would do.
 
 import json { Json }
-import server/db { Tx }
+import server/db { Db, Tx }
 import server/http
 import server/verbs { Verbs }
 import ./access { Author }
@@ -26,6 +26,14 @@ data EditRequest is Json { revision: Int, edits: Edits }
 data Plan { verdicts: List<Verdict>, next: Revision? }  // With an impossible edit, there's no next.
 
 fn plan(edit tx: Tx, author: Author, request: EditRequest) -> Plan {
+  claim if succeeds {
+    (result.next is none) == any verdict in result.verdicts { verdict is :impossible(_) }
+  }
+
+  // So no verdict or refusal here can tell of an unfinished response.
+  claim never uses unfinished.preview
+  claim never uses unfinished.fit
+
   live = revisions.current(edit tx, author.member)
   live.check_was_seen(request.revision)
 
@@ -46,6 +54,21 @@ fn preview(author: Author, edit tx: Tx, request: EditRequest) -> Report {
 }
 
 fn edit_survey(author: Author, edit tx: Tx, request: EditRequest) -> http.Response {
+  // Only the plan's revision is saved, so a request with an impossible edit writes nothing.
+  claim never uses Db.write except [revisions.publish, unfinished.fit]
+  claim before revisions.publish(_, _, saved, _) {
+    last plan returned made and identical(made.next, some(saved))
+  }
+
+  // Responses are fitted to the survey that was saved, and none is saved without that.
+  claim before unfinished.fit(_, _, survey) {
+    any revisions.publish(_, _, saved, _) returned _ { identical(saved.survey, survey) }
+  }
+
+  claim if succeeds {
+    after revisions.publish(_, _, _, _) returned _ { unfinished.fit returned _ }
+  }
+
   Plan { verdicts, next } = plan(edit tx, author, request)
   revision = next else return refusal(verdicts)
   steps =

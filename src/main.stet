@@ -17,8 +17,12 @@ import ./members
 import ./refusals
 import ./responding
 import ./results
+import ./revisions
 import ./surveys
 import ./turns
+
+// A new route can't save a revision and skip the steps that go with that.
+claim never uses revisions.publish except [surveys.create_survey, editing.edit_survey]
 
 fn add_routes(edit router: http.Router<Text>) {
   accounts.add_routes(edit router)
