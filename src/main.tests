@@ -9,6 +9,7 @@ import server/access_test { Customer }
 import server/db { Schema }
 import server/scenarios { Reply, TestClient, anonymous, as_user }
 import server/test_db
+import server/two_worlds
 import ./core/actions
 import ./core/edits { Edit }
 import ./core/model { Item, Model, Sheet, people }
@@ -718,9 +719,24 @@ test "each route keeps surveys apart, and unfinished responses private" {
 }
 
 // ## What others can tell about an unfinished response
-// These play one scene in two surveys that differ only in a secret, and compare all that an
-// outsider is sent. server/two_worlds would find the routes by itself, but it can't finish for an
-// author.
+
+test "no route shows an analyst or a respondent an unfinished response" {
+  set_time_limit(10m)
+  two_worlds.run(with_server, worlds => {
+    author = create_survey()
+    (ann, bo, cy) = (author.invite("ann"), author.invite("bo"), author.invite("cy", "analyst"))
+    expect cy.pick("commute", "bike").status() == 204 and cy.submit().status() == 200
+    expect bo.pick("commute", "bus").status() == 204
+    _ = worlds.secretly(
+      owner: ann.client,
+      outsiders: [bo.client, cy.client, anonymous()],
+      () => ann.pick("meals", "lunch"),
+    )
+  })
+}
+
+// The tests below play one scene in two surveys that differ only in a secret, and compare all that
+// an outsider is sent. They cover edits and authors, for whom server/two_worlds doesn't finish.
 
 // Gives answers such as "commute=car meals=lunch,dinner wishes:Soup".
 fn Visit.fill_in(self, answers: Str) {
