@@ -170,12 +170,6 @@ pub fn apply_all(edit survey: Survey, changes: [Edit]) -> List<Verdict> {
     costs.free_edits_cost_nothing(changes, first, survey, answers)
   }
 
-  prove every answers: Answers {
-    if fits(first, answers) { costs.carries_over(changes[..0], first, survey, answers) }
-  } by {
-    costs.no_edit(first, answers)
-  }
-
   var verdicts = List<Verdict>()
   for at, change in changes {
     invariant every answers: Answers {
@@ -190,11 +184,12 @@ pub fn apply_all(edit survey: Survey, changes: [Edit]) -> List<Verdict> {
 
     spec before = survey
     verdicts.push(apply(edit survey, change))
+
+    // What holds from one edit to the next holds from the first to the last.
     prove if first.reuses_no_id() { lineage.descends(first.content, survey.content) } by {
       lineage.descent_adds_up(first.content, before.content, survey.content)
     }
 
-    prove identical(changes[..at + 1], changes[..at] + [change])
     prove every answers: Answers {
       if first.reuses_no_id() and fits(first, answers) {
         costs.carries_over(changes[..at + 1], first, survey, answers)

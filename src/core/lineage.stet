@@ -25,20 +25,4 @@ pub proof fn descent_adds_up(first: Content, second: Content, third: Content) {
   require descends(first, second), descends(second, third)
 
   claim descends(first, third)
-
-  prove every a in first.questions {
-    every b in second.questions {
-      every c in third.questions {
-        if is_later_form(a, b) and is_later_form(b, c) { is_later_form(a, c) }
-      }
-    }
-  } by {
-    later_forms_add_up(a, b, c)
-  }
-}
-
-proof fn later_forms_add_up(first: Question, second: Question, third: Question) {
-  require is_later_form(first, second), is_later_form(second, third)
-
-  claim is_later_form(first, third)
 }

@@ -113,6 +113,8 @@ pub fn standing(survey: Survey, answers: Answers) -> Picks {
 
     spec before = picks
     picks[asked.id] = answer.choices.map(id => asked.successor_of(id))
+
+    // This answer makes no difference to which of the questions so far are reached.
     prove every i in 0..=at {
       leads_to(picks, questions[i]) == leads_to(before, questions[i])
     } by {

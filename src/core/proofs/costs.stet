@@ -14,24 +14,6 @@ pub proof fn edit_spoils_no_other(change: Edit, before: Survey, after: Survey, a
   require effects.is_made(change, before.content.questions, after.content.questions)
 
   claim spoils_no_other(change, before, after, answer)
-
-  prove every was in before.content.questions {
-    every now in after.content.questions {
-      if now.id == was.id and answer.version <= was.version and still_answers(answer, was) {
-        still_answers(answer, now) == not spoils(change, was, answer)
-      }
-    }
-  } by {
-    find_turned(change, before, after, was, now)
-    answer_after_edit(change, was, now, answer)
-  }
-}
-
-proof fn find_turned(change: Edit, before: Survey, after: Survey, was: Question, now: Question) {
-  require effects.is_made(change, before.content.questions, after.content.questions)
-  require is_in(before, was), is_in(after, now), was.id == now.id
-
-  claim effects.turns_into(change, was, now)
 }
 
 spec fn is_in(survey: Survey, asked: Question) -> Bool {
@@ -59,10 +41,6 @@ proof fn picks_after_edit(
   require was.question == source.id, every id in was.any_of { source.has_choice(id) }
 
   claim picks_any(next, answer, now) == picks_any(source, answer, was)
-
-  prove every id in answer.choices {
-    now.any_of.has(next.means(id)) == was.any_of.has(source.means(id))
-  }
 }
 
 spec fn has_sound_answer(survey: Survey, answers: Answers, id: Slug) -> Bool {
@@ -91,13 +69,8 @@ proof fn condition_after_edit(
 
   spec source = source_of(before, was, at)
   spec next = source_of(after, now, at)
-  prove now.show_if[at].question == was.show_if[at].question
-  find_turned(change, before, after, source, next)
   if answers.get(source.id) is some(answer) {
-    prove [change][0] == change
     picks_after_edit(change, source, next, answer, was.show_if[at], now.show_if[at])
-    prove meets(before, answers, was.show_if[at]) == picks_any(source, answer, was.show_if[at])
-    prove meets(after, answers, now.show_if[at]) == picks_any(next, answer, now.show_if[at])
   }
 }
 
@@ -132,19 +105,15 @@ proof fn question_after_edit(
   claim is_carried(done + [change], first, after, answers, start, now)
 
   spec all = done + [change]
-  prove identical(all[done.size], change)
   prove every id: Slug {
     may_spoil(all, id) == (may_spoil(done, id) or may_spoil([change], id))
   }
 
-  find_turned(change, before, after, was, now)
   if answers.get(was.id) is some(answer) and not may_spoil(all, was.id) {
     answer_after_edit(change, was, now, answer)
-    prove still_answers(answer, now)
   }
 
   if may_reroute(all, start) { return }
-  prove not may_reroute(done, start) and not effects.sets_conditions(change, was)
   conditions_after_edit(change, was, now)
   prove every at in 0..start.show_if.size {
     now.show_if[at].question == was.show_if[at].question
@@ -175,9 +144,6 @@ proof fn source_is_sound(
   require not may_spoil(done, start.show_if[at].question)
 
   claim has_sound_answer(before, answers, start.show_if[at].question)
-
-  spec source = source_of(first, start, at)
-  prove is_in(first, source)
 }
 
 pub proof fn one_more_edit(
@@ -195,17 +161,6 @@ pub proof fn one_more_edit(
   claim carries_over(done + [change], first, after, answers)
 
   spec all = done + [change]
-  prove identical(all[done.size], change)
-  more_edits_allow_more(done, change, first)
-  prove every start in first.content.questions {
-    every was in before.content.questions {
-      if start.id == was.id
-          and is_carried(done, first, before, answers, start, was)
-          and effects.removes(change, was) {
-        may_remove(all, start) and after.content.removed_questions.has(was.id)
-      }
-    }
-  }
 
   prove every start in first.content.questions {
     every was in before.content.questions {
@@ -232,26 +187,6 @@ pub proof fn one_impossible_edit(
   require carries_over(done, first, before, answers)
 
   claim carries_over(done + [change], first, before, answers)
-
-  more_edits_allow_more(done, change, first)
-}
-
-proof fn more_edits_allow_more(done: [Edit], change: Edit, first: Survey) {
-  spec all = done + [change]
-  claim every id: Slug {
-    (if may_move(done, id) { may_move(all, id) }) and if may_spoil(done, id) { may_spoil(all, id) }
-  }
-
-  claim every start in first.content.questions {
-    (if may_remove(done, start) { may_remove(all, start) })
-      and if may_reroute(done, start) { may_reroute(all, start) }
-  }
-}
-
-pub proof fn no_edit(first: Survey, answers: Answers) {
-  require fits(first, answers)
-
-  claim carries_over([], first, first, answers)
 }
 
 pub proof fn free_edits_cost_nothing(
@@ -263,17 +198,4 @@ pub proof fn free_edits_cost_nothing(
   require fits(before, answers), carries_over(changes, before, after, answers), are_free(changes)
 
   claim fits(after, answers) and keeps_path(before, after, answers)
-
-  prove every id: Slug { not may_spoil(changes, id) }
-  prove every was in before.content.questions {
-    not may_remove(changes, was) and not may_reroute(changes, was)
-  }
-
-  prove every was in before.content.questions {
-    every now in after.content.questions {
-      if is_reached_alike(before, after, answers, was, now) {
-        is_on_path(after, answers, now) == is_on_path(before, answers, was)
-      }
-    }
-  }
 }

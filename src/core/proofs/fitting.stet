@@ -72,11 +72,4 @@ proof fn why_unreached(
   }
 
   claim not is_on_path(survey, answers, asked) or depends_on_any(asked, lost)
-
-  prove every condition in asked.show_if {
-    is_met_by(picks, condition)
-      == (picks.has(condition.question) and meets(survey, answers, condition))
-  } by {
-    picks_meet(survey, answers, picks, condition)
-  }
 }
