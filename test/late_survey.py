@@ -1,0 +1,73 @@
+#!/usr/bin/env python3
+"""A survey fills up in a database that already has a much larger one. Postgres plans statements by
+its statistics, and if those miss the new survey, it reads all of the survey's rows for each row that
+it wants. This counts the rows that it reads, which doesn't depend on the machine's speed."""
+import os
+import subprocess
+import time
+
+from harness import create_survey, ok, server, yes_or_no
+
+QUESTIONS = 10
+OLD_PEOPLE, PEOPLE = 12_000, 1_000  # Half of each have submitted.
+
+
+def sql(statement):
+    psql = ["psql", "-qAt", os.environ["DATABASE_URL"], "-c", statement]
+    return subprocess.check_output(psql, text=True).strip()
+
+
+def filled_survey(people):
+    author, survey = create_survey([yes_or_no(number) for number in range(QUESTIONS)])
+    for number in range(QUESTIONS):
+        ok(author, "PUT", f"{survey}/response/answers/q{number}", {"revision": 1, "choices": ["yes"]})
+
+    own = f"'{survey.removeprefix('/surveys/')}'"
+    others = f"generate_series(1001, {1000 + people}) n"
+    sql(f"""
+        insert into response select {own}, n from {others};
+        insert into answer (survey_id, account_id, question, version, revision, section_title, choices)
+        select survey_id, n, question, version, revision, section_title, choices
+        from {others}, answer where survey_id = {own} order by n""")
+    sql(f"insert into submission select {own}, n, n / 2 - 500, 1 from {others} where n % 2 = 0")
+    return author, survey
+
+
+def autovacuum():
+    """Analyzes the tables that autovacuum would within a minute, by its own rule."""
+    def setting(name):
+        return f"""coalesce(
+            (select option_value from pg_options_to_table(reloptions) where option_name = '{name}'),
+            current_setting('{name}'))::float"""
+
+    due_at = f"""reltuples + {setting("autovacuum_analyze_threshold")}
+        + reltuples * {setting("autovacuum_analyze_scale_factor")}"""
+    tables = sql(f"select relname, {due_at} from pg_class join pg_stat_user_tables using (relname)")
+    for table, most in (line.split("|") for line in tables.splitlines()):
+        if int(sql(f"select count(*) from {table}")) > float(most):
+            sql(f"analyze {table}")
+
+
+def rows_read():
+    """A connection only reports its last counts as it ends, so no server may be running."""
+    others = """select 1 from pg_stat_activity where datname = current_database()
+        and backend_type = 'client backend' and pid <> pg_backend_pid()"""
+    while sql(others):
+        time.sleep(0.05)
+    return int(sql("""select (select sum(seq_tup_read) from pg_stat_user_tables)
+        + (select sum(idx_tup_read) from pg_stat_user_indexes)"""))
+
+
+with server():
+    filled_survey(OLD_PEOPLE)
+    sql("set client_min_messages = error; analyze")
+    author, survey = filled_survey(PEOPLE)
+    autovacuum()
+
+before = rows_read()
+with server():
+    removal = {"revision": 1, "edits": [{"op": "remove_question", "question": "q0"}]}
+    assert ok(author, "POST", f"{survey}/edits", removal)["impact"]["affected"] == PEOPLE // 2 + 1
+
+read = rows_read() - before
+assert read <= 10 * PEOPLE * QUESTIONS, f"an edit read {read} rows"
