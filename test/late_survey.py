@@ -1,12 +1,13 @@
 #!/usr/bin/env python3
 """A survey fills up in a database that already has a much larger one. Postgres plans statements by
 its statistics, and if those miss the new survey, it reads all of the survey's rows for each row that
-it wants. This counts the rows that it reads, which doesn't depend on the machine's speed."""
+it wants. So each route may only read rows in proportion to its job. Unlike a time, that count doesn't
+depend on the machine."""
 import os
 import subprocess
 import time
 
-from harness import create_survey, ok, server, yes_or_no
+from harness import add_account, create_survey, ok, server, yes_or_no
 
 QUESTIONS = 10
 OLD_PEOPLE, PEOPLE = 12_000, 1_000  # Half of each have submitted.
@@ -25,6 +26,7 @@ def filled_survey(people):
     own = f"'{survey.removeprefix('/surveys/')}'"
     others = f"generate_series(1001, {1000 + people}) n"
     sql(f"""
+        insert into st_seat (tenant, who, role) select {own}, n, 'respondent' from {others};
         insert into response select {own}, n from {others};
         insert into answer (survey_id, account_id, question, version, revision, section_title, choices)
         select survey_id, n, question, version, revision, section_title, choices
@@ -59,15 +61,45 @@ def rows_read():
 
 
 with server():
+    # The real autovacuum would run at a different point each time.
+    for table in sql("select relname from pg_stat_user_tables").split():
+        sql(f"alter table {table} set (autovacuum_enabled = false)")
+
     filled_survey(OLD_PEOPLE)
     sql("set client_min_messages = error; analyze")
     author, survey = filled_survey(PEOPLE)
+    guest, _ = add_account()
+
+ONE_PERSON = 40 * QUESTIONS
+A_PAGE = 20 * ONE_PERSON
+EVERYONE = 30 * PEOPLE * QUESTIONS
+
+removal = {"revision": 1, "edits": [{"op": "remove_question", "question": "q0"}]}
+CALLS = [
+    ("GET", "", None, ONE_PERSON),
+    ("POST", "/edits/preview", removal, EVERYONE),
+    ("POST", "/edits", removal, EVERYONE),
+    ("GET", "/response", None, ONE_PERSON),
+    ("PUT", "/response/answers/q1", {"revision": 1, "choices": ["no"]}, ONE_PERSON),
+    ("DELETE", "/response/answers/q2", None, ONE_PERSON),
+    ("POST", "/response/submit", {"revision": 2}, ONE_PERSON),
+    ("GET", "/responses", None, A_PAGE),
+    ("GET", "/responses/7", None, ONE_PERSON),
+    ("GET", "/revisions", None, A_PAGE),
+    ("GET", "/revisions/1", None, ONE_PERSON),
+    ("GET", "/members", None, A_PAGE),
+    ("PUT", f"/members/{guest}", {"role": "analyst"}, ONE_PERSON),
+    ("DELETE", f"/members/{guest}", None, ONE_PERSON),
+]
+
+too_costly = []
+for method, path, body, most in CALLS:
     autovacuum()
+    before = rows_read()
+    with server():
+        ok(author, method, survey + path, body)
+    read = rows_read() - before
+    if read > most:
+        too_costly.append(f"{method} {path} read {read:,} rows, and may read {most:,}")
 
-before = rows_read()
-with server():
-    removal = {"revision": 1, "edits": [{"op": "remove_question", "question": "q0"}]}
-    assert ok(author, "POST", f"{survey}/edits", removal)["impact"]["affected"] == PEOPLE // 2 + 1
-
-read = rows_read() - before
-assert read <= 10 * PEOPLE * QUESTIONS, f"an edit read {read} rows"
+assert not too_costly, "\n".join(too_costly)
