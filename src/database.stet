@@ -127,5 +127,44 @@ pub Migrations is db.Schema {
         """,
     ),
     db_rules.on_delete("wording_is_kept", "question_version", "false"),
+
+    // By default a table's statistics are only renewed once a tenth of it has changed. Until then
+    // Postgres takes a new survey to have one row, and scans all of its rows for each that it
+    // wants.
+    db.step(
+      "analyze_question_version_promptly",
+      """
+        alter table question_version
+        set (autovacuum_analyze_scale_factor = 0, autovacuum_analyze_threshold = 0)
+        """,
+    ).ignorable(),
+    db.step(
+      "analyze_response_promptly",
+      """
+        alter table response
+        set (autovacuum_analyze_scale_factor = 0, autovacuum_analyze_threshold = 0)
+        """,
+    ).ignorable(),
+    db.step(
+      "analyze_answer_promptly",
+      """
+        alter table answer
+        set (autovacuum_analyze_scale_factor = 0, autovacuum_analyze_threshold = 0)
+        """,
+    ).ignorable(),
+    db.step(
+      "analyze_submission_promptly",
+      """
+        alter table submission
+        set (autovacuum_analyze_scale_factor = 0, autovacuum_analyze_threshold = 0)
+        """,
+    ).ignorable(),
+    db.step(
+      "analyze_lost_answer_promptly",
+      """
+        alter table lost_answer
+        set (autovacuum_analyze_scale_factor = 0, autovacuum_analyze_threshold = 0)
+        """,
+    ).ignorable(),
   ]
 }
