@@ -7,7 +7,7 @@ import random
 import tasks
 import server/access_test { Customer }
 import server/db { Schema }
-import server/scenarios { Reply, TestClient, anonymous, as_user }
+import server/scenarios { Reply, TestClient, anonymous, as_user, wait }
 import server/test_db
 import server/two_worlds
 import ./core/actions
@@ -651,6 +651,21 @@ test "two tabs can't leave an answer to a skipped question" {
     })
 
     expect ann.answered() == "commute"
+  })
+}
+
+test "edits that are slow to arrive don't keep respondents out" {
+  with_server(() => {
+    author = create_survey()
+    ann = author.invite("ann")
+    slow = Visit { ..copy author, client: author.client.with_slow_body(40s) }
+    statuses = tasks.map_index(4, i => {
+      if i > 0 { return slow.change(drop_food.pad_end(100_000)).status() }
+      wait(5s)
+      ann.pick("commute", "bus").status()
+    })
+
+    expect statuses[0] == 204 and statuses[1..].sorted() == [200, 409, 409]
   })
 }
 
