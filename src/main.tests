@@ -654,6 +654,36 @@ test "two tabs can't leave an answer to a skipped question" {
   })
 }
 
+test "requests that are slow to arrive don't keep respondents out" {
+  (method, rest, body) = each(
+    ("POST", "/edits", edit_request(drop_food, 1)),
+    ("POST", "/edits/preview", edit_request(drop_food, 1)),
+    ("PUT", "/response/answers/wishes", `{"revision":1,"text":"Soup"}`),
+    ("DELETE", "/response/answers/commute", ""),
+    ("POST", "/response/submit", `{"revision":1}`),
+    ("PUT", "/members/3", `{"role":"analyst"}`),
+    ("DELETE", "/members/3", ""),
+  )
+
+  padded = body.pad_end(each(1000, 100_000, revisions.max_bytes))
+  with_server(() => {
+    author = create_survey()
+    ann = author.invite("ann")
+    expect author.invite("spare").id == 3 and author.pick("commute", "bus").status() == 204
+    slow = author.client.with_slow_body(40s)
+    statuses = tasks.map_index(6, i => {
+      if i > 0 {
+        return slow.call(method, author.path + rest, padded).status()
+      }
+
+      wait(5s)
+      ann.pick("commute", "bus").status()
+    })
+
+    expect statuses[0] == 204
+  })
+}
+
 test "edits that are slow to arrive don't keep respondents out" {
   with_server(() => {
     author = create_survey()
