@@ -12,7 +12,7 @@ import ./unfinished
 
 pub fn add_routes(edit router: http.Router<Text>) {
   // These read every unfinished response.
-  router.with(http.Options { max_body: revisions.max_bytes, time_limit: 2m, cpu: 5s }, group => {
+  router.with(http.Options { time_limit: 2m, cpu: 5s }, group => {
     group.change("POST /surveys/:survey/edits", edit_survey)
     group.query("POST /surveys/:survey/edits/preview", preview)
   })

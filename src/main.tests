@@ -680,7 +680,7 @@ test "requests that are slow to arrive don't keep respondents out" {
       ann.pick("commute", "bus").status()
     })
 
-    expect statuses[0] == 204
+    expect statuses[0] == 204 and statuses[1..].any(status => status < 300)
   })
 }
 

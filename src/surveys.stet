@@ -13,10 +13,7 @@ import ./refusals
 import ./revisions { Revision, RevisionView }
 
 pub fn add_routes(edit router: http.Router<Text>) {
-  router.with(http.Options { max_body: revisions.max_bytes }, group => {
-    group.change("POST /surveys", create_survey)
-  })
-
+  router.change("POST /surveys", create_survey)
   router.read("GET /surveys", list_surveys)
   router.query("GET /surveys/:survey", show_survey)
 }

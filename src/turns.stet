@@ -5,9 +5,10 @@
 import error
 import server/http
 import server/slots
+import ./revisions
 
-// For the routes that don't take a whole survey.
-pub const max_body = 65_536
+// There's one limit for every route, since one that raised it would read its body inside its turn.
+pub const max_body = revisions.max_bytes
 
 const writers_per_survey = 3
 const longest_wait = 10s
