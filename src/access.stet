@@ -195,9 +195,12 @@ pub Analyst is verbs.Caller<Text> {
 
 pub fn Analyst.submissions(self) -> sql.Rows<Submissions> { Submissions.readable(@member.survey) }
 
-pub fn Analyst.submitted_answers(self) -> sql.Rows<AnswerRows> {
+// Both tables are narrowed to the accounts, since Postgres may start from either.
+pub fn Analyst.submitted_answers(self, accounts: [Int]) -> sql.Rows<AnswerRows> {
+  submissions = @submissions().where("account_id = any({accounts})")
   AnswerRows.readable(@member.survey)
-    .where("account_id in (select submission.account_id from {@submissions()})")
+    .where("account_id = any({accounts})")
+    .where("account_id in (select submission.account_id from {submissions})")
 }
 
 // ## Authors

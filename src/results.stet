@@ -37,8 +37,7 @@ fn show_response(analyst: Analyst, edit tx: Tx, number: Int) -> SubmittedView {
 
 fn with_answers(edit tx: Tx, analyst: Analyst, responses: [Submitted]) -> List<SubmittedView> {
   accounts = responses.map(response => response.account_id)
-  rows = analyst.submitted_answers().where("account_id = any({accounts})")
-  var given = answers.as_given(edit tx, analyst.member, rows)
+  var given = answers.as_given(edit tx, analyst.member, analyst.submitted_answers(accounts))
   responses.map(response => SubmittedView {
     number: response.number,
     revision: response.revision,
