@@ -359,6 +359,16 @@ test "one impossible edit stops them all, and each is still classed" {
   })
 }
 
+test "a prompt with a NUL is refused by a preview, as it is by the edit" {
+  with_server(() => {
+    author = create_survey()
+    change = `{"op":"reword_question","question":"meals","prompt":"Which\u0000?"}`
+    for reply in [author.preview(change), author.change(change)] {
+      expect reply.status() == 400 and reply.text_at("field") == "edits[0].prompt"
+    }
+  })
+}
+
 test "an answer isn't lost to a step that a later one in the request undoes" {
   with_server(() => {
     author = create_survey()
