@@ -359,6 +359,40 @@ test "one impossible edit stops them all, and each is still classed" {
   })
 }
 
+// Every field of an edit that takes an author's own words, which go in place of WORDS.
+const edits_with_words: List<Text> = [
+  `{"op":"add_section","section":{"id":"you","title":WORDS}}`,
+  `{"op":"rename_section","section":"food","title":WORDS}`,
+  `{"op":"add_question","question":{"id":"job","section":"food","prompt":WORDS,"kind":"text"}}`,
+  `{"op":"reword_question","question":"meals","prompt":WORDS}`,
+  `{"op":"replace_question","question":"wishes","prompt":WORDS,"kind":"text"}`,
+  `{"op":"add_choice","question":"meals","choice":{"id":"tea","label":WORDS}}`,
+  `{"op":"relabel_choice","question":"meals","choice":"lunch","label":WORDS}`,
+  merge_transit.replace(`"Public transport"`, "WORDS"),
+]
+
+test "whatever its words, an edit is made just if its preview says so, and keeps them exactly" {
+  // Every control character, and the odd corners of JSON and Unicode.
+  odd = List.filled_by(32, i => "{Char(u8(i))}")
+    + ["\u{7f}", "\u{85}", "\u{2028}", "\u{feff}", "\u{ffff}", "\u{10ffff}", `"'\`, `\u0000`]
+  change = each(edits_with_words)
+  with_server(() => {
+    Visit { id, client, .. } = create_survey()
+    for text in odd {
+      path = "/surveys/{client.post("/surveys", staff_survey).text_at("id")}"
+      (author, words) = (Visit { id, client, path }, json.quote("a{text}b"))
+      sent = change.replace("WORDS", words)
+      (previewed, made) = (author.preview(sent), author.change(sent))
+      expect previewed.status() == made.status()
+      if text == "\0" {
+        expect made.status() == 400 and previewed.body == made.body
+      } else {
+        expect made.status() == 200 and author.get().body.contains(words)
+      }
+    }
+  })
+}
+
 test "a prompt with a NUL is refused by a preview, as it is by the edit" {
   with_server(() => {
     author = create_survey()
