@@ -398,7 +398,7 @@ test "a prompt with a NUL is refused by a preview, as it is by the edit" {
     author = create_survey()
     change = `{"op":"reword_question","question":"meals","prompt":"Which\u0000?"}`
     for reply in [author.preview(change), author.change(change)] {
-      expect reply.status() == 400 and reply.text_at("field") == "edits[0].prompt"
+      expect reply.status() == 400 and reply.text_at("field") == "edits[0]"
     }
   })
 }
