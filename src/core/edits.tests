@@ -38,6 +38,11 @@ test "moving things is harmless if conditions still look back" {
     == "meals wishes commute parking instead"
 }
 
+test "a question that's moved before itself stays where it is" {
+  expect order_after_harmless(`{"op":"move_question","question":"meals","before":"meals"}`)
+    == order_of(sample())
+}
+
 test "a question can't be parted from the one that it depends on" {
   expect classes(
     each(
