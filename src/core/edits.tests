@@ -1,9 +1,10 @@
 import random
 import ./actions
 import ./model { Model, people }
-import ./question { Wording }
+import ./question { Choice, Wording }
 import ./response { Answer, Answers }
 import ./samples { order_of, sample }
+import ./survey { Section }
 
 // Makes some edits to the sample, and returns it with each one's class or flaw.
 fn edited(edits: Str) -> (Survey, Text) {
@@ -168,6 +169,46 @@ test "a merge takes several choices that exist, and a question keeps one" {
     {"op":"remove_choice","question":"parking","choice":"no"}
     `)
     == "bad_choices bad_choices not_found new:parking bad_choices"
+}
+
+// Returns edits that ask for the survey to be just as it is.
+fn restatements(content: Content) -> List<Edit> {
+  var changes = List<Edit>()
+  for at, Section { id: section, title } in content.sections {
+    changes.push(:rename_section(layout.RenameSection { section, title }))
+    for before in [some(copy section), content.sections.get(at + 1).map(next => copy next.id)] {
+      changes.push(:move_section(layout.MoveSection { section, before }))
+    }
+  }
+
+  for at, asked in content.questions {
+    Question { id: question, wording, required, show_if, .. } = asked
+    changes.push(:reword_question(rewrites.RewordQuestion { question, prompt: wording.prompt }))
+    changes.push(:set_required(rewrites.SetRequired { question, required }))
+    changes.push(:set_conditions(rewrites.SetConditions { question, show_if }))
+    for Choice { id: choice, label } in wording.choices {
+      changes.push(:relabel_choice(rewrites.RelabelChoice { question, choice, label }))
+    }
+
+    next = content.questions[at + 1..].first_where(other => other.section == asked.section)
+    for before in [some(copy question), next.map(other => copy other.id)] {
+      for section in [some(copy asked.section), none] {
+        changes.push(:move_question(layout.MoveQuestion { question, section, before }))
+      }
+    }
+  }
+
+  changes
+}
+
+test "after any edits, one that asks for what's already so is harmless" (seed: u64) {
+  var trial = Trial {}
+  trial.run(seed)
+  for change in restatements(trial.survey.content) {
+    var survey = copy trial.survey
+    expect apply(edit survey, change) is :harmless
+    expect survey == trial.survey
+  }
 }
 
 // ## Against the model
