@@ -50,6 +50,8 @@ pub data MoveQuestion { question: Slug, section: Slug? = none, before: Slug? = n
 
 pub fn MoveQuestion.make(self, edit content: Content) {
   at = content.question_at(@question)
+  own_section = content.questions[at].section
+  if @before == @question and (@section else own_section) == own_section { return }
   var moved = content.questions.remove(at)
   if @section is some(id) { moved.section = id }
   place_question(edit content, moved, @before)

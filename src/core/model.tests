@@ -149,9 +149,14 @@ fn Model.make(edit self, change: Edit) {
       @place(Item { asked: it.question }, it.before)
     }
     :move_question(it) => {
-      var moved = @items.remove(@item_at(it.question))
+      at = @item_at(it.question)
+      var moved = copy @items[at]
       if it.section is some(section) { moved.asked.section = section }
+
+      // It's placed while it's still there, since it may go before itself.
+      place = @item_at(it.before)
       @place(moved, it.before)
+      _ = @items.remove(if place <= at { at + 1 } else { at })
     }
     :remove_question(it) => _ = @items.remove(@item_at(it.question))
     :reword_question(it) => @items[@item_at(it.question)].asked.prompt = it.prompt
