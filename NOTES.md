@@ -3,16 +3,21 @@
 ## Open questions
 - **Should an author be told how many unfinished responses an edit would cost?** Those counts, the
   `affected` and `lost` of a report's `impact`, break rule 6: by previewing `remove_choice`, an author
-  can read every pick of a lone unfinished response. Hiding small counts wouldn't mend that, since an
-  author can preview before and after someone answers, or subtract one preview from another. Only
+  can read every pick of a lone unfinished response. By previewing before and after someone answers,
+  they can read that person's picks in a crowd too, so hiding small counts wouldn't mend it. Only
   dropping both fields would, and then a preview no longer shows an edit's cost. They stay until the
   owner chooses. Nothing else about an unfinished response may be given away, except how many there are.
+- **Is the admin trusted with everything?** Taken as yes, though rule 6 makes no exception. The admin
+  can issue a new token for any account, and with it read that person's unfinished response, or submit
+  or edit as them. The person only sees their old token stop working. Issuing just one token for each
+  account would prevent that, but then a lost token couldn't be replaced.
 - **Is every new version of a question a "replacement"?** Taken as no. After a rewording or a merge,
   unfinished responses keep their answers, in the wording that was answered. An author who changes
   what a question means has to use `replace_question`, since the service can't tell that from a typo.
 - **What if an unfinished response picked a choice that is then removed?** For that response the
-  question counts as replaced, and the whole answer goes, even if it picked other choices too.
-  Keeping a part would record something that the person never said.
+  question counts as replaced, and the whole answer goes, even if it picked other choices too. So do
+  the answers that those other choices led to. Keeping a part would record something that the person
+  never said.
 - **May two choices be merged if a condition tells them apart?** Taken as impossible, since it would
   silently change who is asked. The author can change the condition first, in the same request.
 
