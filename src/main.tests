@@ -58,9 +58,9 @@ test "only the admin hands out tokens, and a new token ends the last one" {
 // The sample survey, as one person reaches it.
 data Visit { id: Int, client: TestClient, path: Text }
 
-fn create_survey(name: Str = "author") -> Visit {
+fn create_survey(name: Str = "author", body: Str = staff_survey) -> Visit {
   Person { id, client } = add_person(name)
-  created = client.post("/surveys", staff_survey.replace("Staff survey", "Survey by {name}"))
+  created = client.post("/surveys", body.replace("Staff survey", "Survey by {name}"))
   Visit { id, client, path: "/surveys/{created.text_at("id")}" }
 }
 
@@ -523,6 +523,90 @@ test "analysts see each revision, and the edits that led to it" {
     expect analyst.get("/revisions/2").text_at("questions.0.merged_into.bus") == "transit"
     expect analyst.get("/revisions/3").status() == 404
     expect ann.get("/revisions").status() == 403 and ann.get("/revisions/1").status() == 403
+  })
+}
+
+// ## Removing a choice
+
+const perks_survey: Str = `
+  {
+    "title": "Perks",
+    "sections": [{"id": "work", "title": "At work"}],
+    "questions": [
+      {"id": "perks", "section": "work", "prompt": "Which do you use?", "kind": "multiple",
+       "required": true,
+       "choices": [{"id": "gym", "label": "Gym"}, {"id": "bike", "label": "Bike"},
+                   {"id": "lunch", "label": "Lunch"}]},
+      {"id": "often", "section": "work", "prompt": "How often?", "kind": "single",
+       "choices": [{"id": "daily", "label": "Daily"}, {"id": "rarely", "label": "Rarely"}],
+       "show_if": [{"question": "perks", "any_of": ["gym"]}]},
+      {"id": "why", "section": "work", "prompt": "Why?", "kind": "text",
+       "show_if": [{"question": "often", "any_of": ["rarely"]}]},
+      {"id": "boss", "section": "work", "prompt": "How is your boss?", "kind": "single",
+       "choices": [{"id": "good", "label": "Good"}, {"id": "fair", "label": "Fair"},
+                   {"id": "poor", "label": "Poor"}]}
+    ]
+  }
+  `
+
+// Returns the author of a new survey about perks, and its one respondent.
+fn perks_with(answers: Str) -> (Visit, Visit) {
+  author = create_survey(body: perks_survey)
+  ann = author.invite("ann")
+  ann.fill_in(answers)
+  (author, ann)
+}
+
+fn choice_removal(question: Str, choice: Str) -> Text {
+  json.object().put("op", "remove_choice").put("question", question).put("choice", choice).finish()
+}
+
+test "an answer with a pick left stays as it was given, and so do those behind it" {
+  with_server(() => {
+    (author, ann) = perks_with("perks=gym,bike often=rarely")
+    expect ann.say("why", "Too far").status() == 204
+    given = ann.get("/response").json_at("answers")
+    expect author.change(choice_removal("perks", "bike")).status() == 200
+
+    shown = ann.get("/response")
+    expect column(shown, "answers", "question") == "perks often why"
+    expect shown.json_at("answers") == given and shown.json_at("lost") == "[]"
+    expect shown.json_at("questions.0.selected") == `["gym"]`
+
+    expect ann.submit(2).status() == 200
+    results = author.invite("analyst", "analyst").get("/responses/1")
+    expect results.json_at("answers") == given and results.int_at("answers.0.version") == 1
+    expect column(results, "answers.0.wording.choices", "id") == "gym bike lunch"
+    expect column(results, "answers.0.picked", "id") == "gym bike"
+  })
+}
+
+test "an answer is lost with its last pick" {
+  with_server(() => {
+    (author, ann) = perks_with("perks=bike,lunch")
+    expect author.change(choice_removal("perks", "bike")).status() == 200
+    expect ann.get("/response").json_at("questions.0.selected") == `["lunch"]`
+
+    expect author.change(choice_removal("perks", "lunch"), 2).status() == 200
+    expect ann.answered() == ""
+    expect ann.get("/response").json_at("lost") == `[{"question":"perks","reason":"replaced"}]`
+  })
+}
+
+test "an answer outlasts the removal of a choice that one of its picks was merged into" {
+  with_server(() => {
+    (author, ann) = perks_with("perks=gym,bike")
+    merge = `
+      {"op":"merge_choices","question":"perks","choices":["bike","lunch"],
+       "into":{"id":"other","label":"Other"}}
+      `
+    expect author.change(merge).status() == 200
+    expect ann.get("/response").json_at("questions.0.selected") == `["gym","other"]`
+
+    expect author.change(choice_removal("perks", "other"), 2).status() == 200
+    shown = ann.get("/response")
+    expect shown.json_at("questions.0.selected") == `["gym"]`
+    expect column(shown, "answers.0.picked", "id") == "gym bike"
   })
 }
 
