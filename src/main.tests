@@ -636,7 +636,13 @@ fn Visit.expect_response(self, model: Model, sheet: Sheet) {
     return expect_answers(@get("/responses/{shown.int_at("submitted.number")}"), sheet)
   }
 
-  expect column(shown, "questions", "id") == model.path(sheet).map(item => item.asked.id).join(" ")
+  path = model.path(sheet).map(item => item.asked.id)
+  expect column(shown, "questions", "id") == path.join(" ")
+  for at, id in path {
+    given = sheet.answers.get(id) else continue
+    expect shown.json_at("questions.{at}.selected") == json.encode(Set.of(given.means).keys())
+  }
+
   lost = sheet.notices.map((id, reason) => (copy id, reason)).sorted_by(notice => notice.0[..])
   expect column(shown, "lost", "question") == lost.map(notice => notice.0).join(" ")
   expect column(shown, "lost", "reason") == lost.map(notice => notice.1.name).join(" ")

@@ -31,7 +31,7 @@ pub fn draw(edit rng: Rng, model: Model) -> Action {
   items = if roll < 45 { copy model.items } else { model.path(model.sheets[person]) }
   item = one_of(edit rng, items)
   if rng.below(10) == 0 { return :answer(person, item, none) }
-  count = if item.asked.kind == :multiple { 1 + rng.below(2) } else { 1 }
+  count = if item.asked.kind == :multiple { 1 + rng.below(3) } else { 1 }
   :answer(person, item, some_choices(edit rng, item, count))
 }
 

@@ -12,12 +12,15 @@ import ./survey { Survey }
 // ## One edit
 
 pub spec fn spoils(change: Edit, asked: Question, answer: Answer) -> Bool {
-  effects.replaces(change, asked)
-    or any id in answer.choices { effects.removes_choice(change, asked, asked.means(id)) }
+  leaves_a_pick = any id in answer.choices {
+    asked.has_choice(asked.means(id)) and not effects.removes_choice(change, asked, asked.means(id))
+  }
+
+  effects.replaces(change, asked) or not (answer.choices.is_empty() or leaves_a_pick)
 }
 
-// An answer goes on answering its question unless the edit replaces that, or removes a choice that
-// it picked.
+// An answer goes on answering its question unless the edit replaces that, or removes the last
+// pick that it has left.
 pub spec fn spoils_no_other(change: Edit, before: Survey, after: Survey, answer: Answer) -> Bool {
   every was in before.content.questions {
     every now in after.content.questions {

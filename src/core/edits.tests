@@ -219,7 +219,7 @@ type Trial {
   answers: List<Answers> = List.filled(people, Answers()),
   model: Model = Model(),
   wordings: Map<(Slug, Int), Wording> = Map(),
-  seen: Set<Text> = Set(),  // The kinds of edit that were made, and the reasons for losses.
+  seen: Set<Text> = Set(),  // The kinds of edit that were made, and of loss.
 }
 
 fn Trial.run(edit self, seed: u64) {
@@ -272,6 +272,9 @@ fn Trial.request(edit self, changes: [Edit]) {
     lost = @fit(person)
     expect lost == @model.fit(person)
     for loss in lost { @seen.add(loss.reason.name) }
+    if @model.sheets[person].answers.any((_, given) => given.means.size < given.picked.size) {
+      @seen.add("only some picks")
+    }
   }
 }
 
@@ -300,7 +303,7 @@ test "after any answers and edits, the survey and its responses match the model"
   trial.run(seed)
 }
 
-test "those runs make every kind of edit, and lose answers for each reason" {
+test "those runs make every kind of edit, lose answers for each reason, and keep some with fewer picks" {
   var seen = Set<Text>()
   for seed in 0..20 {
     var trial = Trial {}
@@ -308,5 +311,5 @@ test "those runs make every kind of edit, and lose answers for each reason" {
     seen.add_all(trial.seen)
   }
 
-  expect seen.size == actions.edit_kinds + response.Reason.all.size
+  expect seen.size == actions.edit_kinds + response.Reason.all.size + 1
 }

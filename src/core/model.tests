@@ -16,7 +16,7 @@ pub fn Item.wording(self) -> Wording {
 
 pub fn Item.choice_ids(self) -> List<Slug> { @asked.choices.map(choice => choice.id) }
 
-// `picked` stays as it was given, and `means` follows the merges.
+// `picked` stays as it was given, and `means` follows the merges and removals.
 pub data Given { shown: Item, picked: List<Slug>, means: List<Slug>, is_spoiled: Bool = false }
 
 pub data Sheet {
@@ -182,7 +182,10 @@ fn Model.make(edit self, change: Edit) {
     }
     :remove_choice(it) => {
       @remove_choice(it.question, it.choice)
-      @each_answer(it.question, given => if given.means.has(it.choice) { given.is_spoiled = true })
+      @each_answer(it.question, given => {
+        given.means.retain(id => id != it.choice)
+        if given.means.is_empty() { given.is_spoiled = true }
+      })
     }
     :merge_choices(it) => @merge(it.question, it.choices, it.into)
   }

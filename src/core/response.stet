@@ -25,8 +25,15 @@ spec fn leads_to(picks: Picks, asked: Question) -> Bool {
 }
 
 pub spec fn still_answers(answer: Answer, asked: Question) -> Bool {
-  answer.version >= asked.same_since
-    and every id in answer.choices { asked.has_choice(asked.means(id)) }
+  has_pick_left = any id in answer.choices { asked.has_choice(asked.means(id)) }
+  answer.version >= asked.same_since and (answer.choices.is_empty() or has_pick_left)
+}
+
+spec fn are_left_of(picked: [Slug], answer: Answer, asked: Question) -> Bool {
+  every choice: Slug {
+    picked.has(choice)
+      == (asked.has_choice(choice) and any id in answer.choices { asked.means(id) == choice })
+  }
 }
 
 spec fn stands(asked: Question, answers: Answers, picks: Picks) -> Bool {
@@ -82,10 +89,10 @@ pub fn standing(survey: Survey, answers: Answers) -> Picks {
     result.has(asked.id) == stands(asked, answers, result)
   }
 
-  // Nobody is taken to have picked what they didn't.
+  // Everyone is taken to have picked just those of their picks that are still offered.
   claim every asked in survey.content.questions {
     if result.get(asked.id) is some(picked) and answers.get(asked.id) is some(answer) {
-      picked == answer.choices.map(id => asked.means(id))
+      are_left_of(picked, answer, asked)
     }
   }
 

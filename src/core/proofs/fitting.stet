@@ -10,7 +10,7 @@ spec fn are_standing(survey: Survey, answers: Answers, picks: Picks) -> Bool {
   are_all_asked and every asked in survey.content.questions {
     picks.has(asked.id) == stands(asked, answers, picks)
       and if picks.get(asked.id) is some(picked) and answers.get(asked.id) is some(answer) {
-        picked == answer.choices.map(id => asked.means(id))
+        are_left_of(picked, answer, asked)
       }
   }
 }
