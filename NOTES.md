@@ -14,10 +14,6 @@
 - **Is every new version of a question a "replacement"?** Taken as no. After a rewording or a merge,
   unfinished responses keep their answers, in the wording that was answered. An author who changes
   what a question means has to use `replace_question`, since the service can't tell that from a typo.
-- **What if an unfinished response picked a choice that is then removed?** For that response the
-  question counts as replaced, and the whole answer goes, even if it picked other choices too. So do
-  the answers that those other choices led to. Keeping a part would record something that the person
-  never said.
 - **May two choices be merged if a condition tells them apart?** Taken as impossible, since it would
   silently change who is asked. The author can change the condition first, in the same request.
 
@@ -25,7 +21,8 @@
 1. A condition only ever refers to an existing choice on an earlier question.
 2. What I submitted never changes, and analysts read it in exactly the wording that I saw.
 3. My unfinished response loses only the answers whose questions an edit removed, replaced or made
-   unreachable.
+   unreachable. Removing a choice costs me an answer only if none of my picks in it is still
+   offered, and never changes what I'm recorded as having said in an answer that stays.
 4. My response never holds an answer to a question that my other answers skip.
 5. An edit that is classed as harmless changes no question's wording or conditions, and an
    impossible one changes nothing at all.

@@ -985,11 +985,13 @@ test "an author is told the counts of an edit's losses, and nothing else of what
     expect sent_to("author", cast, diner, driver) == told
     expect sent_to("author", cast, driver.replace("Roof", "Street"), diner) == told
     expect sent_to("author", cast, driver, "wishes:Soup meals=lunch commute=bus") == told
-    expect sent_to("author", cast, driver, "commute=bike meals=dinner,lunch wishes:Soup") == told
+    expect sent_to("author", cast, driver, "commute=bike meals=lunch wishes:Soup") == told
 
     // The counts do show what was picked, even by one person. NOTES.md asks whether they should.
-    other = sent_to("author", cast, driver, diner.replace("lunch", "dinner"))
-    expect other != told and other.map(without_counts) == told.map(without_counts)
+    for meals in ["dinner", "dinner,lunch"] {
+      other = sent_to("author", cast, driver, diner.replace("lunch", meals))
+      expect other != told and other.map(without_counts) == told.map(without_counts)
+    }
   })
 }
 

@@ -9,6 +9,24 @@ import ./question { Condition, Question, Slug }
 import ./response { Answer, Answers, Loss, fits, is_on_path, meets, still_answers }
 import ./survey { Survey }
 
+// ## The answers that can exist
+
+// It answers a version so far. Unless that was replaced, each pick is offered or known to be gone.
+pub spec fn was_given_to(answer: Answer, asked: Question) -> Bool {
+  are_known = every id in answer.choices {
+    asked.has_choice(asked.means(id)) or asked.has_retired(asked.means(id))
+  }
+
+  answer.version <= asked.version and (are_known or answer.version < asked.same_since)
+}
+
+// It's a response that could be stored for this survey.
+pub spec fn belong_to(survey: Survey, answers: Answers) -> Bool {
+  fits(survey, answers) and every asked in survey.content.questions {
+    if answers.get(asked.id) is some(answer) { was_given_to(answer, asked) }
+  }
+}
+
 // ## One edit
 
 pub spec fn spoils(change: Edit, asked: Question, answer: Answer) -> Bool {
@@ -24,7 +42,7 @@ pub spec fn spoils(change: Edit, asked: Question, answer: Answer) -> Bool {
 pub spec fn spoils_no_other(change: Edit, before: Survey, after: Survey, answer: Answer) -> Bool {
   every was in before.content.questions {
     every now in after.content.questions {
-      if now.id == was.id and answer.version <= was.version and still_answers(answer, was) {
+      if now.id == was.id and was_given_to(answer, was) and still_answers(answer, was) {
         still_answers(answer, now) == not spoils(change, was, answer)
       }
     }
@@ -52,8 +70,13 @@ spec fn may_spoil(changes: [Edit], id: Slug) -> Bool {
 }
 
 spec fn may_reroute(changes: [Edit], asked: Question) -> Bool {
-  are_set = any change in changes { change is :set_conditions(it) and it.question == asked.id }
-  are_set or any condition in asked.show_if { may_spoil(changes, condition.question) }
+  any change in changes { effects.sets_conditions(change, asked) }
+}
+
+spec fn is_unreplaced(survey: Survey, answers: Answers, id: Slug) -> Bool {
+  every asked in survey.content.questions {
+    if asked.id == id and answers.get(id) is some(answer) { answer.version >= asked.same_since }
+  }
 }
 
 // It has conditions on the same questions as before, and the answers meet the same ones.
@@ -66,6 +89,7 @@ spec fn is_reached_alike(
 ) -> Bool {
   now.show_if.size == was.show_if.size and every at, condition in was.show_if {
     now.show_if[at].question == condition.question
+      and is_unreplaced(after, answers, condition.question)
       and meets(after, answers, now.show_if[at]) == meets(before, answers, condition)
   }
 }
@@ -89,7 +113,7 @@ spec fn is_carried(
   now: Question,
 ) -> Bool {
   is_answered_alike = if answers.get(was.id) is some(answer) {
-    may_spoil(changes, was.id) or still_answers(answer, now)
+    was_given_to(answer, now) and (may_spoil(changes, was.id) or still_answers(answer, now))
   }
 
   is_answered_alike
@@ -133,7 +157,9 @@ pub proof fn each_loss_is_asked_for(
         match loss.reason {
           :removed => may_remove(changes, was)
           :replaced => may_spoil(changes, was.id)
-          :unreachable => may_reroute(changes, was) or response.depends_on_any(was, lost)
+          :unreachable => may_reroute(changes, was) or any condition in was.show_if {
+            lost.has(Loss { question: condition.question, reason: :unreachable })
+          }
         }
       }
     }

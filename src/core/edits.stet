@@ -46,6 +46,8 @@ fn Edit.make(self, edit content: Content) {
     effects.is_made(self, (old content).questions, content.questions)
   }
 
+  claim if succeeds { effects.replaces_no_source(self, (old content).questions) }
+
   match self {
     :add_section(change) => change.make(edit content)
     :rename_section(change) => change.make(edit content)
@@ -79,9 +81,13 @@ pub fn apply(edit survey: Survey, change: Edit) -> Verdict {
     effects.is_made(change, (old survey).content.questions, survey.content.questions)
   }
 
+  claim if result is not :impossible(_) {
+    effects.replaces_no_source(change, (old survey).content.questions)
+  }
+
   claim if (old survey).reuses_no_id() { lineage.descends((old survey).content, survey.content) }
 
-  // Only a replacement, or the removal of a choice that it picked, spoils an answer.
+  // Only a replacement, or the removal of the last pick that it has left, spoils an answer.
   claim every answer: Answer {
     if (old survey).reuses_no_id() and result is not :impossible(_) {
       costs.spoils_no_other(change, old survey, survey, answer)
@@ -156,14 +162,14 @@ pub fn apply_all(edit survey: Survey, changes: [Edit]) -> List<Verdict> {
 
   // `costs.each_loss_is_asked_for` goes on from this to rule 3.
   claim every answers: Answers {
-    if first.reuses_no_id() and fits(first, answers) {
+    if first.reuses_no_id() and costs.belong_to(first, answers) {
       costs.carries_over(changes, first, survey, answers)
     }
   }
 
   // Moves, merges, new words and additions cost nobody an answer, and change nobody's path.
   claim every answers: Answers {
-    if first.reuses_no_id() and fits(first, answers) and costs.are_free(changes) {
+    if first.reuses_no_id() and costs.belong_to(first, answers) and costs.are_free(changes) {
       fits(survey, answers) and costs.keeps_path(first, survey, answers)
     }
   } by {
@@ -173,7 +179,7 @@ pub fn apply_all(edit survey: Survey, changes: [Edit]) -> List<Verdict> {
   var verdicts = List<Verdict>()
   for at, change in changes {
     invariant every answers: Answers {
-      if first.reuses_no_id() and fits(first, answers) {
+      if first.reuses_no_id() and costs.belong_to(first, answers) {
         costs.carries_over(changes[..at], first, survey, answers)
       }
     }
@@ -191,7 +197,7 @@ pub fn apply_all(edit survey: Survey, changes: [Edit]) -> List<Verdict> {
     }
 
     prove every answers: Answers {
-      if first.reuses_no_id() and fits(first, answers) {
+      if first.reuses_no_id() and costs.belong_to(first, answers) {
         costs.carries_over(changes[..at + 1], first, survey, answers)
       }
     } by {

@@ -26,6 +26,14 @@ pub spec fn sets_conditions(change: Edit, asked: Question) -> Bool {
   change is :set_conditions(it) and it.question == asked.id
 }
 
+pub spec fn replaces_no_source(change: Edit, before: [Question]) -> Bool {
+  every asked in before {
+    every condition in asked.show_if {
+      not (change is :replace_question(it) and it.question == condition.question)
+    }
+  }
+}
+
 // The questions that an edit doesn't remove are still there, changed as it says.
 pub spec fn is_made(change: Edit, before: [Question], after: [Question]) -> Bool {
   every was in before {
@@ -80,7 +88,8 @@ pub spec fn after_merge(merge: MergeChoices, id: Slug) -> Slug {
 }
 
 pub spec fn has_merged(merge: MergeChoices, was: Question, now: Question) -> Bool {
-  not was.has_choice(merge.into.id) and every id: Slug {
+  were_offered = every id in merge.choices { was.has_choice(id) }
+  were_offered and not was.has_choice(merge.into.id) and every id: Slug {
     now.means(id) == after_merge(merge, was.means(id))
       and if was.has_choice(id) { now.has_choice(after_merge(merge, id)) }
   }

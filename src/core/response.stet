@@ -10,7 +10,7 @@ import ./survey { Survey }
 // The part of an answer that skip rules can depend on. An answer in text has no choices.
 pub data Answer { version: Int, choices: ChoiceIds }
 
-// Both are by question. Picks has the choices of each answer that stands.
+// Both are by question. Picks has the picks that are left of each answer that stands.
 pub type Answers = Map<Slug, Answer>
 pub type Picks = Map<Slug, List<Slug>>
 
@@ -72,11 +72,18 @@ pub fn is_reachable(asked: Question, picks: Picks) -> Bool {
   asked.show_if.all(condition => is_met(condition, picks))
 }
 
+// Returns the answer's picks that are still offered, as read through any merges.
+fn picks_left(asked: Question, answer: Answer) -> List<Slug> {
+  claim are_left_of(result, answer, asked)
+
+  answer.choices.map(id => asked.successor_of(id)).filter(id => asked.wording.offers(id))
+}
+
 fn is_replaced(asked: Question, answer: Answer) -> Bool {
   claim result == not still_answers(answer, asked)
 
-  answer.version < asked.same_since
-    or answer.choices.any(id => not asked.wording.offers(asked.successor_of(id)))
+  has_pick_left = answer.choices.any(id => asked.wording.offers(asked.successor_of(id)))
+  answer.version < asked.same_since or not (answer.choices.is_empty() or has_pick_left)
 }
 
 // An answer that doesn't stand meets no condition, so skipping a question skips those behind it.
@@ -119,7 +126,7 @@ pub fn standing(survey: Survey, answers: Answers) -> Picks {
     if is_replaced(asked, answer) or not is_reachable(asked, picks) { continue }
 
     spec before = picks
-    picks[asked.id] = answer.choices.map(id => asked.successor_of(id))
+    picks[asked.id] = picks_left(asked, answer)
 
     // This answer makes no difference to which of the questions so far are reached.
     prove every i in 0..=at {

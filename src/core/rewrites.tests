@@ -30,9 +30,10 @@ test "answers outlast new words, new choices and merges" {
     == ""
 }
 
-test "removing a choice costs only the answers that picked it" {
+test "removing a choice costs only the answers that picked nothing else" {
   change = `{"op":"remove_choice","question":"meals","choice":"lunch"}`
-  expect lost(driver, change) == "meals:replaced"
+  expect lost("meals=lunch wishes", change) == "meals:replaced"
+  expect lost(driver, change) == ""
   expect lost("meals=breakfast,dinner", change) == ""
 }
 

@@ -1,19 +1,51 @@
 // Lemmas that lead from what an edit does to each question, to what it does to a response.
 part of costs
 
-proof fn answer_after_edit(change: Edit, was: Question, now: Question, answer: Answer) {
-  require effects.turns_into(change, was, now), still_answers(answer, was)
+proof fn pick_after_edit(change: Edit, was: Question, now: Question, id: Slug) {
+  require effects.turns_into(change, was, now), not effects.replaces(change, was)
+  require now.offers_nothing_retired()
+  require was.has_choice(was.means(id)) or was.has_retired(was.means(id))
 
-  claim if not spoils(change, was, answer) { still_answers(answer, now) }
-  claim if spoils(change, was, answer) and answer.version <= was.version {
-    not still_answers(answer, now)
+  claim now.has_choice(now.means(id)) or now.has_retired(now.means(id))
+  claim now.has_choice(now.means(id))
+    == (was.has_choice(was.means(id)) and not effects.removes_choice(change, was, was.means(id)))
+}
+
+proof fn answer_after_edit(change: Edit, was: Question, now: Question, answer: Answer) {
+  require effects.turns_into(change, was, now), now.offers_nothing_retired()
+  require was_given_to(answer, was)
+
+  claim if was.version <= now.version { was_given_to(answer, now) }
+  claim if still_answers(answer, was) {
+    still_answers(answer, now) == not spoils(change, was, answer)
+  }
+
+  if effects.replaces(change, was) or answer.version < was.same_since { return }
+  prove every id in answer.choices {
+    (now.has_choice(now.means(id)) or now.has_retired(now.means(id)))
+      and now.has_choice(now.means(id))
+        == (was.has_choice(was.means(id))
+          and not effects.removes_choice(change, was, was.means(id)))
+  } by {
+    pick_after_edit(change, was, now, id)
   }
 }
 
 pub proof fn edit_spoils_no_other(change: Edit, before: Survey, after: Survey, answer: Answer) {
   require effects.is_made(change, before.content.questions, after.content.questions)
+  require after.reuses_no_id()
 
   claim spoils_no_other(change, before, after, answer)
+
+  prove every was in before.content.questions {
+    every now in after.content.questions {
+      if now.id == was.id and was_given_to(answer, was) and still_answers(answer, was) {
+        still_answers(answer, now) == not spoils(change, was, answer)
+      }
+    }
+  } by {
+    answer_after_edit(change, was, now, answer)
+  }
 }
 
 spec fn is_in(survey: Survey, asked: Question) -> Bool {
@@ -37,15 +69,24 @@ proof fn picks_after_edit(
   now: Condition,
 ) {
   require effects.turns_into(change, source, next), not effects.replaces(change, source)
-  require still_answers(answer, source), is_followed(change, was, now)
-  require was.question == source.id, every id in was.any_of { source.has_choice(id) }
+  require was_given_to(answer, source), answer.version >= source.same_since
+  require next.offers_nothing_retired(), is_followed(change, was, now), was.question == source.id
+  require every id in was.any_of { source.has_choice(id) }
+  require every id in now.any_of { next.has_choice(id) }
 
   claim picks_any(next, answer, now) == picks_any(source, answer, was)
+  claim next.same_since == source.same_since
+
+  prove every id in answer.choices {
+    now.any_of.has(next.means(id)) == was.any_of.has(source.means(id))
+  } by {
+    pick_after_edit(change, source, next, id)
+  }
 }
 
 spec fn has_sound_answer(survey: Survey, answers: Answers, id: Slug) -> Bool {
-  every source in survey.content.questions {
-    if source.id == id and answers.get(id) is some(answer) { still_answers(answer, source) }
+  is_unreplaced(survey, answers, id) and every source in survey.content.questions {
+    if source.id == id and answers.get(id) is some(answer) { was_given_to(answer, source) }
   }
 }
 
@@ -61,10 +102,11 @@ proof fn condition_after_edit(
   require effects.is_made(change, before.content.questions, after.content.questions)
   require is_in(before, was), is_in(after, now), 0 <= at < was.show_if.size, at < now.show_if.size
   require is_followed(change, was.show_if[at], now.show_if[at])
-  require not may_spoil([change], was.show_if[at].question)
+  require effects.replaces_no_source(change, before.content.questions), after.reuses_no_id()
   require has_sound_answer(before, answers, was.show_if[at].question)
 
   claim now.show_if[at].question == was.show_if[at].question
+  claim is_unreplaced(after, answers, was.show_if[at].question)
   claim meets(after, answers, now.show_if[at]) == meets(before, answers, was.show_if[at])
 
   spec source = source_of(before, was, at)
@@ -95,6 +137,8 @@ proof fn question_after_edit(
 ) {
   require carries_over(done, first, before, answers), before.reuses_no_id()
   require effects.is_made(change, before.content.questions, after.content.questions)
+  require effects.replaces_no_source(change, before.content.questions)
+  require after.reuses_no_id(), was.version <= now.version
   require is_in(first, start),
     is_in(before, was),
     is_in(after, now),
@@ -109,14 +153,13 @@ proof fn question_after_edit(
     may_spoil(all, id) == (may_spoil(done, id) or may_spoil([change], id))
   }
 
-  if answers.get(was.id) is some(answer) and not may_spoil(all, was.id) {
-    answer_after_edit(change, was, now, answer)
-  }
+  if answers.get(was.id) is some(answer) { answer_after_edit(change, was, now, answer) }
 
   if may_reroute(all, start) { return }
   conditions_after_edit(change, was, now)
   prove every at in 0..start.show_if.size {
     now.show_if[at].question == was.show_if[at].question
+      and is_unreplaced(after, answers, was.show_if[at].question)
       and meets(after, answers, now.show_if[at]) == meets(before, answers, was.show_if[at])
   } by {
     source_is_sound(done, first, before, answers, start, at)
@@ -141,7 +184,7 @@ proof fn source_is_sound(
 ) {
   require carries_over(done, first, before, answers), before.reuses_no_id()
   require is_in(first, start), 0 <= at < start.show_if.size
-  require not may_spoil(done, start.show_if[at].question)
+  require is_unreplaced(before, answers, start.show_if[at].question)
 
   claim has_sound_answer(before, answers, start.show_if[at].question)
 }
@@ -156,7 +199,8 @@ pub proof fn one_more_edit(
 ) {
   require carries_over(done, first, before, answers), before.reuses_no_id()
   require effects.is_made(change, before.content.questions, after.content.questions)
-  require lineage.descends(before.content, after.content)
+  require effects.replaces_no_source(change, before.content.questions)
+  require lineage.descends(before.content, after.content), after.reuses_no_id()
 
   claim carries_over(done + [change], first, after, answers)
 

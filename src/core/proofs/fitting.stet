@@ -15,8 +15,12 @@ spec fn are_standing(survey: Survey, answers: Answers, picks: Picks) -> Bool {
   }
 }
 
+// A condition names no removed choice, so it makes no difference that those picks are left out.
 proof fn picks_meet(survey: Survey, answers: Answers, picks: Picks, condition: Condition) {
   require are_standing(survey, answers, picks)
+  require any source in survey.content.questions {
+    source.id == condition.question and every id in condition.any_of { source.has_choice(id) }
+  }
 
   claim is_met_by(picks, condition)
     == (picks.has(condition.question) and meets(survey, answers, condition))
@@ -67,9 +71,17 @@ proof fn why_unreached(
   asked: Question,
 ) {
   require are_standing(survey, answers, picks), not leads_to(picks, asked)
+  require any other in survey.content.questions { identical(other, asked) }
   require every id, _ in answers {
     picks.has(id) or any loss in lost { loss.question == id }
   }
 
   claim not is_on_path(survey, answers, asked) or depends_on_any(asked, lost)
+
+  prove every condition in asked.show_if {
+    is_met_by(picks, condition)
+      == (picks.has(condition.question) and meets(survey, answers, condition))
+  } by {
+    picks_meet(survey, answers, picks, condition)
+  }
 }
