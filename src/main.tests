@@ -566,7 +566,8 @@ test "an answer with a pick left stays as it was given, and so do those behind i
     (author, ann) = perks_with("perks=gym,bike often=rarely")
     expect ann.say("why", "Too far").status() == 204
     given = ann.get("/response").json_at("answers")
-    expect author.change(choice_removal("perks", "bike")).status() == 200
+    made = author.change(choice_removal("perks", "bike"))
+    expect made.json_at("impact") == `{"unfinished":1,"at_risk":["perks"]}`
 
     shown = ann.get("/response")
     expect column(shown, "answers", "question") == "perks often why"
@@ -600,13 +601,39 @@ test "an answer outlasts the removal of a choice that one of its picks was merge
       {"op":"merge_choices","question":"perks","choices":["bike","lunch"],
        "into":{"id":"other","label":"Other"}}
       `
-    expect author.change(merge).status() == 200
+    expect author.change(merge).json_at("impact.at_risk") == "[]"
     expect ann.get("/response").json_at("questions.0.selected") == `["gym","other"]`
 
     expect author.change(choice_removal("perks", "other"), 2).status() == 200
     shown = ann.get("/response")
     expect shown.json_at("questions.0.selected") == `["gym"]`
     expect column(shown, "answers.0.picked", "id") == "gym bike"
+  })
+}
+
+// ## The impact of a request
+
+test "removing a choice has the same impact whether or not someone picked it" {
+  with_server(() => {
+    picked = each("poor", "good")
+    (author, ann) = perks_with("boss={picked}")
+    removal = choice_removal("boss", "poor")
+    for report in [author.preview(removal), author.change(removal)] {
+      expect report.json_at("impact") == `{"unfinished":1,"at_risk":["boss"]}`
+    }
+
+    expect ann.answered() == if picked == "poor" { "" } else { "boss" }
+  })
+}
+
+test "the questions at risk are listed in the survey's order, though nobody has answered" {
+  with_server(() => {
+    (author, _) = perks_with("")
+    made = author.change(`
+      {"op":"remove_question","question":"boss"},
+      {"op":"set_conditions","question":"often","show_if":[{"question":"perks","any_of":["bike"]}]}
+      `)
+    expect made.json_at("impact") == `{"unfinished":0,"at_risk":["often","why","boss"]}`
   })
 }
 
