@@ -20,9 +20,13 @@ import ./results
 import ./revisions
 import ./surveys
 import ./turns
+import ./unfinished
 
 // A new route can't save a revision and skip the steps that go with that.
 claim never uses revisions.publish except [surveys.create_survey, editing.edit_survey]
+
+// Other people's unfinished answers are only read to fit them to an edit, which returns nothing.
+claim never uses access.Author.unfinished_answers except [unfinished.fit]
 
 fn add_routes(edit router: http.Router<Text>) {
   accounts.add_routes(edit router)

@@ -695,27 +695,18 @@ fn Visit.expect_report(self, edit model: Model, changes: [Edit], revision: Int) 
   }
 
   // These are the whole replies, so there's nothing else in them about anyone's answers.
-  model = next
-  report = "\"verdicts\":{verdicts},\"impact\":{json.encode(fit_all(edit model))}"
+  (count, at_risk) = (model.sheets.count(sheet => not sheet.is_submitted), model.at_risk(changes))
+  impact = json.object().put("unfinished", count).put("at_risk", at_risk).finish()
+  report = "\"verdicts\":{verdicts},\"impact\":{impact}"
   expect previewed.body == "\{{report}\}"
     and made.body == "\{\"revision\":{revision + 1},{report}\}"
-  true
-}
 
-data Count is json.Json { question: Text, reason: Text, answers: Int }
-data Counts is json.Json { unfinished: Int, affected: Int, lost: List<Count> }
-
-fn fit_all(edit model: Model) -> Counts {
-  var affected = 0, tally = Map<(Text, Text), Int>()
+  model = next
   for person in 0..people {
-    lost = model.fit(person)
-    if not lost.is_empty() { affected += 1 }
-    for loss in lost { tally.increment(("{loss.question}", "{loss.reason}")) }
+    expect model.fit(person).all(loss => at_risk.has(loss.question))
   }
 
-  lost =
-    tally.keys().sorted().map(key => Count { question: key.0, reason: key.1, answers: tally[key] })
-  Counts { unfinished: model.sheets.count(sheet => not sheet.is_submitted), affected, lost }
+  true
 }
 
 test "after any answers, edits and submissions, the server matches the model" {
@@ -1002,25 +993,24 @@ test "an analyst or a respondent can't tell that an unfinished response is there
   })
 }
 
-test "an author is told the counts of an edit's losses, and nothing else of what was answered" {
+test "an author is told how many unfinished responses there are, and nothing else about them" {
+  set_time_limit(5m)
   with_server(() => {
     (cast, driver) = (four_people(), "commute=car parking=no instead:Roof")
     diner = "commute=bus meals=lunch wishes:Soup"
     told = sent_to("author", cast, driver, diner)
 
-    // Whose each response is, its texts, its order, and picks that these edits cost the same.
+    // Whose each response is, its texts, its order, its picks, and which questions it answers.
     expect sent_to("author", cast, diner, driver) == told
     expect sent_to("author", cast, driver.replace("Roof", "Street"), diner) == told
     expect sent_to("author", cast, driver, "wishes:Soup meals=lunch commute=bus") == told
-    expect sent_to("author", cast, driver, "commute=bike meals=lunch wishes:Soup") == told
+    expect sent_to("author", cast, driver, "commute=bike meals=dinner,lunch wishes:Soup") == told
+    expect sent_to("author", cast, driver, diner.replace("lunch", "dinner")) == told
 
-    // The counts do show what was picked, even by one person. NOTES.md asks whether they should.
-    for meals in ["dinner", "dinner,lunch"] {
-      other = sent_to("author", cast, driver, diner.replace("lunch", meals))
-      expect other != told and other.map(without_counts) == told.map(without_counts)
-    }
+    // The edits cost these two nothing, and the next two all that they have.
+    expect sent_to("author", cast, "commute=train", "meals=breakfast") == told
+    expect sent_to("author", cast, "meals=lunch", "wishes:Soup") == told
+
+    expect sent_to("author", cast, driver, "") != told
   })
 }
-
-// The counts come last in a report.
-fn without_counts(reply: Text) -> Text { reply.cut_text("'affected'").0 }

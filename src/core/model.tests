@@ -242,6 +242,34 @@ pub fn Model.apply(edit self, change: Edit) -> List<Slug>? {
   changed
 }
 
+fn Model.lies_behind(self, id: Slug, sources: [Slug]) -> Bool {
+  item = @items.first_where(each => each.asked.id == id) else return false
+  item.asked.show_if.any(it => sources.has(it.question) or @lies_behind(it.question, sources))
+}
+
+// Returns the questions that a request's author is warned of. It doesn't look at any sheet.
+pub fn Model.at_risk(self, changes: [Edit]) -> List<Slug> {
+  var next = copy self, named = List<Slug>(), rerouted = List<Slug>()
+  for change in changes {
+    if change is :remove_section(it) {
+      dropped = next.items.filter(item => item.asked.section == it.section)
+      named += dropped.map(item => item.asked.id)
+    }
+
+    new_versions = next.apply(change) else panic("a request that's refused has no impact")
+    match change {
+      :remove_question(it) => named.push(it.question)
+      :replace_question(it) => named.push(it.question)
+      :remove_choice(it) => named.push(it.question)
+      :set_conditions(it) if not new_versions.is_empty() => rerouted.push(it.question)
+      else => {}
+    }
+  }
+
+  ids = @items.map(item => item.asked.id)
+  ids.filter(id => named.has(id) or rerouted.has(id) or next.lies_behind(id, rerouted))
+}
+
 fn Model.why_lost(self, sheet: Sheet, id: Slug, given: Given) -> Reason? {
   item = @items.first_where(each => each.asked.id == id) else return :removed
   if given.is_spoiled { :replaced } else if not @asks(sheet, item) { :unreachable } else { none }
