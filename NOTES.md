@@ -1,12 +1,6 @@
 # Notes
 
 ## Open questions
-- **Should an author be told how many unfinished responses an edit would cost?** Those counts, the
-  `affected` and `lost` of a report's `impact`, break rule 6: by previewing `remove_choice`, an author
-  can read every pick of a lone unfinished response. By previewing before and after someone answers,
-  they can read that person's picks in a crowd too, so hiding small counts wouldn't mend it. Only
-  dropping both fields would, and then a preview no longer shows an edit's cost. They stay until the
-  owner chooses. Nothing else about an unfinished response may be given away, except how many there are.
 - **Is the admin trusted with everything?** Taken as yes, though rule 6 makes no exception. The admin
   can issue a new token for any account, and with it read that person's unfinished response, or submit
   or edit as them. The person only sees their old token stop working. Issuing just one token for each
@@ -27,7 +21,9 @@
 5. An edit that is classed as harmless changes no question's wording or conditions, and an
    impossible one changes nothing at all.
 6. Only a survey's authors edit it, only they and its analysts read what was submitted, and nobody
-   else reads my unfinished response.
+   else reads my unfinished response. An author learns nothing about unfinished responses except
+   how many there are.
+7. Every answer that a request takes away is to a question in its `at_risk`.
 
 ## Other rules
 - Each member has one response to a survey. It stays if they're removed, and is theirs again if

@@ -30,7 +30,7 @@ with server(), ThreadPoolExecutor(64) as pool:
         return ok(author, "POST", f"{survey}/edits", {"revision": revision, "edits": edits})["impact"]
 
     with timed("an edit that costs no answer"):
-        assert edit(1, [{"op": "move_question", "question": "q0"}])["affected"] == 0
+        assert edit(1, [{"op": "move_question", "question": "q0"}])["at_risk"] == []
 
     with timed("an edit that costs 100,000 answers"):
         removals = [{"op": "remove_question", "question": f"q{n}"} for n in range(40, 50)]
@@ -42,8 +42,10 @@ with server(), ThreadPoolExecutor(64) as pool:
         with timed("meanwhile, an answer to another survey"):
             ok(neighbor, "PUT", f"{other_survey}/response/answers/q0", answer)
         was_held_up = editing.done()
-        assert editing.result()["affected"] == 10_000
+        assert editing.result()["at_risk"] == [removal["question"] for removal in removals]
 
+    count = ["psql", "-qAt", os.environ["DATABASE_URL"], "-c", "select count(*) from lost_answer"]
+    assert int(subprocess.check_output(count)) == 100_000
     for each in waiting:
         each.result()
     assert not was_held_up, "another survey had to wait for the edit"

@@ -6,12 +6,13 @@ import server/http
 import server/verbs { Verbs }
 import ./access { Author }
 import ./core/edits { Edit, Verdict }
-import ./core/impact { Impact }
+import ./core/impact
+import ./core/question { Slug }
 import ./revisions { Revision, Step }
 import ./unfinished
 
 pub fn add_routes(edit router: http.Router<Text>) {
-  // These read every unfinished response.
+  // An edit reads every unfinished response, and a preview waits in the same queue.
   router.with(http.Options { time_limit: 2m, cpu: 5s }, group => {
     group.change("POST /surveys/:survey/edits", edit_survey)
     group.query("POST /surveys/:survey/edits/preview", preview)
@@ -28,15 +29,16 @@ fn has_nul(encoded: Str) -> Bool { encoded.replace(`\\`, "").contains(`\u0000`) 
 // `revision` is the one that the author was looking at.
 data EditRequest is Json { revision: Int, edits: Edits }
 
-data Plan { verdicts: List<Verdict>, next: Revision? }  // With an impossible edit, there's no next.
+// With an impossible edit, there's no `next`.
+data Plan { verdicts: List<Verdict>, next: Revision?, at_risk: List<Slug> = [] }
 
 fn plan(edit tx: Tx, author: Author, request: EditRequest) -> Plan {
   claim if succeeds {
     (result.next is none) == any verdict in result.verdicts { verdict is :impossible(_) }
   }
 
-  // So no verdict or refusal here can tell of an unfinished response.
-  claim never uses unfinished.preview
+  // So no verdict, warning or refusal here can tell of an unfinished response.
+  claim never uses unfinished.count
   claim never uses unfinished.fit
 
   live = revisions.current(edit tx, author.member)
@@ -47,15 +49,17 @@ fn plan(edit tx: Tx, author: Author, request: EditRequest) -> Plan {
   if verdicts.any(verdict => verdict is :impossible(_)) { return Plan { verdicts, next: none } }
 
   revisions.check_size(survey)
-  Plan { verdicts, next: Revision { number: live.number + 1, survey } }
+  at_risk = impact.at_risk(request.edits, verdicts, live.survey, survey)
+  Plan { verdicts, next: Revision { number: live.number + 1, survey }, at_risk }
 }
 
+data Impact is Json { unfinished: Int, at_risk: List<Slug> }
 data Report is Json { revision: Int? = none, verdicts: List<Verdict>, impact: Impact? = none }
 
 fn preview(author: Author, edit tx: Tx, request: EditRequest) -> Report {
-  Plan { verdicts, next } = plan(edit tx, author, request)
-  revision = next else return Report { verdicts }
-  Report { verdicts, impact: unfinished.preview(edit tx, author, revision.survey) }
+  Plan { verdicts, next, at_risk } = plan(edit tx, author, request)
+  if next is none { return Report { verdicts } }
+  Report { verdicts, impact: Impact { unfinished: unfinished.count(edit tx, author), at_risk } }
 }
 
 fn edit_survey(author: Author, edit tx: Tx, request: EditRequest) -> http.Response {
@@ -74,15 +78,21 @@ fn edit_survey(author: Author, edit tx: Tx, request: EditRequest) -> http.Respon
     after revisions.publish(_, _, _, _) returned _ { unfinished.fit returned _ }
   }
 
-  Plan { verdicts, next } = plan(edit tx, author, request)
+  Plan { verdicts, next, at_risk } = plan(edit tx, author, request)
   revision = next else return refusal(verdicts)
   steps =
     List.filled_by(verdicts.size, i => Step { change: request.edits[i], verdict: verdicts[i] })
   revisions.publish(edit tx, author, revision, steps)
 
   // Responses are only fitted to the last survey, so none loses an answer to a step on the way.
-  impact = unfinished.fit(edit tx, author, revision.survey)
-  http.json(200, json.encode(Report { revision: revision.number, verdicts, impact })).any_repeat()
+  unfinished.fit(edit tx, author, revision.survey)
+  report = Report {
+    revision: revision.number,
+    verdicts,
+    impact: Impact { unfinished: unfinished.count(edit tx, author), at_risk },
+  }
+
+  http.json(200, json.encode(report)).any_repeat()
 }
 
 fn refusal(verdicts: List<Verdict>) -> http.Response {

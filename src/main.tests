@@ -319,8 +319,7 @@ test "halfway through, an author reorders questions, combines two choices and dr
     changes = "{reorder},{merge_transit},{drop_food}"
     previewed = author.preview(changes)
     expect column(previewed, "verdicts", "class") == "harmless new_version harmless"
-    expect previewed.json_at("impact")
-      == `{"unfinished":1,"affected":1,"lost":[{"question":"meals","reason":"removed","answers":1}]}`
+    expect previewed.json_at("impact") == `{"unfinished":1,"at_risk":["meals"]}`
     expect halfway.answered() == "commute meals wishes" and author.get().int_at("revision") == 1
 
     made = author.change(changes)
@@ -408,7 +407,7 @@ test "an answer isn't lost to a step that a later one in the request undoes" {
     author = create_survey()
     author.answer_as_driver()
     made = author.change("{parking_for_bikes},{parking_for_bikes.replace("bike", "car")}")
-    expect made.int_at("impact.affected") == 0
+    expect made.status() == 200 and author.get("/response").json_at("lost") == "[]"
     expect author.answered() == "commute parking instead meals wishes"
   })
 }
@@ -467,9 +466,7 @@ test "an edit fits every unfinished response, however many batches they make" {
     changes = "{parking_for_bikes},{drop_lunch}"
     for report in [author.preview(changes), author.change(changes)] {
       expect report.int_at("impact.unfinished") == 3 * each_habit
-      expect report.int_at("impact.affected") == 2 * each_habit
-      expect column(report, "impact.lost", "question") == "meals parking"
-      expect column(report, "impact.lost", "answers") == "{2 * each_habit} {each_habit}"
+      expect report.json_at("impact.at_risk") == `["parking","instead","meals"]`
     }
 
     for (member, habit) in crowd {
@@ -768,7 +765,8 @@ test "an answer that races with an edit doesn't outlive its question" {
       if i == editor { author.change(drop_food) } else { ann.pick("meals", "lunch") }
     })
 
-    was_first = replies[editor].int_at("impact.affected") == 1
+    was_first = replies[editor].int_at("impact.unfinished") == 1
+    expect column(ann.get("/response"), "lost", "question") == if was_first { "meals" } else { "" }
     expect replies[1 - editor].status() == if was_first { 204 } else { 409 }
     expect ann.answered() == ""
   })
@@ -865,7 +863,8 @@ test "whatever fails, a survey and its unfinished responses change together, and
       1,
       0,
     ) | (2, 0, 1)
-    expect retrying.change(drop_food).int_at("impact.affected") == 1
+    expect retrying.change(drop_food).json_at("impact")
+      == `{"unfinished":1,"at_risk":["meals","wishes"]}`
     expect author.get().int_at("revision") == 2 and author.answered() == ""
   })
 }

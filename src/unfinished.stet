@@ -3,9 +3,9 @@
 
 import sql { Row }
 import server/db { Tx }
+import server/row
 import ./access { Author }
 import ./answers
-import ./core/impact { Impact, Tally }
 import ./core/response { Reason }
 import ./core/survey { Survey }
 
@@ -14,45 +14,27 @@ pub const batch_size = 50
 
 data Lost is Row { account_id: Int, question: Text, reason: Reason }
 
-pub fn preview(edit tx: Tx, author: Author, survey: Survey) -> Impact {
-  accounts = unfinished_accounts(edit tx, author)
-  var tally = Tally()
-  for batch in accounts.chunks(batch_size) {
-    _ = losses(edit tx, author, survey, batch, edit tally)
-  }
-
-  tally.impact(accounts.size)
+// This is all that an author may learn about them.
+pub fn count(edit tx: Tx, author: Author) -> Int {
+  row.required(tx.one<Int>("select count(*) from {author.unfinished_responses()}"))
 }
 
-pub fn fit(edit tx: Tx, author: Author, survey: Survey) -> Impact {
-  accounts = unfinished_accounts(edit tx, author)
-  var tally = Tally()
+// It mustn't return anything, since what's lost would tell the author what was answered.
+pub fn fit(edit tx: Tx, author: Author, survey: Survey) {
+  accounts =
+    tx.all<Int>("select account_id from {author.unfinished_responses()} order by account_id")
   for batch in accounts.chunks(batch_size) {
-    lost = losses(edit tx, author, survey, batch, edit tally)
+    lost = losses(edit tx, author, survey, batch)
     if not lost.is_empty() { remove(edit tx, author, lost) }
   }
-
-  tally.impact(accounts.size)
 }
 
-fn unfinished_accounts(edit tx: Tx, author: Author) -> List<Int> {
-  tx.all<Int>("select account_id from {author.unfinished_responses()} order by account_id")
-}
-
-// Returns the answers that these accounts have to lose, and counts them in the tally.
-fn losses(
-  edit tx: Tx,
-  author: Author,
-  survey: Survey,
-  accounts: [Int],
-  edit tally: Tally,
-) -> List<Lost> {
+// Returns the answers that these accounts have to lose.
+fn losses(edit tx: Tx, author: Author, survey: Survey, accounts: [Int]) -> List<Lost> {
   rows = author.unfinished_answers().where("account_id = any({accounts})").read_only()
   var lost = List<Lost>()
   for account_id, given in answers.load(edit tx, rows) {
-    own = response.losses(survey, given)
-    tally.add(own)
-    for loss in own {
+    for loss in response.losses(survey, given) {
       lost.push(Lost { account_id, question: loss.question, reason: loss.reason })
     }
   }

@@ -34,7 +34,8 @@ with server(), ThreadPoolExecutor(41) as pool:
         status, reply = wait(waiting, return_when=FIRST_COMPLETED).done.pop().result()
         assert (status, reply["code"]) == (429, "busy"), reply
 
-    assert editing.result()["impact"]["affected"] == 1
+    assert editing.result()["impact"] == {"unfinished": 1, "at_risk": ["q1"]}
+    assert ok(author, "GET", f"{survey}/response")["lost"] == [{"question": "q1", "reason": "removed"}]
     for person, sent in zip(people, waiting):
         status, reply = sent.result()
         saved = len(ok(person, "GET", f"{survey}/response")["answers"])

@@ -43,7 +43,7 @@ def exercise(question, answer):
     for route in ["edits/preview", "edits"]:
         with timed(f"100 {route}"):
             status, report = edit(reword("!") + [{"op": "remove_question", "question": "q199"}], route)
-        assert status == 200 and report["impact"]["affected"] == RESPONSES, report
+        assert status == 200 and report["impact"] == {"unfinished": RESPONSES, "at_risk": ["q199"]}, report
 
     for person in people:
         assert len(ok(person, "GET", f"{survey}/response")["answers"]) == 199

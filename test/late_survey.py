@@ -77,7 +77,7 @@ EVERYONE = 30 * PEOPLE * QUESTIONS
 removal = {"revision": 1, "edits": [{"op": "remove_question", "question": "q0"}]}
 CALLS = [
     ("GET", "", None, ONE_PERSON),
-    ("POST", "/edits/preview", removal, EVERYONE),
+    ("POST", "/edits/preview", removal, 10 * PEOPLE),
     ("POST", "/edits", removal, EVERYONE),
     ("GET", "/response", None, ONE_PERSON),
     ("PUT", "/response/answers/q1", {"revision": 1, "choices": ["no"]}, ONE_PERSON),

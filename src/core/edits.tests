@@ -1,5 +1,6 @@
 import random
 import ./actions
+import ./impact
 import ./model { Model, people }
 import ./question { Choice, Wording }
 import ./response { Answer, Answers }
@@ -249,16 +250,24 @@ fn Trial.fit(edit self, person: Int) -> List<response.Loss> {
 }
 
 fn Trial.request(edit self, changes: [Edit]) {
+  (survey_before, model_before) = (copy @survey, copy @model)
+  var made = List<Edit>(), verdicts = List<Verdict>()
   for change in changes {
     paths = @model.sheets.map(sheet => @model.path(sheet).map(item => item.asked.id))
-    new_versions: List<Slug>? = match apply(edit @survey, change) {
+    verdict = apply(edit @survey, change)
+    new_versions: List<Slug>? = match verdict {
       :harmless => some([])
       :new_version(new) => new.questions
       :impossible(_) => none
     }
 
     expect new_versions == @model.apply(change)
-    if new_versions is not none { @seen.add(json.parse(json.encode(change)).at("op").text()) }
+    if new_versions is not none {
+      @seen.add(json.parse(json.encode(change)).at("op").text())
+      made.push(change)
+      verdicts.push(verdict)
+    }
+
     if change is :merge_choices(_) {
       expect @model.sheets.map(sheet => @model.path(sheet).map(item => item.asked.id)) == paths
     }
@@ -268,9 +277,11 @@ fn Trial.request(edit self, changes: [Edit]) {
     }
   }
 
+  at_risk = impact.at_risk(made, verdicts, survey_before, @survey)
+  expect at_risk == model_before.at_risk(made)
   for person in 0..people {
     lost = @fit(person)
-    expect lost == @model.fit(person)
+    expect lost == @model.fit(person) and lost.all(loss => at_risk.has(loss.question))
     for loss in lost { @seen.add(loss.reason.name) }
     if @model.sheets[person].answers.any((_, given) => given.means.size < given.picked.size) {
       @seen.add("only some picks")

@@ -1,67 +1,44 @@
-// All that an author is told about unfinished responses. A tally is given what each one loses, and
-// never whose it is, what it picked or what it wrote.
+// What an author is warned of before an edit. It's worked out from the survey and the request, and
+// nothing here is given a response.
 
-import json { Json }
-import ./response { Loss, Reason }
+import ./edits { Edit, Verdict }
+import ./question { Slug }
+import ./survey { Survey }
 
-pub type Tally { pub readonly affected: Int = 0, pub readonly counts: Map<Loss, Int> = Map() }
+// Returns the questions of `before` whose answers the edits could take away, in its order.
+pub fn at_risk(changes: [Edit], verdicts: [Verdict], before: Survey, after: Survey) -> List<Slug> {
+  require verdicts.size == changes.size
 
-pub spec fn Tally.count_of(self, loss: Loss) -> Int { @counts.get(loss) else 0 }
-
-pub fn Tally.new() -> Tally {
-  claim result.affected == 0 and result.counts.is_empty()
-
-  Tally {}
+  on_new_path = rerouted(changes, verdicts, after)
+  before.content.questions.map(was => was.id).filter(id => {
+    after.question(id) is none or changes.any(change => spoils(change, id)) or on_new_path.has(id)
+  })
 }
 
-// Counts what one response loses.
-pub fn Tally.add(edit self, lost: [Loss]) {
-  claim @affected == old @affected + if lost.is_empty() { 0 } else { 1 }
-  claim every loss: Loss {
-    @count_of(loss) == (old self).count_of(loss) + lost.count(each => each == loss)
+fn spoils(change: Edit, id: Slug) -> Bool {
+  match change {
+    :replace_question(it) => it.question == id
+    :remove_choice(it) => it.question == id
+    else => false
   }
-
-  if not lost.is_empty() { @affected += 1 }
-  for loss in lost { @counts.get_or_insert(loss, 0) += 1 }
 }
 
-pub data LostCount { question: Text, reason: Reason, answers: Int }
+// Returns the questions that were given new conditions, and those behind them.
+fn rerouted(changes: [Edit], verdicts: [Verdict], survey: Survey) -> Set<Slug> {
+  require verdicts.size == changes.size
 
-pub data Impact is Json { unfinished: Int, affected: Int, lost: List<LostCount> }
-
-pub fn Tally.impact(self, unfinished: Int) -> Impact {
-  claim result.unfinished == unfinished and result.affected == @affected
-  claim result.lost.size == @counts.size
-  claim every loss, count in @counts {
-    any line in result.lost {
-      line.question == loss.question and line.reason == loss.reason and line.answers == count
+  var changed = Set<Slug>(), found = Set<Slug>()
+  for at, change in changes {
+    if change is :set_conditions(it) and verdicts[at] is :new_version(_) {
+      changed.add(it.question)
     }
   }
 
-  lost = @in_order().map(loss => {
-    LostCount { question: loss.question, reason: loss.reason, answers: @counts[loss] }
-  })
+  // Conditions only look back, so one pass finds them all.
+  for asked in survey.content.questions {
+    is_behind = asked.show_if.any(condition => found.has(condition.question))
+    if changed.has(asked.id) or is_behind { found.add(asked.id) }
+  }
 
-  Impact { unfinished, affected: @affected, lost }
-}
-
-spec fn comes_before(a: Loss, b: Loss) -> Bool {
-  a.question < b.question or (a.question == b.question and a.reason.name < b.reason.name)
-}
-
-fn Tally.in_order(self) -> List<Loss> {
-  claim result.size == @counts.size
-  claim every loss: Loss { result.has(loss) == @counts.has(loss) }
-  claim result.strictly_sorted((a, b) => comes_before(a, b))
-
-  @counts.keys().sorted_by(loss => (loss.question[..], loss.reason.name))
-}
-
-// Responses are read in the order of their accounts, so the order of a report mustn't follow that.
-pub proof fn only_counts_show(a: Tally, b: Tally, unfinished: Int) {
-  require a.affected == b.affected, a.counts == b.counts
-
-  claim a.impact(unfinished) == b.impact(unfinished)
-
-  same_members_sorted(a.in_order(), b.in_order(), (x, y) => comes_before(x, y))
+  found
 }
