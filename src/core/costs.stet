@@ -2,7 +2,7 @@
 
 part proofs/costs
 
-import ./edits { Edit }
+import ./edits { Edit, Verdict }
 import ./effects
 import ./lineage
 import ./question { Condition, Question, Slug }
@@ -62,15 +62,20 @@ spec fn may_remove(changes: [Edit], asked: Question) -> Bool {
   }
 }
 
-spec fn may_spoil(changes: [Edit], id: Slug) -> Bool {
+pub spec fn may_spoil(changes: [Edit], id: Slug) -> Bool {
   any change in changes {
     (change is :replace_question(it) and it.question == id)
       or (change is :remove_choice(gone) and gone.question == id)
   }
 }
 
-spec fn may_reroute(changes: [Edit], asked: Question) -> Bool {
-  any change in changes { effects.sets_conditions(change, asked) }
+// Setting the conditions that a question already has is harmless, and doesn't count.
+pub spec fn may_reroute(changes: [Edit], verdicts: [Verdict], id: Slug) -> Bool {
+  any at, change in changes {
+    change is :set_conditions(it)
+      and it.question == id
+      and verdicts.get(at) is some(:new_version(_))
+  }
 }
 
 spec fn is_unreplaced(survey: Survey, answers: Answers, id: Slug) -> Bool {
@@ -94,18 +99,33 @@ spec fn is_reached_alike(
   }
 }
 
+pub spec fn keeps_conditions(before: Survey, after: Survey) -> Bool {
+  every was in before.content.questions {
+    every now in after.content.questions {
+      if now.id == was.id { now.show_if == was.show_if }
+    }
+  }
+}
+
 // The edits do nothing to a response, except through the questions that they name.
-pub spec fn carries_over(changes: [Edit], before: Survey, after: Survey, answers: Answers) -> Bool {
+pub spec fn carries_over(
+  changes: [Edit],
+  verdicts: [Verdict],
+  before: Survey,
+  after: Survey,
+  answers: Answers,
+) -> Bool {
   every was in before.content.questions {
     (may_remove(changes, was) and after.content.removed_questions.has(was.id))
       or any now in after.content.questions {
-        now.id == was.id and is_carried(changes, before, after, answers, was, now)
+        now.id == was.id and is_carried(changes, verdicts, before, after, answers, was, now)
       }
   }
 }
 
 spec fn is_carried(
   changes: [Edit],
+  verdicts: [Verdict],
   before: Survey,
   after: Survey,
   answers: Answers,
@@ -118,7 +138,8 @@ spec fn is_carried(
 
   is_answered_alike
     and (may_move(changes, was.id) or now.section == was.section)
-    and (may_reroute(changes, was) or is_reached_alike(before, after, answers, was, now))
+    and (may_reroute(changes, verdicts, was.id)
+      or is_reached_alike(before, after, answers, was, now))
 }
 
 // Any other edit is free: a move, a merge, new words, or something added.
@@ -140,15 +161,30 @@ pub spec fn keeps_path(before: Survey, after: Survey, answers: Answers) -> Bool 
   }
 }
 
+// It was given new conditions, or an answer that they name has become unreachable too.
+pub spec fn is_cut_off(
+  changes: [Edit],
+  verdicts: [Verdict],
+  asked: Question,
+  lost: [Loss],
+) -> Bool {
+  may_reroute(changes, verdicts, asked.id) or any condition in asked.show_if {
+    lost.has(Loss { question: condition.question, reason: :unreachable })
+  }
+}
+
 // Rule 3, from the edits that `apply_all` is given to the answers that `losses` takes.
 pub proof fn each_loss_is_asked_for(
   changes: [Edit],
+  verdicts: [Verdict],
   before: Survey,
   after: Survey,
   answers: Answers,
   lost: [Loss],
 ) {
-  require fits(before, answers), carries_over(changes, before, after, answers), after.reuses_no_id()
+  require fits(before, answers),
+    carries_over(changes, verdicts, before, after, answers),
+    after.reuses_no_id()
   require response.losses(after, answers) == lost
 
   claim every loss in lost {
@@ -157,8 +193,8 @@ pub proof fn each_loss_is_asked_for(
         match loss.reason {
           :removed => may_remove(changes, was)
           :replaced => may_spoil(changes, was.id)
-          :unreachable => may_reroute(changes, was) or any condition in was.show_if {
-            lost.has(Loss { question: condition.question, reason: :unreachable })
+          :unreachable => any now in after.content.questions {
+            now.id == was.id and is_cut_off(changes, verdicts, now, lost)
           }
         }
       }

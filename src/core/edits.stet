@@ -160,10 +160,10 @@ pub fn apply_all(edit survey: Survey, changes: [Edit]) -> List<Verdict> {
     }
   }
 
-  // `costs.each_loss_is_asked_for` goes on from this to rule 3.
+  // `costs.each_loss_is_asked_for` goes on from this to rule 3, and `impact.no_surprise` to rule 7.
   claim every answers: Answers {
     if first.reuses_no_id() and costs.belong_to(first, answers) {
-      costs.carries_over(changes, first, survey, answers)
+      costs.carries_over(changes, result, first, survey, answers)
     }
   }
 
@@ -173,14 +173,14 @@ pub fn apply_all(edit survey: Survey, changes: [Edit]) -> List<Verdict> {
       fits(survey, answers) and costs.keeps_path(first, survey, answers)
     }
   } by {
-    costs.free_edits_cost_nothing(changes, first, survey, answers)
+    costs.free_edits_cost_nothing(changes, result, first, survey, answers)
   }
 
   var verdicts = List<Verdict>()
   for at, change in changes {
     invariant every answers: Answers {
       if first.reuses_no_id() and costs.belong_to(first, answers) {
-        costs.carries_over(changes[..at], first, survey, answers)
+        costs.carries_over(changes[..at], verdicts, first, survey, answers)
       }
     }
 
@@ -189,6 +189,7 @@ pub fn apply_all(edit survey: Survey, changes: [Edit]) -> List<Verdict> {
     }
 
     spec before = survey
+    spec so_far = verdicts
     verdicts.push(apply(edit survey, change))
 
     // What holds from one edit to the next holds from the first to the last.
@@ -198,13 +199,30 @@ pub fn apply_all(edit survey: Survey, changes: [Edit]) -> List<Verdict> {
 
     prove every answers: Answers {
       if first.reuses_no_id() and costs.belong_to(first, answers) {
-        costs.carries_over(changes[..at + 1], first, survey, answers)
+        costs.carries_over(changes[..at + 1], verdicts, first, survey, answers)
       }
     } by {
       if verdicts[at] is :impossible(_) {
-        costs.one_impossible_edit(changes[..at], change, first, before, answers)
+        costs.one_impossible_edit(
+          changes[..at],
+          so_far,
+          change,
+          verdicts[at],
+          first,
+          before,
+          answers,
+        )
       } else {
-        costs.one_more_edit(changes[..at], change, first, before, survey, answers)
+        costs.one_more_edit(
+          changes[..at],
+          so_far,
+          change,
+          verdicts[at],
+          first,
+          before,
+          survey,
+          answers,
+        )
       }
     }
   }

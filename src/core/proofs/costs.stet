@@ -126,7 +126,9 @@ spec fn source_of(survey: Survey, asked: Question, at: Int) -> Question {
 
 proof fn question_after_edit(
   done: [Edit],
+  verdicts: [Verdict],
   change: Edit,
+  verdict: Verdict,
   first: Survey,
   before: Survey,
   after: Survey,
@@ -135,18 +137,19 @@ proof fn question_after_edit(
   was: Question,
   now: Question,
 ) {
-  require carries_over(done, first, before, answers), before.reuses_no_id()
+  require carries_over(done, verdicts, first, before, answers), before.reuses_no_id()
   require effects.is_made(change, before.content.questions, after.content.questions)
   require effects.replaces_no_source(change, before.content.questions)
-  require after.reuses_no_id(), was.version <= now.version
+  require after.reuses_no_id(), was.version <= now.version, verdicts.size == done.size
+  require verdict is :new_version(_) or now.show_if == was.show_if
   require is_in(first, start),
     is_in(before, was),
     is_in(after, now),
     start.id == was.id,
     was.id == now.id
-  require is_carried(done, first, before, answers, start, was)
+  require is_carried(done, verdicts, first, before, answers, start, was)
 
-  claim is_carried(done + [change], first, after, answers, start, now)
+  claim is_carried(done + [change], verdicts + [verdict], first, after, answers, start, now)
 
   spec all = done + [change]
   prove every id: Slug {
@@ -155,20 +158,42 @@ proof fn question_after_edit(
 
   if answers.get(was.id) is some(answer) { answer_after_edit(change, was, now, answer) }
 
-  if may_reroute(all, start) { return }
+  one_more_verdict(done, verdicts, change, verdict, start.id)
+  if may_reroute(all, verdicts + [verdict], start.id) { return }
   conditions_after_edit(change, was, now)
   prove every at in 0..start.show_if.size {
     now.show_if[at].question == was.show_if[at].question
       and is_unreplaced(after, answers, was.show_if[at].question)
       and meets(after, answers, now.show_if[at]) == meets(before, answers, was.show_if[at])
   } by {
-    source_is_sound(done, first, before, answers, start, at)
+    source_is_sound(done, verdicts, first, before, answers, start, at)
     condition_after_edit(change, before, after, answers, was, now, at)
   }
 }
 
+proof fn one_more_verdict(
+  done: [Edit],
+  verdicts: [Verdict],
+  change: Edit,
+  verdict: Verdict,
+  id: Slug,
+) {
+  require verdicts.size == done.size
+
+  claim if may_reroute(done, verdicts, id) {
+    may_reroute(done + [change], verdicts + [verdict], id)
+  }
+
+  claim if change is :set_conditions(it) and it.question == id and verdict is :new_version(_) {
+    may_reroute(done + [change], verdicts + [verdict], id)
+  }
+
+  prove (done + [change])[done.size] == change
+}
+
 proof fn conditions_after_edit(change: Edit, was: Question, now: Question) {
-  require effects.turns_into(change, was, now), not effects.sets_conditions(change, was)
+  require effects.turns_into(change, was, now)
+  require now.show_if == was.show_if or not effects.sets_conditions(change, was)
 
   claim now.show_if.size == was.show_if.size
   claim every at in 0..was.show_if.size { is_followed(change, was.show_if[at], now.show_if[at]) }
@@ -176,13 +201,14 @@ proof fn conditions_after_edit(change: Edit, was: Question, now: Question) {
 
 proof fn source_is_sound(
   done: [Edit],
+  verdicts: [Verdict],
   first: Survey,
   before: Survey,
   answers: Answers,
   start: Question,
   at: Int,
 ) {
-  require carries_over(done, first, before, answers), before.reuses_no_id()
+  require carries_over(done, verdicts, first, before, answers), before.reuses_no_id()
   require is_in(first, start), 0 <= at < start.show_if.size
   require is_unreplaced(before, answers, start.show_if[at].question)
 
@@ -191,18 +217,21 @@ proof fn source_is_sound(
 
 pub proof fn one_more_edit(
   done: [Edit],
+  verdicts: [Verdict],
   change: Edit,
+  verdict: Verdict,
   first: Survey,
   before: Survey,
   after: Survey,
   answers: Answers,
 ) {
-  require carries_over(done, first, before, answers), before.reuses_no_id()
+  require carries_over(done, verdicts, first, before, answers), before.reuses_no_id()
   require effects.is_made(change, before.content.questions, after.content.questions)
   require effects.replaces_no_source(change, before.content.questions)
   require lineage.descends(before.content, after.content), after.reuses_no_id()
+  require verdicts.size == done.size, verdict is :new_version(_) or keeps_conditions(before, after)
 
-  claim carries_over(done + [change], first, after, answers)
+  claim carries_over(done + [change], verdicts + [verdict], first, after, answers)
 
   spec all = done + [change]
 
@@ -211,35 +240,42 @@ pub proof fn one_more_edit(
       every now in after.content.questions {
         if start.id == was.id
             and was.id == now.id
-            and is_carried(done, first, before, answers, start, was) {
-          is_carried(all, first, after, answers, start, now)
+            and is_carried(done, verdicts, first, before, answers, start, was) {
+          is_carried(all, verdicts + [verdict], first, after, answers, start, now)
         }
       }
     }
   } by {
-    question_after_edit(done, change, first, before, after, answers, start, was, now)
+    question_after_edit(
+      done, verdicts, change, verdict, first, before, after, answers, start, was, now,
+    )
   }
 }
 
 pub proof fn one_impossible_edit(
   done: [Edit],
+  verdicts: [Verdict],
   change: Edit,
+  verdict: Verdict,
   first: Survey,
   before: Survey,
   answers: Answers,
 ) {
-  require carries_over(done, first, before, answers)
+  require carries_over(done, verdicts, first, before, answers), verdicts.size == done.size
 
-  claim carries_over(done + [change], first, before, answers)
+  claim carries_over(done + [change], verdicts + [verdict], first, before, answers)
 }
 
 pub proof fn free_edits_cost_nothing(
   changes: [Edit],
+  verdicts: [Verdict],
   before: Survey,
   after: Survey,
   answers: Answers,
 ) {
-  require fits(before, answers), carries_over(changes, before, after, answers), are_free(changes)
+  require fits(before, answers),
+    carries_over(changes, verdicts, before, after, answers),
+    are_free(changes)
 
   claim fits(after, answers) and keeps_path(before, after, answers)
 }
