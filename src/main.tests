@@ -634,6 +634,20 @@ test "the questions at risk are listed in the survey's order, though nobody has 
   })
 }
 
+// ## Text that can't be stored
+
+test "a NUL in a new survey or a text answer is refused with its field" {
+  with_server(() => {
+    (author, ann) = perks_with("perks=gym often=rarely why:Far")
+    created = author.client.post("/surveys", perks_survey.replace("How often?", `How\u0000often?`))
+    expect created.status() == 400 and created.text_at("field").starts_with("questions[1]")
+
+    said = ann.say("why", "Too\0far")
+    expect said.status() == 400 and said.text_at("field") == "text"
+    expect ann.get("/response").text_at("answers.2.text") == "Far"
+  })
+}
+
 // ## Against the model
 
 fn Visit.answer(self, item: Item, picked: List<Slug>?, revision: Int) -> Reply {
