@@ -648,6 +648,56 @@ test "a NUL in a new survey or a text answer is refused with its field" {
   })
 }
 
+// Returns the body with a NUL in each of its strings in turn, beside the member or the item of a
+// list that has it, such as "title" or "questions[3]". The strings have no brackets or quotes.
+fn with_each_nul(body: Str) -> List<(Text, Text)> {
+  var spoiled = List<(Text, Text)>(), member = "", depth = 0, item = 0
+  parts = body.split('"').list()
+  for at, part in parts {
+    if at % 2 == 0 {
+      for byte in part.bytes {
+        if byte is '{' | '[' { depth += 1 } else if byte is '}' | ']' { depth -= 1 }
+        if byte == ',' and depth == 2 { item += 1 }
+      }
+    } else if not parts[at + 1].starts_with(":") {
+      sent = parts[..at + 1].join(`"`) + `\u0000"` + parts[at + 1..].join(`"`)
+      spoiled.push((sent, if depth == 1 { copy member } else { "{member}[{item}]" }))
+    } else if depth == 1 {
+      (member, item) = (copy part, 0)
+    }
+  }
+
+  spoiled
+}
+
+test "a NUL in any string of any request gets a 400 that says where it is" {
+  with_server(() => {
+    author = create_survey()
+    (ann, path) = (author.invite("ann"), author.path)
+    changes = edit_request(edits_with_words.join(",").replace("WORDS", `"Words"`), 1)
+    for (client, method, route, body) in [
+      (admin(), "POST", "/accounts", `{"name":"Bo"}`),
+      (author.client, "POST", "/surveys", staff_survey),
+      (author.client, "PUT", "{path}/members/{ann.id}", `{"role":"analyst"}`),
+      (ann.client, "PUT", "{path}/response/answers/wishes", `{"revision":1,"text":"Soup"}`),
+      (ann.client, "PUT", "{path}/response/answers/meals", `{"revision":1,"choices":["lunch"]}`),
+      (author.client, "POST", "{path}/edits/preview", changes),
+      (author.client, "POST", "{path}/edits", changes),
+    ] {
+      for (sent, field) in with_each_nul(body) {
+        reply = client.call(method, route, sent)
+        expect reply.status() == 400 and reply.text_at("field").starts_with(field)
+      }
+
+      // Words that only spell out the escape are fine.
+      spelled = ["Bo", "Soup", "Words", "Can you park?"]
+      var sent: Text = body
+      for words in spelled { sent = sent.replace(words, `\\u0000`) }
+      expect client.call(method, route, sent).status() < 300
+    }
+  })
+}
+
 // ## Against the model
 
 fn Visit.answer(self, item: Item, picked: List<Slug>?, revision: Int) -> Reply {
