@@ -8,6 +8,7 @@ import server/http { Created, Staff }
 import server/row
 import server/verbs { Verbs }
 import ./access
+import ./core/storable { has_nul }
 
 pub fn add_routes(edit router: http.Router<Text>) {
   router.change("POST /accounts", add_account)
@@ -17,8 +18,9 @@ pub fn add_routes(edit router: http.Router<Text>) {
 }
 
 type Name = Text where 1 <= it.char_count() <= 100
+type StorableName = Name where not has_nul(it), "can't have a NUL"
 
-data NewAccount is Json { name: Name }
+data NewAccount is Json { name: StorableName }
 data Added is Json, Row { id: Int }
 
 fn add_account(admin: Staff<Text>, edit tx: Tx, new: NewAccount) -> Created<Added> {

@@ -8,6 +8,7 @@ import ./access { Author }
 import ./core/edits { Edit, Verdict }
 import ./core/impact
 import ./core/question { Slug }
+import ./core/storable { has_nul }
 import ./revisions { Revision, Step }
 import ./unfinished
 
@@ -19,12 +20,9 @@ pub fn add_routes(edit router: http.Router<Text>) {
   })
 }
 
-// Postgres can't store a NUL, and a preview has to refuse whatever saving would.
-type StorableEdit = Edit where not has_nul(json.encode(it)), "can't have a NUL"
+// A preview has to refuse whatever saving would.
+type StorableEdit = Edit where not has_nul(it), "can't have a NUL"
 type Edits = List<StorableEdit> where 1 <= it.size <= 100
-
-// An escaped backslash doesn't begin another escape.
-fn has_nul(encoded: Str) -> Bool { encoded.replace(`\\`, "").contains(`\u0000`) }
 
 // `revision` is the one that the author was looking at.
 data EditRequest is Json { revision: Int, edits: Edits }

@@ -11,6 +11,7 @@ import ./access { Member }
 import ./answers { AnswerView }
 import ./core/question { ChoiceIds, Question, Slug, Wording }
 import ./core/response { Answers, Reason }
+import ./core/storable { has_nul }
 import ./revisions { Revision }
 
 pub fn add_routes(edit router: http.Router<Text>) {
@@ -92,8 +93,10 @@ fn questions_to_ask(live: Revision, given: Answers) -> List<Asked> {
 type AnswerText = Text
   where not it.is_blank() and it.char_count() <= 2000, "must have 1 to 2000 characters"
 
+type StorableText = AnswerText where not has_nul(it), "can't have a NUL"
+
 // `revision` is the one that the respondent was shown.
-data NewAnswer is Json { revision: Int, choices: ChoiceIds = [], text: AnswerText? = none }
+data NewAnswer is Json { revision: Int, choices: ChoiceIds = [], text: StorableText? = none }
 
 fn save_answer(member: Member, edit tx: Tx, question: Str, new: NewAnswer) {
   check_is_unfinished(edit tx, member)

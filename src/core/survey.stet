@@ -3,6 +3,7 @@
 
 import json { Json }
 import ./question { Condition, Label, NewQuestion, Question, Slug, max_choices, repeated }
+import ./storable { has_nul }
 
 pub const max_questions = 200
 const max_sections = 50
@@ -240,8 +241,16 @@ fn check_condition(owner: Str, condition: Condition, earlier: [Question]) {
   }
 }
 
+pub type StorableTitle = Label where not has_nul(it), "can't have a NUL"
+pub type StorableSection = Section where not has_nul(it), "can't have a NUL"
+pub type StorableQuestion = NewQuestion where not has_nul(it), "can't have a NUL"
+
 // A survey as its author writes it.
-pub data NewSurvey is Json { title: Label, sections: List<Section>, questions: List<NewQuestion> }
+pub data NewSurvey is Json {
+  title: StorableTitle,
+  sections: List<StorableSection>,
+  questions: List<StorableQuestion>,
+}
 
 pub fn NewSurvey.checked(self) -> Survey {
   claim if succeeds { result.reuses_no_id() }
