@@ -12,12 +12,17 @@ ADMIN = "the-admin-token-for-scripts"
 PORT = int(os.environ["PORT"])
 
 
-def call(token, method, path, body=None, port=PORT):
+@contextlib.contextmanager
+def send(token, method, path, body=None, port=PORT):
     with contextlib.closing(http.client.HTTPConnection("127.0.0.1", port, timeout=150)) as link:
         text = json.dumps(body, ensure_ascii=False, separators=(",", ":"))
         headers = {"authorization": f"Bearer {token}", "content-type": "application/json"}
         link.request(method, path, None if body is None else text.encode(), headers)
-        reply = link.getresponse()
+        yield link.getresponse()
+
+
+def call(token, method, path, body=None, port=PORT):
+    with send(token, method, path, body, port) as reply:
         return reply.status, json.loads(reply.read() or "null")
 
 

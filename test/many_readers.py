@@ -1,0 +1,93 @@
+#!/usr/bin/env python3
+"""Analysts ask for a large page of results at once. Each has to get it, or be told to try again."""
+import os
+import subprocess
+import zlib
+from concurrent.futures import ThreadPoolExecutor
+
+from harness import create_survey, ok, send, server
+
+ESCAPED = "\x01"  # It takes six bytes in JSON.
+CHOICES = [str(number) for number in range(50)]
+
+
+def text_question(number):
+    return {"id": f"q{number}", "section": "s", "prompt": "?", "kind": "text"}
+
+
+def answer(author, survey, question, revision, **given):
+    ok(author, "PUT", f"{survey}/response/answers/{question}", {"revision": revision, **given})
+
+
+def edit(author, survey, revision, edits):
+    return ok(author, "POST", f"{survey}/edits", {"revision": revision, "edits": edits})["revision"]
+
+
+def long_texts():
+    author, survey = create_survey([text_question(number) for number in range(200)])
+    for number in range(200):
+        answer(author, survey, f"q{number}", 1, text="x" + ESCAPED * 1999)
+    return author, survey, 1
+
+
+def long_wordings(label_size):
+    """Each question is shortened once it's answered, so a response outgrows the largest survey."""
+    choices = [{"id": choice, "label": ESCAPED * label_size} for choice in CHOICES]
+    wording = {"prompt": ESCAPED * 1000, "kind": "multiple", "choices": choices}
+    merge = {"op": "merge_choices", "choices": CHOICES, "into": {"id": "any", "label": "Any"}}
+    shortening = [merge, {"op": "reword_question", "prompt": "?"}]
+
+    author, survey = create_survey([text_question(number) for number in range(200)])
+    revision = 1
+    for first in range(0, 200, 5):
+        ids = [f"q{number}" for number in range(first, first + 5)]
+        edits = [{"op": "replace_question", "question": each, **wording} for each in ids]
+        revision = edit(author, survey, revision, edits)
+        for each in ids:
+            answer(author, survey, each, revision, choices=CHOICES)
+        edits = [{**change, "question": each} for each in ids for change in shortening]
+        revision = edit(author, survey, revision, edits)
+    return author, survey, revision
+
+
+def submit_twenty(author, survey, revision):
+    """Submits the author's response, and 19 copies of it."""
+    ok(author, "POST", f"{survey}/response/submit", {"revision": revision})
+    own = f"'{survey.removeprefix('/surveys/')}'"
+    others = "generate_series(1002, 1020) n"
+    copying = f"""
+        insert into response select {own}, n from {others};
+        insert into answer
+          (survey_id, account_id, question, version, revision, section_title, choices, text)
+        select survey_id, n, question, version, revision, section_title, choices, text
+        from {others}, answer where survey_id = {own} order by n, position"""
+    submitting = f"insert into submission select {own}, n, n - 1000, {revision} from {others}"
+    analyzing = "analyze question_version, response, answer, submission"
+    statements = ["-c", copying, "-c", submitting, "-c", analyzing]
+    subprocess.run(["psql", "-q", os.environ["DATABASE_URL"], *statements], check=True)
+
+
+def fetch(token, path):
+    """Returns a reply's status and checksum."""
+    with send(token, "GET", path) as reply:
+        checksum = 0
+        while piece := reply.read(1 << 20):
+            checksum = zlib.crc32(piece, checksum)
+        return reply.status, checksum
+
+
+def read_at_once(readers, token, path):
+    alone = fetch(token, path)
+    assert alone[0] == 200, (path, alone)
+    with ThreadPoolExecutor(readers) as pool:
+        replies = list(pool.map(lambda _: fetch(token, path), range(readers)))
+    assert alone in replies, (path, replies)
+    assert all(reply == alone or reply[0] in (429, 503) for reply in replies), (path, replies)
+
+
+with server():
+    for author, survey, revision in [long_texts(), long_wordings(20)]:
+        submit_twenty(author, survey, revision)
+        read_at_once(12, author, f"{survey}/responses")
+        page = ok(author, "GET", f"{survey}/responses")
+        assert [len(item["answers"]) for item in page["items"]] == [200] * 20
