@@ -1,5 +1,6 @@
 #!/usr/bin/env python3
-"""Analysts ask for a large page of results at once. Each has to get it, or be told to try again."""
+"""People ask at once for the largest replies that each route has. Each has to get the reply, or be
+told to try again."""
 import os
 import subprocess
 import zlib
@@ -85,9 +86,23 @@ def read_at_once(readers, token, path):
     assert all(reply == alone or reply[0] in (429, 503) for reply in replies), (path, replies)
 
 
+def read_results(readers, author, survey, revision):
+    submit_twenty(author, survey, revision)
+    read_at_once(readers, author, f"{survey}/responses")
+    page = ok(author, "GET", f"{survey}/responses")
+    assert [len(item["answers"]) for item in page["items"]] == [200] * 20
+
+
 with server():
-    for author, survey, revision in [long_texts(), long_wordings(20)]:
-        submit_twenty(author, survey, revision)
-        read_at_once(12, author, f"{survey}/responses")
-        page = ok(author, "GET", f"{survey}/responses")
-        assert [len(item["answers"]) for item in page["items"]] == [200] * 20
+    read_results(12, *long_texts())
+
+    # These are more than the server could answer before their time runs out.
+    read_results(300, *long_wordings(20))
+
+    # This is the largest response that there can be.
+    author, survey, revision = long_wordings(200)
+    for route in ["", "/response", "/revisions", "/revisions/2"]:
+        read_at_once(12, author, survey + route)
+    submit_twenty(author, survey, revision)
+    for route in ["/response", "/responses/1", "/responses?limit=3"]:
+        read_at_once(12, author, survey + route)
