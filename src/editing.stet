@@ -14,7 +14,7 @@ import ./unfinished
 
 pub fn add_routes(edit router: http.Router<Text>) {
   // An edit reads every unfinished response, and a preview waits in the same queue.
-  router.with(http.Options { time_limit: 2m, cpu: 5s }, group => {
+  router.with(http.Options { time_limit: 2m }, group => {
     group.change("POST /surveys/:survey/edits", edit_survey)
     group.query("POST /surveys/:survey/edits/preview", preview)
   })

@@ -48,7 +48,8 @@ fn main() {
     fail config.invalid("ADMIN_TOKEN", "it's under 16 bytes, so it could be guessed")
   }
 
-  http_config = http.Config { max_body: turns.max_body, staff_role: access.admin_rank }
+  // The largest pages take seconds to build, and a request that runs out of CPU time gets 500.
+  http_config = http.Config { max_body: turns.max_body, cpu: 10s, staff_role: access.admin_rank }
 
   // Check the settings first, since a migration can't be undone.
   http_config.validate(host)

@@ -898,6 +898,23 @@ test "requests that are slow to arrive don't keep respondents out" {
   })
 }
 
+test "reads that are slow to arrive don't keep other analysts out" {
+  with_server(() => {
+    (author, rest) = (create_survey(), each("/responses", "/revisions"))
+    slow = author.client.with_slow_body(40s)
+    statuses = tasks.map_index(6, i => {
+      if i > 0 {
+        return slow.call("GET", author.path + rest, " ".repeat(100_000)).status()
+      }
+
+      wait(5s)
+      author.get(rest).status()
+    })
+
+    expect statuses[0] == 200
+  })
+}
+
 test "edits that are slow to arrive don't keep respondents out" {
   with_server(() => {
     author = create_survey()
