@@ -1,15 +1,10 @@
 # Notes
 
 ## Open questions
-- **Is the admin trusted with everything?** Taken as yes, though rule 6 makes no exception. The admin
-  can issue a new token for any account, and with it read that person's unfinished response, or submit
-  or edit as them. The person only sees their old token stop working. Issuing just one token for each
-  account would prevent that, but then a lost token couldn't be replaced.
-- **Is every new version of a question a "replacement"?** Taken as no. After a rewording or a merge,
-  unfinished responses keep their answers, in the wording that was answered. An author who changes
-  what a question means has to use `replace_question`, since the service can't tell that from a typo.
-- **May two choices be merged if a condition tells them apart?** Taken as impossible, since it would
-  silently change who is asked. The author can change the condition first, in the same request.
+- **Does rule 6 cover how long an edit takes?** Taken as no. No reply tells an author what was
+  answered, and a preview doesn't read any answers. But an edit that's really made has to read them,
+  and takes a little longer for each one that it deletes. Hiding that would take fitting responses
+  after the reply, or padding every edit's time.
 
 ## Rules that must always hold
 1. A condition only ever refers to an existing choice on an earlier question.
@@ -22,10 +17,13 @@
    impossible one changes nothing at all.
 6. Only a survey's authors edit it, only they and its analysts read what was submitted, and nobody
    else reads my unfinished response. An author learns nothing about unfinished responses except
-   how many there are.
+   how many there are. The admin is trusted, and can replace any token, which lets the admin act as
+   anyone.
 7. Every answer that a request takes away is to a question in its `at_risk`.
 
 ## Other rules
+- The service can't tell a new meaning from a mended typo. An author who changes what a question means
+  has to use `replace_question`, since a rewording or a merge keeps unfinished answers.
 - Each member has one response to a survey. It stays if they're removed, and is theirs again if
   they're added back.
 - Changing or withdrawing an answer deletes the answers that it led to, with no notice. A notice of
