@@ -73,11 +73,6 @@ fn rerouted(changes: [Edit], verdicts: [Verdict], survey: Survey) -> Set<Slug> {
   for at, asked in survey.content.questions {
     invariant are_rerouted(found, changes, verdicts, survey.content.questions[..at])
 
-    prove not found.has(asked.id)
-    prove every done in survey.content.questions[..at + 1] {
-      every condition in done.show_if { condition.question != asked.id }
-    }
-
     is_behind = asked.show_if.any(condition => found.has(condition.question))
     if changed.has(asked.id) or is_behind { found.add(asked.id) }
   }

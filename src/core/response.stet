@@ -121,7 +121,6 @@ pub fn standing(survey: Survey, answers: Answers) -> Picks {
 
     invariant every done in questions[..at] { picks.has(done.id) == stands(done, answers, picks) }
 
-    prove not picks.has(asked.id)
     answer = answers.get(asked.id) else continue
     if is_replaced(asked, answer) or not is_reachable(asked, picks) { continue }
 

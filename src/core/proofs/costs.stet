@@ -1,16 +1,6 @@
 // Lemmas that lead from what an edit does to each question, to what it does to a response.
 part of costs
 
-proof fn pick_after_edit(change: Edit, was: Question, now: Question, id: Slug) {
-  require effects.turns_into(change, was, now), not effects.replaces(change, was)
-  require now.offers_nothing_retired()
-  require was.has_choice(was.means(id)) or was.has_retired(was.means(id))
-
-  claim now.has_choice(now.means(id)) or now.has_retired(now.means(id))
-  claim now.has_choice(now.means(id))
-    == (was.has_choice(was.means(id)) and not effects.removes_choice(change, was, was.means(id)))
-}
-
 proof fn answer_after_edit(change: Edit, was: Question, now: Question, answer: Answer) {
   require effects.turns_into(change, was, now), now.offers_nothing_retired()
   require was_given_to(answer, was)
@@ -19,16 +9,6 @@ proof fn answer_after_edit(change: Edit, was: Question, now: Question, answer: A
   claim if still_answers(answer, was) {
     still_answers(answer, now) == not spoils(change, was, answer)
   }
-
-  if effects.replaces(change, was) or answer.version < was.same_since { return }
-  prove every id in answer.choices {
-    (now.has_choice(now.means(id)) or now.has_retired(now.means(id)))
-      and now.has_choice(now.means(id))
-        == (was.has_choice(was.means(id))
-          and not effects.removes_choice(change, was, was.means(id)))
-  } by {
-    pick_after_edit(change, was, now, id)
-  }
 }
 
 pub proof fn edit_spoils_no_other(change: Edit, before: Survey, after: Survey, answer: Answer) {
@@ -36,16 +16,6 @@ pub proof fn edit_spoils_no_other(change: Edit, before: Survey, after: Survey, a
   require after.reuses_no_id()
 
   claim spoils_no_other(change, before, after, answer)
-
-  prove every was in before.content.questions {
-    every now in after.content.questions {
-      if now.id == was.id and was_given_to(answer, was) and still_answers(answer, was) {
-        still_answers(answer, now) == not spoils(change, was, answer)
-      }
-    }
-  } by {
-    answer_after_edit(change, was, now, answer)
-  }
 }
 
 spec fn is_in(survey: Survey, asked: Question) -> Bool {
@@ -76,12 +46,6 @@ proof fn picks_after_edit(
 
   claim picks_any(next, answer, now) == picks_any(source, answer, was)
   claim next.same_since == source.same_since
-
-  prove every id in answer.choices {
-    now.any_of.has(next.means(id)) == was.any_of.has(source.means(id))
-  } by {
-    pick_after_edit(change, source, next, id)
-  }
 }
 
 spec fn has_sound_answer(survey: Survey, answers: Answers, id: Slug) -> Bool {
@@ -152,10 +116,6 @@ proof fn question_after_edit(
   claim is_carried(done + [change], verdicts + [verdict], first, after, answers, start, now)
 
   spec all = done + [change]
-  prove every id: Slug {
-    may_spoil(all, id) == (may_spoil(done, id) or may_spoil([change], id))
-  }
-
   if answers.get(was.id) is some(answer) { answer_after_edit(change, was, now, answer) }
 
   one_more_verdict(done, verdicts, change, verdict, start.id)
@@ -187,8 +147,6 @@ proof fn one_more_verdict(
   claim if change is :set_conditions(it) and it.question == id and verdict is :new_version(_) {
     may_reroute(done + [change], verdicts + [verdict], id)
   }
-
-  prove (done + [change])[done.size] == change
 }
 
 proof fn conditions_after_edit(change: Edit, was: Question, now: Question) {

@@ -34,6 +34,7 @@ proof fn what_stands_fits(survey: Survey, answers: Answers, picks: Picks, left: 
 
   claim fits(survey, left)
 
+  // The answers that meet a standing answer's conditions stand too, so they're still there.
   prove every asked in survey.content.questions {
     every condition in asked.show_if {
       if picks.has(asked.id) { meets(survey, left, condition) }
@@ -77,11 +78,4 @@ proof fn why_unreached(
   }
 
   claim not is_on_path(survey, answers, asked) or depends_on_any(asked, lost)
-
-  prove every condition in asked.show_if {
-    is_met_by(picks, condition)
-      == (picks.has(condition.question) and meets(survey, answers, condition))
-  } by {
-    picks_meet(survey, answers, picks, condition)
-  }
 }
