@@ -1,10 +1,11 @@
 # Notes
 
 ## Open questions
-- **Does rule 6 cover how long an edit takes?** Taken as no. No reply tells an author what was
-  answered, and a preview doesn't read any answers. But an edit that's really made has to read them,
-  and takes a little longer for each one that it deletes. Hiding that would take fitting responses
-  after the reply, or padding every edit's time.
+- **Should the export guard a formula in the middle of a cell?** Taken as no, since the ticket puts `'`
+  in front and rule 2 wants the exact words. But a spreadsheet that's set to split lines at
+  semicolons would make a cell of the `=1` in `a;=1`. The file has to be opened as comma-separated.
+- **May a filter name a removed choice that the summary doesn't list,** because no submitted answer
+  was offered it? Taken as yes. It matches no response.
 
 ## Rules that must always hold
 1. A condition only ever refers to an existing choice on an earlier question.
@@ -18,8 +19,14 @@
 6. Only a survey's authors edit it, only they and its analysts read what was submitted, and nobody
    else reads my unfinished response. An author learns nothing about unfinished responses except
    how many there are. The admin is trusted, and can replace any token, which lets the admin act as
-   anyone.
+   anyone. This rule doesn't cover how long an edit takes.
 7. Every answer that a request takes away is to a question in its `at_risk`.
+8. In each entry of the summary, every submitted response is in exactly one of the four counts, and no
+   later edit moves it to another.
+9. I'm counted at most once for a choice, and only for one that I picked or that my pick was merged
+   into, in the meaning that I answered.
+10. The summary and the export agree. Each shows one moment, and neither holds up people who are
+    answering. An export is never silently cut short.
 
 ## Other rules
 - The service can't tell a new meaning from a mended typo. An author who changes what a question means
@@ -38,3 +45,7 @@
   nothing is harmless. Several edits to one question in a request skip version numbers.
 - An author can invite any account, and can't change their own role. Surveys aren't closed or deleted.
 - There's no quota on surveys or revisions, since only the admin can add accounts.
+- A merge that's followed in the same request by its question's removal or replacement is in no
+  revision, so the summary and the export don't read picks through it.
+- A blank `question` or `choice` in a filter gets 400. So does an export's `limit` under 1, or an
+  `after` under 0. `limit` counts the responses that pass the filter.
