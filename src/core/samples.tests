@@ -1,6 +1,7 @@
 // The survey that the tests share.
 
 import json
+import ./edits { Edit }
 import ./question { Slug }
 import ./response { Answer, Answers }
 import ./survey { NewSurvey, Survey }
@@ -31,6 +32,14 @@ pub const staff_survey: Str = `
 pub fn new_survey() -> NewSurvey { json.decode<NewSurvey>(staff_survey) }
 
 pub fn sample() -> Survey { new_survey().checked() }
+
+// Returns the sample after these edits, which are JSON with commas between them.
+pub fn edited(changes: Str) -> Survey {
+  var survey = sample()
+  verdicts = edits.apply_all(edit survey, json.decode<List<Edit>>("[{changes}]"))
+  expect verdicts.all(verdict => verdict is not :impossible(_))
+  survey
+}
 
 pub fn order_of(survey: Survey) -> Text {
   survey.content.questions.map(asked => asked.id).join(" ")
