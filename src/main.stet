@@ -18,6 +18,7 @@ import ./refusals
 import ./responding
 import ./results
 import ./revisions
+import ./summary
 import ./surveys
 import ./turns
 import ./unfinished
@@ -34,6 +35,7 @@ fn add_routes(edit router: http.Router<Text>) {
   members.add_routes(edit router)
   responding.add_routes(edit router)
   results.add_routes(edit router)
+  summary.add_routes(edit router)
   editing.add_routes(edit router)
   history.add_routes(edit router)
   router.health("/healthz", () => true)

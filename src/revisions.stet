@@ -7,7 +7,7 @@ import server/db { Tx }
 import server/row
 import ./access { Author, Member }
 import ./core/edits { Edit, Verdict }
-import ./core/question { Question, Wording }
+import ./core/question { Question, Slug, Wording }
 import ./core/survey { Section, Survey }
 
 // The largest survey, as stored JSON. Every answer reads the live revision, so this bounds its
@@ -39,6 +39,23 @@ pub fn find(edit tx: Tx, member: Member, number: Int) -> Revision? {
   stored.revision()
 }
 
+// Returns each question as of the last revision that had its meaning. They're given as of revision
+// `had`, and revision `lacked` has none of them. A meaning never comes back, so this can bisect.
+pub fn last_forms(
+  edit tx: Tx,
+  member: Member,
+  questions: [Question],
+  had: Int,
+  lacked: Int,
+) -> List<Question> {
+  if questions.is_empty() or lacked - had <= 1 { return copy questions }
+  middle = had + (lacked - had) / 2
+  survey = row.required(find(edit tx, member, middle)).survey
+  gone = questions.filter(was => survey.later_form(was) is none)
+  kept: List<Question> = questions.filter_map(was => copy survey.later_form(was))
+  last_forms(edit tx, member, gone, had, middle) + last_forms(edit tx, member, kept, middle, lacked)
+}
+
 pub fn check_size(survey: Survey) {
   if json.encode(survey).size > max_bytes {
     fail error.new(422, "a survey takes up to {max_bytes} bytes", code: "too_large")
@@ -46,6 +63,30 @@ pub fn check_size(survey: Survey) {
 }
 
 data Version is Row { question: Text, version: Int, wording: json.AsText<Wording> }
+
+// Returns the wording of each of these versions of a question.
+pub fn wordings(edit tx: Tx, member: Member, question: Str, versions: [Int]) -> Map<Int, Wording> {
+  found = tx.all<Version>("""
+    select question, version, wording from {member.versions()}
+    where question = {question} and version = any({versions})
+    """)
+  Map.of(found, each => (each.version, copy each.wording.value))
+}
+
+data Labeled is Row { id: Slug, label: Text }
+
+// Returns the last label of each of a question's removed choices, if a revision ever showed it.
+pub fn removed_labels(edit tx: Tx, member: Member, asked: Question) -> Map<Slug, Text> {
+  if asked.removed_choices.is_empty() { return Map() }
+  found = tx.all<Labeled>("""
+    select distinct on (id) id, label
+    from {member.versions()}, jsonb_to_recordset(wording -> 'choices') as choice (id text, label text)
+    where question = {asked.id} and version between {asked.same_since} and {asked.version}
+      and id = any({asked.removed_choices})
+    order by id, version desc
+    """)
+  Map.of(found, each => (copy each.id, copy each.label))
+}
 
 // One of the edits that led to a revision.
 pub data Step is Json { change: Edit, verdict: Verdict }

@@ -73,6 +73,11 @@ pub fn Survey.question(self, id: Str) -> read Question? {
   @content.questions.first_where(asked => asked.id == id)
 }
 
+// Returns an earlier revision's question as it is here, unless it has been removed or replaced.
+pub fn Survey.later_form(self, was: Question) -> read Question? {
+  @content.questions.first_where(now => now.id == was.id and now.same_since == was.same_since)
+}
+
 pub fn Survey.section_title(self, asked: Question) -> Text {
   section = @content.sections.first_where(section => section.id == asked.section)
     else panic("a checked survey has each of its questions' sections")

@@ -1,0 +1,103 @@
+// Goes through a survey's submitted responses as they were at one moment, a batch at a time.
+// Revisions and submissions never change, and are numbered in the order that they're committed. So
+// the last number of each fixes the moment, and no connection is held from one batch to the next.
+
+import error
+import sql { Row }
+import server/db { Tx }
+import server/row
+import ./access { Analyst, SubmittedAnswer }
+import ./core/question { Question, Slug }
+import ./core/response { Answer, Answers }
+import ./revisions { Revision }
+
+// How many responses are in memory at once.
+pub const batch_size = 20
+
+pub data Selection { live: Revision, last_number: Int }
+
+pub fn select(analyst: Analyst) -> Selection {
+  db.snapshot(tx => {
+    live = revisions.current(edit tx, analyst.member)
+    last = tx.one<Int>("select coalesce(max(number), 0) from {analyst.submissions()}")
+    Selection { live, last_number: row.required(last) }
+  })
+}
+
+pub data Response { number: Int, revision: Int, answers: Answers = Map() }
+
+// The revision at which a response was submitted. `latest` has each of its questions as of the last
+// revision that had that meaning.
+pub data Basis { revision: Revision, latest: Map<Slug, Question> }
+
+// Calls `visit` with each response, by number.
+pub fn each_response(
+  analyst: Analyst,
+  selection: Selection,
+  visit: fn(Response, Basis) fails error.Error,
+) {
+  live = selection.live
+  latest = Map.of(live.survey.content.questions, asked => (copy asked.id, copy asked))
+  var basis = Basis { revision: live, latest }, after = 0
+  loop {
+    batch = db.snapshot(tx => load_batch(edit tx, analyst, after, selection.last_number))
+    after = batch.last()?.number else return
+    for response in batch {
+      if response.revision != basis.revision.number {
+        basis = db.snapshot(tx => load_basis(edit tx, analyst, response.revision, live, basis))
+      }
+
+      visit(response, basis)
+    }
+  }
+}
+
+data Submission is Row { number: Int, revision: Int }
+
+fn load_batch(edit tx: Tx, analyst: Analyst, after: Int, last_number: Int) -> List<Response> {
+  submissions = tx.all<Submission>("""
+    select number, revision from {analyst.submissions()}
+    where number > {after} and number <= {last_number} order by number limit {batch_size}
+    """)
+
+  var by_number = Map.of(submissions, each => {
+    (each.number, Response { number: each.number, revision: each.revision })
+  })
+
+  for given in take tx.all<SubmittedAnswer>(
+    "select * from {analyst.answers_in(by_number.keys())}"
+  ) {
+    answer = Answer { version: given.version, choices: given.choices }
+    by_number[given.number].answers.put(given.question, answer)
+  }
+
+  by_number.values()
+}
+
+// What the `previous` basis knows isn't searched for again.
+fn load_basis(
+  edit tx: Tx,
+  analyst: Analyst,
+  number: Int,
+  live: Revision,
+  previous: Basis,
+) -> Basis {
+  revision = row.required(revisions.find(edit tx, analyst.member, number))
+  var latest = Map<Slug, Question>(), gone = List<Question>()
+  for asked in revision.survey.content.questions {
+    if live.survey.later_form(asked) is some(now) {
+      latest[asked.id] = now
+    } else if previous.latest.get(asked.id) is some(known)
+        and known.same_since == asked.same_since {
+      latest[asked.id] = known
+    } else {
+      gone.push(asked)
+    }
+  }
+
+  for last in revisions.last_forms(edit tx, analyst.member, gone, number, live.number) {
+    latest[last.id] = last
+  }
+
+  Basis { revision, latest }
+}

@@ -1,0 +1,32 @@
+// The route by which analysts count the submitted responses, across edits.
+
+import json { Json }
+import server/db
+import server/http
+import server/verbs { Verbs }
+import ./access { Analyst }
+import ./core/tallies { Entry, Tallies }
+import ./revisions
+import ./submitted
+
+pub fn add_routes(edit router: http.Router<Text>) {
+  router.read("GET /surveys/:survey/summary", summarize)
+}
+
+data Summary is Json { revision: Int, responses: Int, questions: List<Entry> }
+
+fn summarize(analyst: Analyst) -> Summary {
+  selection = submitted.select(analyst)
+  var counted = Tallies(selection.live.survey)
+  submitted.each_response(analyst, selection, (response, basis) => {
+    counted.add(basis.revision.survey, basis.latest, response.answers)
+  })
+
+  questions = counted.in_order().map(tally => db.snapshot(tx => {
+    wordings = revisions.wordings(edit tx, analyst.member, tally.latest.id, tally.versions.keys())
+    labels = revisions.removed_labels(edit tx, analyst.member, tally.latest)
+    tally.entry(counted.responses, wordings, labels)
+  }))
+
+  Summary { revision: selection.live.number, responses: counted.responses, questions }
+}
