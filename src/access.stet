@@ -204,13 +204,19 @@ pub fn Analyst.submitted_answers(self, accounts: [Int]) -> sql.Rows<AnswerRows> 
     .where("account_id in (select submission.account_id from {submissions})")
 }
 
-pub data SubmittedAnswer is Row { number: Int, question: Slug, version: Int, choices: ChoiceIds }
+pub data SubmittedAnswer is Row {
+  number: Int,
+  question: Slug,
+  version: Int,
+  choices: ChoiceIds,
+  text: Text?,
+}
 
 // The answers in the submitted responses that have these numbers. `offset 0` makes Postgres look up
 // each response's by their key, even if its statistics miss the survey.
 pub fn Analyst.answers_in(self, numbers: [Int]) -> sql.Rows<SubmittedAnswer> {
   """
-    select number, question, version, choices from {@submissions()}, lateral (
+    select number, question, version, choices, text from {@submissions()}, lateral (
       select * from {AnswerRows.readable(@member.survey)}
       where answer.account_id = submission.account_id offset 0) as given
     where number = any({numbers})

@@ -12,6 +12,7 @@ import ./access
 import ./accounts
 import ./database
 import ./editing
+import ./export
 import ./history
 import ./members
 import ./refusals
@@ -36,6 +37,7 @@ fn add_routes(edit router: http.Router<Text>) {
   responding.add_routes(edit router)
   results.add_routes(edit router)
   summary.add_routes(edit router)
+  export.add_routes(edit router)
   editing.add_routes(edit router)
   history.add_routes(edit router)
   router.health("/healthz", () => true)

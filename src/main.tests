@@ -873,6 +873,72 @@ test "an entry is read as of its last revision, even if nobody submitted at that
   })
 }
 
+// ## The export
+
+// Returns an export's lines, once it has checked what comes before them and how each one ends.
+fn exported(reply: Reply) -> List<Text> {
+  expect reply.status() == 200 and reply.header("content-type") == "text/csv; charset=utf-8"
+  found: List<Text> = reply.body.split_text("\r\n").map(line => copy line)
+  expect found[0]
+    == "\u{feff}response,question,same_since,status,version,prompt,choice,label,counted_as,text"
+  expect found.last() == ""
+  copy found[1..found.size - 1]
+}
+
+const first_lines: List<Text> = [
+  "1,team,1,answered,1,Team?,ops,Ops,ops,",
+  "1,commute,1,answered,1,Commute?,bus,Bus,transit,",
+  "1,commute,1,answered,1,Commute?,train,Train,transit,",
+  "1,parking,1,skipped,,,,,,",
+  "1,boss,1,answered,1,Boss?,good,Good,good,",
+]
+
+const third_lines: List<Text> = [
+  "3,team,1,answered,1,Team?,ops,Ops,ops,",
+  "3,commute,1,answered,1,Commute?,car,Car,car,",
+  "3,commute,1,answered,1,Commute?,bus,Bus,transit,",
+  `3,parking,1,answered,1,Parking?,,,,"'=Roof, ""top"""`,
+  "3,boss,2,passed,,,,,,",
+]
+
+test "until somebody submits, the export is its header" {
+  with_server(() => {
+    author = create_survey(body: teams_survey)
+    author.fill_in("team=ops")
+    expect exported(author.invite("analyst", "analyst").get("/export")).is_empty()
+    expect author.invite("ann").get("/export").status() == 403
+    expect add_person("stranger").client.get("{author.path}/export").status() == 404
+  })
+}
+
+test "the export has each response as it was given, and what its picks count as" {
+  with_server(() => {
+    author = teams_story(3)
+    all = exported(author.get("/export"))
+    expect all[..5] == first_lines and all[9..14] == third_lines
+    expect all[14..] == [
+      "4,team,1,answered,1,Team?,sales,Sales,sales,",
+      "4,commute,1,answered,3,Commute?,transit,Transit,transit,",
+      "4,commute,1,answered,3,Commute?,bike,Bike,bike,",
+      "4,parking,1,passed,,,,,,",
+      "4,boss,2,answered,2,Stay?,good,Good,good,",
+      "4,note,1,passed,,,,,,",
+    ]
+
+    expect exported(author.get("/export?limit=1")) == first_lines
+    expect exported(author.get("/export?after=2&limit=1")) == third_lines
+    expect exported(author.get("/export?after=2&limit=1000000")) == all[9..]
+    expect exported(author.get("/export?after=&limit=")) == all
+    expect exported(author.get("/export?after=9223372036854775807")).is_empty()
+    for query in ["after=-1", "after=x", "limit=0"] {
+      expect author.get("/export?{query}").status() == 400
+    }
+
+    expect author.change(drop_parking, 3).status() == 200
+    expect exported(author.get("/export")) == all
+  })
+}
+
 // ## Against the model
 
 fn Visit.answer(self, item: Item, picked: List<Slug>?, revision: Int) -> Reply {

@@ -14,7 +14,13 @@ import ./revisions { Revision }
 // How many responses are in memory at once.
 pub const batch_size = 20
 
-pub data Selection { live: Revision, last_number: Int }
+pub data Selection {
+  live: Revision,
+  last_number: Int,
+  after: Int = 0,
+  limit: Int? = none,
+  has_texts: Bool = false,
+}
 
 pub fn select(analyst: Analyst) -> Selection {
   db.snapshot(tx => {
@@ -24,7 +30,12 @@ pub fn select(analyst: Analyst) -> Selection {
   })
 }
 
-pub data Response { number: Int, revision: Int, answers: Answers = Map() }
+pub data Response {
+  number: Int,
+  revision: Int,
+  answers: Answers = Map(),
+  texts: Map<Slug, Text> = Map(),
+}
 
 // The revision at which a response was submitted. `latest` has each of its questions as of the last
 // revision that had that meaning.
@@ -38,9 +49,9 @@ pub fn each_response(
 ) {
   live = selection.live
   latest = Map.of(live.survey.content.questions, asked => (copy asked.id, copy asked))
-  var basis = Basis { revision: live, latest }, after = 0
+  var basis = Basis { revision: live, latest }, after = selection.after, visited = 0
   loop {
-    batch = db.snapshot(tx => load_batch(edit tx, analyst, after, selection.last_number))
+    batch = db.snapshot(tx => load_batch(edit tx, analyst, selection, after))
     after = batch.last()?.number else return
     for response in batch {
       if response.revision != basis.revision.number {
@@ -48,27 +59,33 @@ pub fn each_response(
       }
 
       visit(response, basis)
+      visited += 1
+      if visited == selection.limit { return }
     }
   }
 }
 
 data Submission is Row { number: Int, revision: Int }
 
-fn load_batch(edit tx: Tx, analyst: Analyst, after: Int, last_number: Int) -> List<Response> {
+fn load_batch(edit tx: Tx, analyst: Analyst, selection: Selection, after: Int) -> List<Response> {
   submissions = tx.all<Submission>("""
     select number, revision from {analyst.submissions()}
-    where number > {after} and number <= {last_number} order by number limit {batch_size}
+    where number > {after} and number <= {selection.last_number} order by number limit {batch_size}
     """)
 
   var by_number = Map.of(submissions, each => {
     (each.number, Response { number: each.number, revision: each.revision })
   })
 
-  for given in take tx.all<SubmittedAnswer>(
-    "select * from {analyst.answers_in(by_number.keys())}"
-  ) {
-    answer = Answer { version: given.version, choices: given.choices }
-    by_number[given.number].answers.put(given.question, answer)
+  rows = tx.all<SubmittedAnswer>("""
+    select number, question, version, choices, case when {selection.has_texts} then text end as text
+    from {analyst.answers_in(by_number.keys())}
+    """)
+
+  for given in take rows {
+    edit response = by_number[given.number]
+    if given.text is some(text) { response.texts[given.question] = text }
+    response.answers.put(given.question, Answer { version: given.version, choices: given.choices })
   }
 
   by_number.values()

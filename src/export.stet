@@ -1,0 +1,87 @@
+// The route by which analysts take the submitted responses to a spreadsheet. It's sent as it's
+// read, so none is too large. If it fails on the way, the reply breaks off before its end marker.
+
+import error
+import server/db
+import server/http
+import server/sheets
+import server/verbs { Verbs }
+import ./access { Analyst }
+import ./core/lines { Sheet }
+import ./core/outcomes
+import ./core/question { Slug, Wording }
+import ./revisions
+import ./submitted { Basis, Response }
+
+pub fn add_routes(edit router: http.Router<Text>) {
+  router.stream("GET /surveys/:survey/export", send_export)
+}
+
+type Number = Int where it >= 0
+type Limit = Int where it >= 1
+
+data Range is http.Query { after: Number?, limit: Limit? }
+
+fn send_export(analyst: Analyst, edit out: http.Stream, range: Range) {
+  selection = submitted.Selection {
+    ..submitted.select(analyst),
+    after: range.after else 0,
+    limit: range.limit,
+    has_texts: true,
+  }
+
+  out.send_with(http.bytes(200, sheets.content_type, []).as_attachment("responses.csv"), to => {
+    var sheet = Sheet(), wordings = Wordings {}
+    sheet.add_line(lines.header.map(name => name[..]))
+    to.add("\u{feff}{sheet.take_text()}")
+    submitted.each_response(analyst, selection, (response, basis) => {
+      add_response(edit to, analyst, response, basis, edit wordings)
+    })
+  })
+}
+
+fn add_response(
+  edit to: http.BodyWriter,
+  analyst: Analyst,
+  response: Response,
+  basis: Basis,
+  edit wordings: Wordings,
+) {
+  var sheet = Sheet()
+  judged = outcomes.outcomes(basis.revision.survey, response.answers)
+  for at, asked in basis.revision.survey.content.questions {
+    place: [Str] = ["{response.number}", asked.id, "{asked.same_since}"]
+    match judged[at] {
+      :passed => sheet.add_line(place + ["passed"])
+      :skipped => sheet.add_line(place + ["skipped"])
+      :answered(answer) => {
+        wording = wordings.of(analyst, asked.id, answer.version)
+        start = place + ["answered", "{answer.version}", wording.prompt]
+        if response.texts.get(asked.id) is some(text) { sheet.add_line(start + ["", "", "", text]) }
+        for pick in lines.picks(answer, wording, basis.latest[asked.id]) {
+          sheet.add_line(copy start + [pick.choice, pick.label, pick.counted_as])
+        }
+      }
+    }
+
+    // One response can have 10,000 lines, each with a long prompt.
+    to.add(sheet.take_text())
+  }
+}
+
+// The wordings that have been loaded. There's no limit on versions, so it starts again when full.
+data Wordings { known: Map<(Slug, Int), Wording> = Map() }
+
+const most_wordings = 1000
+
+fn Wordings.of(edit self, analyst: Analyst, question: Slug, version: Int) -> edit Wording
+    fails error.Error {
+  key = (copy question, version)
+  if not @known.has(key) {
+    if @known.size == most_wordings { @known.clear() }
+    found = db.snapshot(tx => revisions.wordings(edit tx, analyst.member, question, [version]))
+    @known[key] = found[version]
+  }
+
+  @known[key]
+}
