@@ -11,7 +11,7 @@ import ./core/lines { Sheet }
 import ./core/outcomes
 import ./core/question { Slug, Wording }
 import ./revisions
-import ./submitted { Basis, Response }
+import ./submitted { Basis, FilterQuery, Response }
 
 pub fn add_routes(edit router: http.Router<Text>) {
   router.stream("GET /surveys/:survey/export", send_export)
@@ -22,9 +22,9 @@ type Limit = Int where it >= 1
 
 data Range is http.Query { after: Number?, limit: Limit? }
 
-fn send_export(analyst: Analyst, edit out: http.Stream, range: Range) {
+fn send_export(analyst: Analyst, edit out: http.Stream, query: FilterQuery, range: Range) {
   selection = submitted.Selection {
-    ..submitted.select(analyst),
+    ..submitted.select(analyst, query),
     after: range.after else 0,
     limit: range.limit,
     has_texts: true,

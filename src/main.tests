@@ -939,6 +939,58 @@ test "the export has each response as it was given, and what its picks count as"
   })
 }
 
+// ## Filters
+
+test "a filtered summary is as if only the responses with that choice had been submitted" {
+  with_server(() => {
+    author = teams_story(3)
+    sales = author.get("/summary?question=team&choice=sales")
+    expect sales.int_at("responses") == 2
+    expect entries(sales)[1] == "commute@1 2,0,0,0 car 1/2 transit 1/2 bike 1/1"
+
+    // Response 1 picked a `good` too, but that meant something else.
+    staying = author.get("/summary?question=boss&choice=good")
+    expect staying.int_at("responses") == 1
+    expect column(staying, "questions", "prompt") == "Team? Commute? Parking? Stay? Note?"
+
+    expect author.get("/summary?question=commute&choice=bike").int_at("responses") == 1
+    expect author.get("/summary?question=commute&choice=transit").int_at("responses") == 3
+    expect author.get("/summary?question=boss&choice=no").int_at("responses") == 0
+  })
+}
+
+test "a filtered export keeps the responses' numbers, and its limit counts those that pass" {
+  with_server(() => {
+    (author, ops) = (teams_story(3), "/export?question=team&choice=ops")
+    expect exported(author.get(ops)) == first_lines + third_lines
+    expect exported(author.get("{ops}&after=1&limit=1")) == third_lines
+    expect author.change(drop_parking, 3).status() == 200
+    expect exported(author.get(ops)) == first_lines + third_lines
+  })
+}
+
+test "a filter needs a live question, and one of its current or removed choices" {
+  with_server(() => {
+    author = teams_story(3)
+    expect author.change(`{"op":"remove_question","question":"team"}`, 3).status() == 200
+    for (query, field) in [
+      ("question=commute&choice=bus", "choice"),
+      ("question=boss&choice=poor", "choice"),
+      ("question=note&choice=good", "choice"),
+      ("question=boss", "choice"),
+      ("question=boss&choice=%00", "choice"),
+      ("choice=good", "question"),
+      ("question=team&choice=ops", "question"),
+      ("question=&choice=", "question"),
+    ] {
+      for route in ["/summary", "/export"] {
+        reply = author.get("{route}?{query}")
+        expect reply.status() == 400 and reply.text_at("field") == field
+      }
+    }
+  })
+}
+
 // ## Against the model
 
 fn Visit.answer(self, item: Item, picked: List<Slug>?, revision: Int) -> Reply {

@@ -5,8 +5,10 @@
 import error
 import sql { Row }
 import server/db { Tx }
+import server/http
 import server/row
 import ./access { Analyst, SubmittedAnswer }
+import ./core/filters { Filter }
 import ./core/question { Question, Slug }
 import ./core/response { Answer, Answers }
 import ./revisions { Revision }
@@ -17,17 +19,32 @@ pub const batch_size = 20
 pub data Selection {
   live: Revision,
   last_number: Int,
+  filter: Filter?,
   after: Int = 0,
   limit: Int? = none,
   has_texts: Bool = false,
 }
 
-pub fn select(analyst: Analyst) -> Selection {
+pub data FilterQuery { question: Slug?, choice: Slug? }
+
+// A blank filter is refused, so that nobody takes everyone's results for one group's.
+pub FilterQuery is http.Query { null_is_none = false }
+
+pub fn select(analyst: Analyst, query: FilterQuery) -> Selection {
   db.snapshot(tx => {
     live = revisions.current(edit tx, analyst.member)
+    filter = query.filter(live)
     last = tx.one<Int>("select coalesce(max(number), 0) from {analyst.submissions()}")
-    Selection { live, last_number: row.required(last) }
+    Selection { live, last_number: row.required(last), filter }
   })
+}
+
+fn FilterQuery.filter(self, live: Revision) -> Filter? {
+  if @question is none and @choice is none { return none }
+  id = error.check_field("question", @question, "is needed with a choice")
+  choice = error.check_field("choice", @choice, "is needed with a question")
+  asked: Question = error.check_field("question", copy live.survey.question(id), "isn't live")
+  error.check_field("choice", filters.on_choice(asked, choice), "isn't a current or a removed one")
 }
 
 pub data Response {
@@ -41,7 +58,7 @@ pub data Response {
 // revision that had that meaning.
 pub data Basis { revision: Revision, latest: Map<Slug, Question> }
 
-// Calls `visit` with each response, by number.
+// Calls `visit` with each response that's selected, by number.
 pub fn each_response(
   analyst: Analyst,
   selection: Selection,
@@ -54,6 +71,7 @@ pub fn each_response(
     batch = db.snapshot(tx => load_batch(edit tx, analyst, selection, after))
     after = batch.last()?.number else return
     for response in batch {
+      if selection.filter is some(filter) and not filter.keeps(response.answers) { continue }
       if response.revision != basis.revision.number {
         basis = db.snapshot(tx => load_basis(edit tx, analyst, response.revision, live, basis))
       }

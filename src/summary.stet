@@ -7,7 +7,7 @@ import server/verbs { Verbs }
 import ./access { Analyst }
 import ./core/tallies { Entry, Tallies }
 import ./revisions
-import ./submitted
+import ./submitted { FilterQuery }
 
 pub fn add_routes(edit router: http.Router<Text>) {
   router.read("GET /surveys/:survey/summary", summarize)
@@ -15,8 +15,8 @@ pub fn add_routes(edit router: http.Router<Text>) {
 
 data Summary is Json { revision: Int, responses: Int, questions: List<Entry> }
 
-fn summarize(analyst: Analyst) -> Summary {
-  selection = submitted.select(analyst)
+fn summarize(analyst: Analyst, query: FilterQuery) -> Summary {
+  selection = submitted.select(analyst, query)
   var counted = Tallies(selection.live.survey)
   submitted.each_response(analyst, selection, (response, basis) => {
     counted.add(basis.revision.survey, basis.latest, response.answers)
