@@ -12,10 +12,12 @@ import server/test_db
 import server/two_worlds
 import ./core/actions
 import ./core/edits { Edit }
+import ./core/ledger { Ledger }
 import ./core/model { Item, Model, Sheet, people }
 import ./core/question { Slug }
 import ./core/samples { staff_survey }
 import ./core/tallies { Entry }
+import ./submitted
 import ./unfinished
 
 with scenarios
@@ -1100,6 +1102,69 @@ test "after any answers, edits and submissions, the server matches the model" {
     }
 
     expect model.sheets[0].is_submitted
+  })
+}
+
+fn Visit.expect_results(self, ledger: Ledger, query: Str = "") {
+  shown = @get("/summary?{query}")
+  expect shown.int_at("responses") == ledger.filed.size
+  expect shown.json_at("questions") == json.encode(ledger.entries())
+  expect exported(@get("/export?{query}")) == ledger.lines()
+}
+
+// Submits the person's response, and gives their place to someone new.
+fn Visit.hand_in(self, edit model: Model, edit ledger: Ledger, person: Int, revision: Int) {
+  while actions.finish(model, person) is :answer(_, item, picked) {
+    expect model.answer(person, item, picked) and @answer(item, picked, revision).status() == 204
+  }
+
+  expect @submit(revision).status() == 200
+  ledger.file(model, model.sheets[person])
+  model.sheets[person] = Sheet {}
+}
+
+test "after any answers, edits and submissions, the summary and the export match the model" {
+  set_time_limit(5m)
+  seed = each(0..6)
+  with_server(() => {
+    author = create_survey()
+    var members = List.filled_by(people, _ => author.invite("member"))
+    var model = Model(), ledger = Ledger {}, rng = random.new(u64(seed)), revision = 1
+    ledger.publish(model, [])
+
+    // This goes on into a second batch of responses.
+    while ledger.filed.size <= submitted.batch_size + 1 {
+      for _ in 0..rng.below(20) {
+        match actions.draw(edit rng, model) {
+          :answer(person, item, picked) => if model.answer(person, item, picked) {
+            expect members[person].answer(item, picked, revision).status() == 204
+          }
+          :submit(_) => {}
+          :request(changes) => {
+            sent = changes.map(change => json.encode(change)).join(",")
+            if author.change(sent, revision).status() == 422 { continue }
+            ledger.publish(model, changes)
+            for change in changes { _ = model.apply(change) }
+            for person in 0..people { _ = model.fit(person) }
+            revision += 1
+          }
+        }
+      }
+
+      // The last few revisions have no submission yet.
+      author.expect_results(ledger)
+      if rng.choice(ledger.live) is some(at) {
+        record = ledger.records[at]
+        if rng.choice(record.item.choice_ids() + record.removed()) is some(choice) {
+          query = "question={record.item.asked.id}&choice={choice}"
+          author.expect_results(ledger.only(at, choice), query)
+        }
+      }
+
+      person = rng.below(people)
+      members[person].hand_in(edit model, edit ledger, person, revision)
+      members[person] = author.invite("member")
+    }
   })
 }
 
