@@ -212,14 +212,14 @@ pub data SubmittedAnswer is Row {
   text: Text?,
 }
 
-// The answers in the submitted responses that have these numbers. `offset 0` makes Postgres look up
-// each response's by their key, even if its statistics miss the survey.
-pub fn Analyst.answers_in(self, numbers: [Int]) -> sql.Rows<SubmittedAnswer> {
+// The answers in the submitted responses from number `first` to `last`. The range and `offset 0`
+// make Postgres go by the tables' keys, even if its statistics miss the survey.
+pub fn Analyst.answers_in(self, first: Int, last: Int) -> sql.Rows<SubmittedAnswer> {
   """
     select number, question, version, choices, text from {@submissions()}, lateral (
       select * from {AnswerRows.readable(@member.survey)}
       where answer.account_id = submission.account_id offset 0) as given
-    where number = any({numbers})
+    where number between {first} and {last}
     """
 }
 

@@ -2,7 +2,6 @@
 // read, so none is too large. If it fails on the way, the reply breaks off before its end marker.
 
 import error
-import server/db
 import server/http
 import server/sheets
 import server/verbs { Verbs }
@@ -12,6 +11,7 @@ import ./core/outcomes
 import ./core/question { Slug, Wording }
 import ./revisions
 import ./submitted { Basis, FilterQuery, Response }
+import ./turns
 
 pub fn add_routes(edit router: http.Router<Text>) {
   router.stream("GET /surveys/:survey/export", send_export)
@@ -79,7 +79,8 @@ fn Wordings.of(edit self, analyst: Analyst, question: Slug, version: Int) -> edi
   key = (copy question, version)
   if not @known.has(key) {
     if @known.size == most_wordings { @known.clear() }
-    found = db.snapshot(tx => revisions.wordings(edit tx, analyst.member, question, [version]))
+    found =
+      turns.read_in_turn(tx => revisions.wordings(edit tx, analyst.member, question, [version]))
     @known[key] = found[version]
   }
 

@@ -1258,7 +1258,7 @@ test "requests that are slow to arrive don't keep respondents out" {
 
 test "reads that are slow to arrive don't keep other analysts out" {
   with_server(() => {
-    (author, rest) = (create_survey(), each("/responses", "/revisions"))
+    (author, rest) = (create_survey(), each("/responses", "/revisions", "/summary", "/export"))
     slow = author.client.with_slow_body(40s)
     statuses = tasks.map_index(6, i => {
       if i > 0 {
@@ -1410,7 +1410,12 @@ fn sent_to(role: Str, cast: [Person], by_ann: Str, by_bo: Str) -> List<Text> {
   bo.fill_in(by_bo)
 
   costly = "{drop_lunch},{parking_for_bikes},{replace_wishes}"
-  reads = ["", "/response", "/responses", "/responses/1", "/revisions", "/revisions/1", "/members"]
+  reads = [
+    "", "/response", "/responses", "/responses/1", "/revisions", "/revisions/1", "/members",
+    "/summary", "/summary?question=meals&choice=lunch", "/export",
+    "/export?question=commute&choice=car",
+  ]
+
   var sent = [cy.pick("commute", "bike"), cy.say("instead", "Here"), cy.submit()]
     + reads.map(rest => cy.get(rest))
     + [drop_lunch, merge_transit, drop_food, drop_commute, costly].map(edits => cy.preview(edits))

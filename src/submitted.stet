@@ -12,6 +12,7 @@ import ./core/filters { Filter }
 import ./core/question { Question, Slug }
 import ./core/response { Answer, Answers }
 import ./revisions { Revision }
+import ./turns
 
 // How many responses are in memory at once.
 pub const batch_size = 20
@@ -31,7 +32,7 @@ pub data FilterQuery { question: Slug?, choice: Slug? }
 pub FilterQuery is http.Query { null_is_none = false }
 
 pub fn select(analyst: Analyst, query: FilterQuery) -> Selection {
-  db.snapshot(tx => {
+  turns.read_in_turn(tx => {
     live = revisions.current(edit tx, analyst.member)
     filter = query.filter(live)
     last = tx.one<Int>("select coalesce(max(number), 0) from {analyst.submissions()}")
@@ -68,12 +69,13 @@ pub fn each_response(
   latest = Map.of(live.survey.content.questions, asked => (copy asked.id, copy asked))
   var basis = Basis { revision: live, latest }, after = selection.after, visited = 0
   loop {
-    batch = db.snapshot(tx => load_batch(edit tx, analyst, selection, after))
+    batch = turns.read_in_turn(tx => load_batch(edit tx, analyst, selection, after))
     after = batch.last()?.number else return
     for response in batch {
       if selection.filter is some(filter) and not filter.keeps(response.answers) { continue }
       if response.revision != basis.revision.number {
-        basis = db.snapshot(tx => load_basis(edit tx, analyst, response.revision, live, basis))
+        basis =
+          turns.read_in_turn(tx => load_basis(edit tx, analyst, response.revision, live, basis))
       }
 
       visit(response, basis)
@@ -91,13 +93,14 @@ fn load_batch(edit tx: Tx, analyst: Analyst, selection: Selection, after: Int) -
     where number > {after} and number <= {selection.last_number} order by number limit {batch_size}
     """)
 
+  last = submissions.last() else return []
   var by_number = Map.of(submissions, each => {
     (each.number, Response { number: each.number, revision: each.revision })
   })
 
   rows = tx.all<SubmittedAnswer>("""
     select number, question, version, choices, case when {selection.has_texts} then text end as text
-    from {analyst.answers_in(by_number.keys())}
+    from {analyst.answers_in(submissions[0].number, last.number)}
     """)
 
   for given in take rows {

@@ -1,16 +1,19 @@
 // The route by which analysts count the submitted responses, across edits.
 
 import json { Json }
-import server/db
 import server/http
 import server/verbs { Verbs }
 import ./access { Analyst }
 import ./core/tallies { Entry, Tallies }
 import ./revisions
 import ./submitted { FilterQuery }
+import ./turns
 
 pub fn add_routes(edit router: http.Router<Text>) {
-  router.read("GET /surveys/:survey/summary", summarize)
+  // It reads every response, and takes turns with other summaries and exports as it does.
+  router.with(http.Options { time_limit: 10m }, group => {
+    group.read("GET /surveys/:survey/summary", summarize)
+  })
 }
 
 data Summary is Json { revision: Int, responses: Int, questions: List<Entry> }
@@ -22,7 +25,7 @@ fn summarize(analyst: Analyst, query: FilterQuery) -> Summary {
     counted.add(basis.revision.survey, basis.latest, response.answers)
   })
 
-  questions = counted.in_order().map(tally => db.snapshot(tx => {
+  questions = counted.in_order().map(tally => turns.read_in_turn(tx => {
     wordings = revisions.wordings(edit tx, analyst.member, tally.latest.id, tally.versions.keys())
     labels = revisions.removed_labels(edit tx, analyst.member, tally.latest)
     tally.entry(counted.responses, wordings, labels)

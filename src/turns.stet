@@ -3,6 +3,8 @@
 // here. Reads of its largest pages have a queue too, or a crowd of them would all run out of time.
 
 import error
+import tasks
+import server/db { Tx }
 import server/http
 import server/slots
 import ./revisions
@@ -10,9 +12,23 @@ import ./revisions
 // There's one limit for every route, since one that raised it would read its body inside its turn.
 pub const max_body = revisions.max_bytes
 
-const turns_per_queue = 3
 const longest_wait = 10s
-const large_pages: List<Text> = ["/surveys/:survey/responses", "/surveys/:survey/revisions"]
+
+// Each survey has its own. An export keeps its turn for as long as its download takes.
+table Queue | turns: Int {
+  writes    | 3
+  pages     | 3
+  summaries | 3
+  exports   | 12
+}
+
+table queue_for_read(pattern: Str) -> Queue? {
+  "/surveys/:survey/responses" => :pages
+  "/surveys/:survey/revisions" => :pages
+  "/surveys/:survey/summary"   => :summaries
+  "/surveys/:survey/export"    => :exports
+  else                         => none
+}
 
 pub data BySurvey {}
 
@@ -21,7 +37,8 @@ pub BySurvey is http.Order<Text> {
     arrived.require_path()
     route = arrived.require_route()
     is_read = arrived.request().method is "GET" | "HEAD"
-    if is_read and not large_pages.has(arrived.pattern(route)) { return arrived.run(steps, route) }
+    wanted: Queue? = if is_read { queue_for_read(arrived.pattern(route)) } else { :writes }
+    queue = wanted else return arrived.run(steps, route)
 
     named = arrived.values(route).filter(((name, _)) => name == "survey")
     survey: Text = named.first()?.1 else return arrived.run(steps, route)
@@ -31,10 +48,21 @@ pub BySurvey is http.Order<Text> {
     arrived.read_body(steps, max_body)
 
     slots.run_when_free(
-      if is_read { "read {survey}" } else { "write {survey}" },
-      () => turns_per_queue,
+      "{queue.name} {survey}",
+      () => queue.turns,
       longest_wait,
       () => arrived.run(steps, route),
     ) else fail error.with_retry_after(error.new(429, "the survey is busy", code: "busy"), 5s)
   }
+}
+
+const batches_at_once = 3
+
+// Summaries and exports read in short steps. Those of all surveys take turns here, which leaves the
+// other connections to the people who are answering. A step waits as long as it takes, since its
+// reply may have begun.
+pub fn read_in_turn<R: Owned>(step: fn(edit Tx) -> R fails error.Error) -> R {
+  slots.run_when_free("results", () => batches_at_once, forever, () => {
+    tasks.limit_waits(30s, () => db.snapshot(tx => step(edit tx)))
+  }) else fail error.new(503, "the server is busy", code: "busy")
 }

@@ -3,7 +3,7 @@
 many responses to fill in. 20 makes the largest page of results, and takes a few minutes."""
 import sys
 
-from harness import call, create_survey, invite, ok, server, timed
+from harness import call, create_survey, invite, ok, send, server, timed
 
 RESPONSES = int(sys.argv[1]) if len(sys.argv) > 1 else 1
 CHOICES = [str(number) for number in range(50)]
@@ -22,7 +22,7 @@ def tangled(number):
     }
 
 
-def exercise(question, answer):
+def exercise(question, answer, lines_each):
     print(question.__name__)
     author, survey = create_survey([question(number) for number in range(200)])
     people = [invite(author, survey) for _ in range(RESPONSES)]
@@ -51,10 +51,15 @@ def exercise(question, answer):
     with timed("a page of results"):
         page = ok(author, "GET", f"{survey}/responses")
     assert [len(item["answers"]) for item in page["items"]] == [199] * RESPONSES
+    with timed("the summary"):
+        entries = ok(author, "GET", f"{survey}/summary")["questions"]
+    assert [entry["answered"] for entry in entries] == [RESPONSES] * 199
+    with timed("the export"), send(author, "GET", f"{survey}/export") as export:
+        assert export.read().count(b"\r\n") == 1 + RESPONSES * 199 * lines_each
     assert len(ok(author, "GET", f"{survey}/revisions")["items"][1]["steps"]) == 100
     assert len(ok(author, "GET", f"{survey}/revisions/1")["questions"]) == 200
 
 
 with server():
-    exercise(wordy, {"text": "\x01" * 2000})  # Each of these takes six bytes in JSON.
-    exercise(tangled, {"choices": CHOICES})
+    exercise(wordy, {"text": "\x01" * 2000}, 1)  # Each of these takes six bytes in JSON.
+    exercise(tangled, {"choices": CHOICES}, len(CHOICES))

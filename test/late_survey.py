@@ -7,7 +7,7 @@ import os
 import subprocess
 import time
 
-from harness import add_account, create_survey, ok, server, yes_or_no
+from harness import add_account, create_survey, ok, send, server, yes_or_no
 
 QUESTIONS = 10
 OLD_PEOPLE, PEOPLE = 12_000, 1_000  # Half of each have submitted.
@@ -73,6 +73,7 @@ with server():
 ONE_PERSON = 40 * QUESTIONS
 A_PAGE = 20 * ONE_PERSON
 EVERYONE = 30 * PEOPLE * QUESTIONS
+EVERY_RESULT = 2 * PEOPLE * QUESTIONS
 
 removal = {"revision": 1, "edits": [{"op": "remove_question", "question": "q0"}]}
 CALLS = [
@@ -85,6 +86,9 @@ CALLS = [
     ("POST", "/response/submit", {"revision": 2}, ONE_PERSON),
     ("GET", "/responses", None, A_PAGE),
     ("GET", "/responses/7", None, ONE_PERSON),
+    ("GET", "/summary", None, EVERY_RESULT),
+    ("GET", "/export", None, EVERY_RESULT),
+    ("GET", "/export?after=100&limit=20", None, A_PAGE),
     ("GET", "/revisions", None, A_PAGE),
     ("GET", "/revisions/1", None, ONE_PERSON),
     ("GET", "/members", None, A_PAGE),
@@ -96,8 +100,9 @@ too_costly = []
 for method, path, body, most in CALLS:
     autovacuum()
     before = rows_read()
-    with server():
-        ok(author, method, survey + path, body)
+    with server(), send(author, method, survey + path, body) as reply:
+        sent = reply.read()
+        assert reply.status < 300, (method, path, reply.status, sent)
     read = rows_read() - before
     if read > most:
         too_costly.append(f"{method} {path} read {read:,} rows, and may read {most:,}")

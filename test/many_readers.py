@@ -94,7 +94,9 @@ def read_results(readers, author, survey, revision):
 
 
 with server():
-    read_results(12, *long_texts())
+    author, survey, revision = long_texts()
+    read_results(12, author, survey, revision)
+    read_at_once(12, author, f"{survey}/export")
 
     # These are more than the server could answer before their time runs out.
     read_results(300, *long_wordings(20))
@@ -104,5 +106,5 @@ with server():
     for route in ["", "/response", "/revisions", "/revisions/2"]:
         read_at_once(12, author, survey + route)
     submit_twenty(author, survey, revision)
-    for route in ["/response", "/responses/1", "/responses?limit=3"]:
+    for route in ["/response", "/responses/1", "/responses?limit=3", "/summary", "/export?limit=1"]:
         read_at_once(12, author, survey + route)

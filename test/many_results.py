@@ -1,0 +1,124 @@
+#!/usr/bin/env python3
+"""Counts and exports 10,000 submitted responses of 50 answers each, while people go on answering.
+Postgres's statistics miss the survey, as they may just after it has filled up."""
+import contextlib
+import json
+import os
+import subprocess
+import time
+import zlib
+from concurrent.futures import ThreadPoolExecutor
+
+from harness import create_survey, invite, ok, send, server, timed, yes_or_no
+
+QUESTIONS, PEOPLE = 50, 10_000
+ANALYZE = "analyze question_version, response, answer, submission"
+YES = {"revision": 1, "choices": ["yes"]}
+
+
+def sql(statement):
+    psql = ["psql", "-qAt", os.environ["DATABASE_URL"], "-c", statement]
+    return subprocess.check_output(psql, text=True).strip()
+
+
+def filled_survey(people):
+    """Every fourth response says no to everything."""
+    author, survey = create_survey([yes_or_no(number) for number in range(QUESTIONS)])
+    own = f"'{survey.removeprefix('/surveys/')}'"
+    numbers = f"generate_series(1, {people}) n"
+    sql(f"""
+        insert into response select {own}, 1000 + n from {numbers};
+        insert into answer (survey_id, account_id, question, version, revision, section_title, choices)
+        select {own}, 1000 + n, 'q' || q, 1, 1, 'S', array[case when n % 4 = 0 then 'no' else 'yes' end]
+        from {numbers}, generate_series(0, {QUESTIONS - 1}) q order by n""")
+    sql(f"insert into submission select {own}, 1000 + n, n, 1 from {numbers}")
+    return author, survey
+
+
+def lines_of(number):
+    choice = "no" if number % 4 == 0 else "yes"
+    end = f"1,answered,1,?,{choice},{choice.title()},{choice},\r\n"
+    return "".join(f"{number},q{question},{end}" for question in range(QUESTIONS))
+
+
+def export_of(numbers):
+    header = "\ufeffresponse,question,same_since,status,version,prompt,choice,label,counted_as,text\r\n"
+    return (header + "".join(map(lines_of, numbers))).encode()
+
+
+def read(route):
+    with send(author, "GET", survey + route) as reply:
+        assert reply.status == 200, (route, reply.status)
+        return reply.read()
+
+
+def checksum(route):
+    with send(author, "GET", survey + route) as reply:
+        total = 0
+        while piece := reply.read(1 << 20):
+            total = zlib.crc32(piece, total)
+        return reply.status, total
+
+
+def read_alone():
+    with timed("the summary"):
+        summary = read("/summary")
+    entries = json.loads(summary)["questions"]
+    assert len(entries) == QUESTIONS
+    for entry in entries:
+        assert [entry[count] for count in ["answered", "passed", "skipped", "absent"]] == [PEOPLE, 0, 0, 0]
+        assert [(each["picked"], each["offered"]) for each in entry["choices"]] == [(7500, PEOPLE), (2500, PEOPLE)]
+
+    with timed("the export"):
+        export = read("/export")
+    assert export == export_of(range(1, PEOPLE + 1)) and export.count(b"\n") == 1 + 500_000
+    assert read("/export?question=q7&choice=no&after=100&limit=30") == export_of(range(104, 224, 4))
+    return {"/summary": summary, "/export": export}
+
+
+def answer_beside_a_crowd(bodies):
+    routes = ["/summary", "/export"] * 20
+    with ThreadPoolExecutor(len(routes)) as pool:
+        reading = [pool.submit(checksum, route) for route in routes]
+        waits = []
+        while not any(each.done() for each in reading):
+            began = time.monotonic()
+            ok(respondent, "PUT", f"{survey}/response/answers/q0", YES)
+            waits.append(time.monotonic() - began)
+            time.sleep(0.05)
+
+    # A count doesn't depend on the machine's speed, as a time would.
+    assert len(waits) >= 5, waits
+    print(f"{len(waits)} answers before any reader finished, the slowest in {max(waits):.2f} s")
+    for route, body in bodies.items():
+        replies = [each.result() for asked, each in zip(routes, reading) if asked == route]
+        whole = (200, zlib.crc32(body))
+        assert whole in replies and all(reply == whole or reply[0] in (429, 503) for reply in replies), replies
+
+
+def edit_beside_stalled_downloads(export):
+    with contextlib.ExitStack() as stack:
+        stalled = [stack.enter_context(send(author, "GET", f"{survey}/export")) for _ in range(5)]
+        assert [reply.status for reply in stalled] == [200] * 5
+        merge = {"op": "merge_choices", "question": "q0", "choices": ["yes", "no"], "into": {"id": "any", "label": "Any"}}
+        ok(author, "POST", f"{survey}/edits", {"revision": 1, "edits": [merge]})
+        ok(respondent, "POST", f"{survey}/response/submit", {"revision": 2})
+
+        assert ok(author, "GET", f"{survey}/summary")["responses"] == PEOPLE + 1
+        assert b"10001,q0,1,answered,1,?,yes,Yes,any,\r\n" in read(f"/export?after={PEOPLE}")
+        assert stalled[0].read() == export
+
+
+with server():
+    for table in ["question_version", "response", "answer", "submission"]:
+        sql(f"alter table {table} set (autovacuum_enabled = false)")
+    filled_survey(200)
+    sql(ANALYZE)
+    with timed("setting up"):
+        author, survey = filled_survey(PEOPLE)
+    respondent = invite(author, survey)
+
+    bodies = read_alone()
+    answer_beside_a_crowd(bodies)
+    sql(ANALYZE)  # An edit would be slow without it.
+    edit_beside_stalled_downloads(bodies["/export"])
