@@ -14,8 +14,8 @@ import ./core/actions
 import ./core/edits { Edit }
 import ./core/ledger { Ledger }
 import ./core/model { Item, Model, Sheet, people }
-import ./core/question { Slug }
-import ./core/samples { staff_survey }
+import ./core/question { Choice, Slug }
+import ./core/samples { slug, staff_survey }
 import ./core/tallies { Entry }
 import ./submitted
 import ./unfinished
@@ -1212,6 +1212,26 @@ test "a submission that races with an edit is kept whole, or refused" {
   })
 }
 
+test "results that race with an edit and a submission show one moment" {
+  route = each("/summary", "/export")
+  with_server(() => {
+    author = create_survey()
+    author.add_response("commute=bus")
+    author.fill_in("commute=train")
+    before = author.get(route).body
+    seen = tasks.map_index(4, i => {
+      if i > 0 { return List.filled_by(10, _ => author.get(route).body) }
+      expect author.change("{merge_transit},{drop_food}").status() == 200
+      edited = author.get(route).body
+      expect author.submit(2).status() == 200
+      [before, edited, author.get(route).body]
+    })
+
+    expect Set.of(seen[0]).size == 3
+    expect seen[1..].all(bodies => bodies.all(body => seen[0].has(body)))
+  })
+}
+
 test "two tabs can't leave an answer to a skipped question" {
   with_server(() => {
     (ann, first) = (create_survey(), each(0, 1))
@@ -1308,6 +1328,33 @@ test "whatever fails, a survey and its unfinished responses change together, and
   })
 }
 
+test "whatever fails, an export that ends well is whole" {
+  set_time_limit(5m)
+  with_server(() => {
+    author = create_survey()
+
+    // Its first response is too large to be held back, and the second needs more statements.
+    wordy = author.invite("wordy")
+    wide = json.object()
+      .put("op", "replace_question")
+      .put("question", "meals")
+      .put("prompt", "🙂".repeat(1000))
+      .put("kind", "multiple")
+      .put("choices", List.filled_by(20, i => Choice { id: slug("c{i}"), label: "C" }))
+      .finish()
+    expect author.change(wide).status() == 200
+    expect wordy.pick("meals", List.filled_by(20, i => "c{i}").join(","), 2).status() == 204
+    expect wordy.pick("commute", "bike", 2).status() == 204 and wordy.submit(2).status() == 200
+    expect author.change(drop_food, 2).status() == 200
+    expect author.change(merge_transit, 3).status() == 200
+    expect author.pick("commute", "transit", 4).status() == 204 and author.submit(4).status() == 200
+
+    whole = author.get("/export").body
+    reply = simulate(() => author.get("/export"))
+    if reply.end is :status(200) { expect reply.body == whole }
+  })
+}
+
 // ## Access
 
 fn set_up_survey(name: Str) -> Customer {
@@ -1320,6 +1367,9 @@ fn set_up_survey(name: Str) -> Customer {
 
   for member in [author, done] { _ = member.pick("commute", "bike") }
   expect done.submit().status() == 200
+  for route in ["/summary", "/export"] {
+    expect done.get("{route}?question=commute&choice=bike").status() == 200
+  }
 
   rename = `{"op":"rename_section","section":"food","title":"NAME's canteen"}`.replace("NAME", name)
   expect author.preview(rename).status() == 200 and author.change(rename).status() == 200
