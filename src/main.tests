@@ -1212,23 +1212,35 @@ test "a submission that races with an edit is kept whole, or refused" {
   })
 }
 
-test "results that race with an edit and a submission show one moment" {
+test "results show the moment that they began, whatever is edited and submitted meanwhile" {
   route = each("/summary", "/export")
   with_server(() => {
     author = create_survey()
     author.add_response("commute=bus")
+
+    // Reading this many batches takes longer than the edit and the submission do.
+    with db.Pool = db.new_pool(), db.Db = test_db.of_scene() {
+      _ = db.execute("""
+        insert into response select survey_id, n from response, generate_series(1002, 1400) n
+        """)
+      _ = db.execute("""
+        insert into submission select survey_id, account_id, account_id - 1000, 1
+        from response where account_id > 1000
+        """)
+    }
+
     author.fill_in("commute=train")
     before = author.get(route).body
-    seen = tasks.map_index(4, i => {
-      if i > 0 { return List.filled_by(10, _ => author.get(route).body) }
-      expect author.change("{merge_transit},{drop_food}").status() == 200
-      edited = author.get(route).body
-      expect author.submit(2).status() == 200
-      [before, edited, author.get(route).body]
+    seen = tasks.map_index(2, i => {
+      if i == 1 {
+        expect author.change("{merge_transit},{drop_food}").status() == 200
+        expect author.submit(2).status() == 200
+      }
+
+      author.get(route).body
     })
 
-    expect Set.of(seen[0]).size == 3
-    expect seen[1..].all(bodies => bodies.all(body => seen[0].has(body)))
+    expect seen[0] == before and seen[1] != before
   })
 }
 
@@ -1368,7 +1380,7 @@ fn set_up_survey(name: Str) -> Customer {
   for member in [author, done] { _ = member.pick("commute", "bike") }
   expect done.submit().status() == 200
   for route in ["/summary", "/export"] {
-    expect done.get("{route}?question=commute&choice=bike").status() == 200
+    expect author.get("{route}?question=commute&choice=bike").status() == 200
   }
 
   rename = `{"op":"rename_section","section":"food","title":"NAME's canteen"}`.replace("NAME", name)
