@@ -53,6 +53,8 @@ pub fn last_forms(
   survey = row.required(find(edit tx, member, middle)).survey
   gone = questions.filter(was => survey.later_form(was) is none)
   kept: List<Question> = questions.filter_map(was => copy survey.later_form(was))
+
+  // allow(may-not-terminate): each call has half of the range
   last_forms(edit tx, member, gone, had, middle) + last_forms(edit tx, member, kept, middle, lacked)
 }
 

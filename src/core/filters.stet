@@ -1,5 +1,6 @@
 // Narrows the results to the responses that are counted for one choice of a live question.
 
+import ./outcomes { counts_for }
 import ./question { Question, Slug }
 import ./response { Answers }
 
@@ -12,6 +13,11 @@ pub fn on_choice(asked: Question, choice: Slug) -> Filter? {
 }
 
 pub fn Filter.keeps(self, answers: Answers) -> Bool {
+  claim result
+    == (answers.get(@asked.id) is some(given)
+      and given.version >= @asked.same_since
+      and counts_for(given, @asked, @choice))
+
   answer = answers.get(@asked.id) else return false
   answer.version >= @asked.same_since
     and answer.choices.any(id => @asked.successor_of(id) == @choice)

@@ -1,6 +1,7 @@
 // The lines of an export.
 
 import csv
+import ./outcomes { counts_for }
 import ./question { Question, Slug, Wording }
 import ./response { Answer }
 
@@ -14,6 +15,15 @@ pub data Pick { choice: Slug, label: Text, counted_as: Slug }
 // `wording` is what the respondent saw, and `latest` is the question in the last revision that had
 // its meaning.
 pub fn picks(answer: Answer, wording: Wording, latest: Question) -> List<Pick> {
+  // An answer's lines count it for just the choices that the summary does.
+  claim if every id in answer.choices {
+    any choice in wording.choices { choice.id == id }
+  } {
+    every choice: Slug {
+      (any pick in result { pick.counted_as == choice }) == counts_for(answer, latest, choice)
+    }
+  }
+
   wording.choices.filter(choice => answer.choices.has(choice.id)).map(choice => {
     Pick { choice: choice.id, label: choice.label, counted_as: latest.successor_of(choice.id) }
   })

@@ -1,7 +1,7 @@
 // The counts in a summary. Responses are added one at a time, so they needn't all be in memory.
 
 import json { Json }
-import ./outcomes { Meaning, Outcome, meaning_of }
+import ./outcomes { Meaning, Outcome, counts_for, meaning_of }
 import ./question { Question, Slug, Wording }
 import ./response { Answer, Answers }
 import ./survey { Survey }
@@ -22,7 +22,27 @@ pub type Tally {
   pub readonly versions: Map<Int, AsGiven> = Map(),
 }
 
+spec fn one_if(is_true: Bool) -> Int {
+  if is_true { 1 } else { 0 }
+}
+
+spec fn Tally.picks_of(self, choice: Slug) -> Int { @picked.get(choice) else 0 }
+
+// The response goes in just one count, and at most once in each choice's.
+spec fn has_one_more(was: Tally, outcome: Outcome, now: Tally) -> Bool {
+  identical(now.latest, was.latest)
+    and now.answered == was.answered + one_if(outcome is :answered(_))
+    and now.passed == was.passed + one_if(outcome is :passed)
+    and now.skipped == was.skipped + one_if(outcome is :skipped)
+    and every choice: Slug {
+      is_counted = outcome is :answered(answer) and counts_for(answer, was.latest, choice)
+      now.picks_of(choice) == was.picks_of(choice) + one_if(is_counted)
+    }
+}
+
 fn Tally.add(edit self, outcome: Outcome) {
+  claim has_one_more(old self, outcome, self)
+
   match outcome {
     :answered(answer) => @add_answer(answer)
     :passed => @passed += 1
@@ -31,19 +51,43 @@ fn Tally.add(edit self, outcome: Outcome) {
 }
 
 fn Tally.add_answer(edit self, answer: Answer) {
+  claim has_one_more(old self, :answered(answer), self)
+
   @answered += 1
 
   // It's a set, since several picks may have been merged into one choice.
-  for choice in Set.of(answer.choices.map(id => @latest.successor_of(id))) {
-    @picked.increment(choice)
-  }
+  add_one_to_each(edit @picked, Set.of(answer.choices.map(id => @latest.successor_of(id))))
 
   edit version = @versions.get_or_insert(answer.version, AsGiven {})
   version.answered += 1
-  for id in answer.choices { version.picked.increment(id) }
+  add_one_to_each(edit version.picked, Set.of(answer.choices))
+}
+
+fn add_one_to_each(edit counts: Map<Slug, Int>, ids: Set<Slug>) {
+  claim every id: Slug {
+    (counts.get(id) else 0) == ((old counts).get(id) else 0) + one_if(ids.has(id))
+  }
+
+  for id in ids { counts.get_or_insert(id, 0) += 1 }
 }
 
 pub type Tallies { pub readonly responses: Int = 0, by_meaning: Map<Meaning, Tally> }
+  // So what's left over for `absent` is never negative.
+  claim every _, tally in @by_meaning {
+    tally.answered + tally.passed + tally.skipped <= @responses
+  }
+
+  // No choice has more picks than there are people who answered.
+  claim every _, tally in @by_meaning {
+    every choice: Slug { tally.picks_of(choice) <= tally.answered }
+  }
+
+  claim @responses >= 0
+
+spec fn Tallies.of_question(self, asked: Question, latest: Map<Slug, Question>) -> Tally {
+  @by_meaning.get(meaning_of(asked))
+    else Tally { latest: latest.get(asked.id) else asked, is_live: false }
+}
 
 pub fn Tallies.new(live: Survey) -> Tallies {
   Tallies {
@@ -56,6 +100,23 @@ pub fn Tallies.new(live: Survey) -> Tallies {
 // Counts a response that was submitted to `survey`. `latest` has each of that one's questions as of
 // the last revision that had its meaning.
 pub fn Tallies.add(edit self, survey: Survey, latest: Map<Slug, Question>, answers: Answers) {
+  claim @responses == old @responses + 1
+
+  // It's counted in the meanings that its revision had, by what became of them there.
+  claim every at, asked in survey.content.questions {
+    has_one_more(
+      (old self).of_question(asked, latest),
+      outcomes.outcomes(survey, answers)[at],
+      @of_question(asked, latest),
+    )
+  }
+
+  // It's absent from every other.
+  claim every other: Meaning {
+    (any asked in survey.content.questions { meaning_of(asked) == other })
+      or identical(@by_meaning.get(other), (old self).by_meaning.get(other))
+  }
+
   @responses += 1
   judged = outcomes.outcomes(survey, answers)
   for at, asked in survey.content.questions {
@@ -108,6 +169,10 @@ pub fn Tally.entry(
   wordings: Map<Int, Wording>,
   labels: Map<Slug, Text>,
 ) -> Entry {
+  claim (result.answered, result.passed, result.skipped) == (@answered, @passed, @skipped)
+  claim result.answered + result.passed + result.skipped + result.absent == responses
+  claim every choice in result.choices { choice.picked == @picks_of(choice.id) }
+
   Entry {
     question: @latest.id,
     same_since: @latest.same_since,
