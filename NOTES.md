@@ -1,11 +1,13 @@
 # Notes
 
 ## Open questions
-- **Should the export guard a formula in the middle of a cell?** Taken as no, since the ticket puts `'`
-  in front and rule 2 wants the exact words. But a spreadsheet that's set to split lines at
-  semicolons would make a cell of the `=1` in `a;=1`. The file has to be opened as comma-separated.
-- **May a filter name a removed choice that the summary doesn't list,** because no submitted answer
-  was offered it? Taken as yes. It matches no response.
+- **May a choice be removed from a question that a `none_of` names?** Taken as no, unless each question
+  with such a `none_of` also has an `any_of` on it. Someone who picked only that choice would lose
+  their answer, and so the answers behind the `none_of`, even those whose picks are all still offered.
+  Rule 3 forbids that, and `at_risk` wouldn't list them (rule 7). By rule 6 the refusal can't depend on
+  what anyone picked. The author can still clear the condition, remove the choice and set the condition
+  again, in one request, whose `at_risk` does list them. To allow the plain removal, rule 3 would need
+  an exception, and `at_risk` would have to list the questions behind a `none_of`.
 
 ## Rules that must always hold
 1. A condition only ever refers to an existing choice on an earlier question.
@@ -27,6 +29,10 @@
    into, in the meaning that I answered.
 10. The summary and the export agree. Each shows one moment, and neither holds up people who are
     answering. An export is never silently cut short.
+11. I'm asked a question that's behind a `none_of` only while I have an answer to the question that it
+    names, with none of those choices.
+12. A survey that has never had a `none_of`, including one that's already stored, behaves just as it
+    did before there was one.
 
 ## Other rules
 - The service can't tell a new meaning from a mended typo. An author who changes what a question means
@@ -47,5 +53,7 @@
 - There's no quota on surveys or revisions, since only the admin can add accounts.
 - A merge that's followed in the same request by its question's removal or replacement is in no
   revision, so the summary and the export don't read picks through it.
+- A condition's `any_of` or `none_of` can't be null, even beside the other. That gets 400.
+- A filter may name a removed choice that the summary doesn't list. It matches no response.
 - A blank `question` or `choice` in a filter gets 400. So does an export's `limit` under 1, or an
   `after` under 0. `limit` counts the responses that pass the filter.
