@@ -147,7 +147,29 @@ test "conditions follow a merge of choices that they treat alike" {
   expect verdicts == "new:parking new:commute,parking"
   expect survey.content.questions[0].wording.choices.map(choice => choice.id).join(" ")
     == "own bus train"
-  expect survey.content.questions[1].show_if[0].any_of.join(" ") == "train own"
+  expect survey.content.questions[1].show_if[0].any_of?.join(" ") == "train own"
+}
+
+test "a none_of follows a merge of choices that it treats alike, and stops any other" {
+  (survey, verdicts) = edited(`
+    {"op":"set_conditions","question":"wishes",
+     "show_if":[{"question":"meals","none_of":["breakfast","lunch"]}]},
+    {"op":"merge_choices","question":"meals","choices":["lunch","dinner"],
+     "into":{"id":"hot","label":"Hot"}},
+    {"op":"merge_choices","question":"meals","choices":["breakfast","lunch"],
+     "into":{"id":"day","label":"Daytime"}}
+    `)
+  expect verdicts == "new:wishes broken_condition new:meals,wishes"
+  expect json.encode(survey.content.questions[4].show_if)
+    == `[{"question":"meals","none_of":["day"]}]`
+}
+
+test "changing only a condition's sort needs a new version" {
+  change = `
+    {"op":"set_conditions","question":"parking","show_if":[{"question":"commute","none_of":["car"]}]}
+    `
+  expect classes("{change},{change},{change.replace("none_of", "any_of")}")
+    == "new:parking harmless new:parking"
 }
 
 test "a choice's id isn't used again" {

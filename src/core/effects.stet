@@ -103,9 +103,10 @@ pub spec fn follow_merge(merge: MergeChoices, before: [Condition], after: [Condi
 pub spec fn follows_merge(merge: MergeChoices, was: Condition, now: Condition) -> Bool {
   if was.question != merge.question { return now == was }
   now.question == was.question
-    and if not was.any_of.has(merge.into.id) {
+    and (now.none_of is none) == (was.none_of is none)
+    and if not was.named().has(merge.into.id) {
       every id: Slug {
-        id == merge.into.id or now.any_of.has(after_merge(merge, id)) == was.any_of.has(id)
+        id == merge.into.id or now.named().has(after_merge(merge, id)) == was.named().has(id)
       }
     }
 }

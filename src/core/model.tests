@@ -3,7 +3,7 @@
 // rewrites its answers at each edit. It shares types with the real code, and none of its functions.
 
 import ./edits { Edit }
-import ./question { Choice, Condition, NewQuestion, Slug, Wording }
+import ./question { Choice, ChoiceIds, Condition, NewQuestion, Slug, Wording }
 import ./response { Loss, Reason }
 import ./samples { new_survey }
 import ./survey { Section }
@@ -53,7 +53,8 @@ pub fn Model.asks(self, sheet: Sheet, item: Item) -> Bool {
     @asks(sheet, source)
       and sheet.answers.get(condition.question) is some(given)
       and not given.is_spoiled
-      and given.means.any(id => condition.any_of.has(id))
+      and (condition.any_of is not some(wanted) or given.means.any(id => wanted.has(id)))
+      and (condition.none_of is not some(barred) or given.means.all(id => not barred.has(id)))
   })
 }
 
@@ -201,12 +202,21 @@ fn Model.merge(edit self, id: Slug, choices: [Slug], into: Choice) {
 
   for edit item in @items {
     for edit condition in item.asked.show_if {
-      if condition.question == id and choices.any(choice => condition.any_of.has(choice)) {
-        insist(choices.all(choice => condition.any_of.has(choice)))
-        condition.any_of = condition.any_of.filter(choice => not choices.has(choice)) + [into.id]
+      if condition.question != id { continue }
+      condition = Condition {
+        question: id,
+        any_of: renamed(condition.any_of, choices, into.id),
+        none_of: renamed(condition.none_of, choices, into.id),
       }
     }
   }
+}
+
+fn renamed(list: ChoiceIds?, choices: [Slug], into: Slug) -> ChoiceIds? {
+  ids = try list
+  if not choices.any(choice => ids.has(choice)) { return ids }
+  insist(choices.all(choice => ids.has(choice)))
+  ids.filter(choice => not choices.has(choice)) + [into]
 }
 
 fn Model.sort_and_check(edit self) {
@@ -215,10 +225,10 @@ fn Model.sort_and_check(edit self) {
   insist(@items.size == count and Set.of(@sections.map(each => each.id)).size == @sections.size)
   for at, item in @items {
     insist(item.asked.choices.is_empty() == (item.asked.kind == :text))
-    for Condition { question, any_of } in item.asked.show_if {
-      source = @item_at(question)
-      insist(source < at and not any_of.is_empty())
-      insist(any_of.all(id => @items[source].choice_ids().has(id)))
+    for Condition { question, any_of, none_of } in item.asked.show_if {
+      (source, ids) = (@item_at(question), (any_of else []) + (none_of else []))
+      insist(source < at and not ids.is_empty())
+      insist(ids.all(id => @items[source].choice_ids().has(id)))
     }
   }
 }

@@ -25,3 +25,14 @@ test "a pick meets a condition through a merge, and not once it's removed" {
   expect statuses(survey, "meals=lunch").ends_with("answered passed")
   expect statuses(survey, "meals=breakfast,tea").ends_with("answered skipped")
 }
+
+test "a none_of needs an answer, and reads its picks through a merge" {
+  survey = edited(`
+    {"op":"merge_choices","question":"meals","choices":["lunch","dinner"],
+     "into":{"id":"hot","label":"Hot"}},
+    {"op":"set_conditions","question":"wishes","show_if":[{"question":"meals","none_of":["hot"]}]}
+    `)
+  expect statuses(survey, "").ends_with("passed skipped")
+  expect statuses(survey, "meals=breakfast").ends_with("answered passed")
+  expect statuses(survey, "meals=breakfast,lunch").ends_with("answered skipped")
+}

@@ -25,9 +25,22 @@ pub Kind is Json
 pub data Choice is Json { id: Slug, label: Label }
 pub data Wording is Json { prompt: Prompt, kind: Kind, choices: List<Choice> }
 
-// It's met by an answer to `question` that picks any of these choices.
-pub data Condition is Json { question: Slug, any_of: ChoiceIds }
+// It's met by an answer to `question` that picks any of its choices, or by one that picks none of
+// them. Without an answer, neither sort is met.
+pub data Condition { question: Slug, any_of: ChoiceIds? = none, none_of: ChoiceIds? = none }
+  where (any_of is none) != (none_of is none), "must have just one of any_of and none_of"
+
+pub Condition is Json { null_is_none = false }
 pub type Conditions = List<Condition> where it.size <= 10
+
+// Returns the choices that it names, whichever sort it is.
+pub fn Condition.choices(self) -> [Slug] {
+  if @any_of is some(ids) { return ids }
+  @none_of else panic("a condition has one of its two lists")
+}
+
+// The claims' own word for those.
+pub spec fn Condition.named(self) -> [Slug] { @any_of else @none_of else [] }
 
 pub data Question is Json {
   id: Slug,

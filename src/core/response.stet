@@ -17,7 +17,8 @@ pub type Picks = Map<Slug, List<Slug>>
 // ## The rules, in the claims' terms
 
 spec fn is_met_by(picks: Picks, condition: Condition) -> Bool {
-  picks.get(condition.question) is some(picked) and any id in condition.any_of { picked.has(id) }
+  picks.get(condition.question) is some(picked)
+    and (condition.none_of is none) == any id in condition.named() { picked.has(id) }
 }
 
 spec fn leads_to(picks: Picks, asked: Question) -> Bool {
@@ -43,7 +44,8 @@ spec fn stands(asked: Question, answers: Answers, picks: Picks) -> Bool {
 pub spec fn meets(survey: Survey, answers: Answers, condition: Condition) -> Bool {
   answers.get(condition.question) is some(answer) and any source in survey.content.questions {
     source.id == condition.question
-      and any id in answer.choices { condition.any_of.has(source.means(id)) }
+      and (condition.none_of is none)
+        == any id in answer.choices { condition.named().has(source.means(id)) }
   }
 }
 
@@ -63,7 +65,9 @@ pub spec fn fits(survey: Survey, answers: Answers) -> Bool {
 // ## Fitting answers to a survey
 
 fn is_met(condition: Condition, picks: Picks) -> Bool {
-  picks.get(condition.question) is some(picked) and picked.any(id => condition.any_of.has(id))
+  picked = picks.get(condition.question) else return false
+  has_one = picked.any(id => condition.choices().has(id))
+  if condition.any_of is none { not has_one } else { has_one }
 }
 
 pub fn is_reachable(asked: Question, picks: Picks) -> Bool {

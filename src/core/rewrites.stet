@@ -151,12 +151,18 @@ fn MergeChoices.follow_in_conditions(self, edit dependent: Question) {
 fn MergeChoices.follow_in(self, owner: Str, edit condition: Condition) {
   claim if succeeds { effects.follows_merge(self, old condition, condition) }
 
-  if condition.question != @question or not @choices.any(id => condition.any_of.has(id)) { return }
-  if not @choices.all(id => condition.any_of.has(id)) {
+  named = condition.choices()
+  if condition.question != @question or not @choices.any(id => named.has(id)) { return }
+  if not @choices.all(id => named.has(id)) {
     fail Flaw(:broken_condition, "{owner} depends on telling those choices apart")
   }
 
-  condition.any_of = condition.any_of.filter(id => not @choices.has(id)) + [@into.id]
+  merged: ChoiceIds = named.filter(id => not @choices.has(id)) + [@into.id]
+  condition = if condition.any_of is none {
+    Condition { question: @question, none_of: merged }
+  } else {
+    Condition { question: @question, any_of: merged }
+  }
 }
 
 fn choice_at(asked: Question, id: Str) -> Int {

@@ -61,7 +61,7 @@ pub spec fn are_grounded(questions: [Question]) -> Bool {
 
 spec fn is_grounded(condition: Condition, earlier: [Question]) -> Bool {
   any source in earlier {
-    source.id == condition.question and every id in condition.any_of {
+    source.id == condition.question and every id in condition.named() {
       any choice in source.wording.choices { choice.id == id }
     }
   }
@@ -210,7 +210,7 @@ fn check_question(asked: Question) {
     fail Flaw(:id_taken, "{asked.id} already has a choice {id}")
   }
 
-  if asked.show_if.any(condition => condition.any_of.is_empty()) {
+  if asked.show_if.any(condition => condition.choices().is_empty()) {
     fail Flaw(:broken_condition, "{asked.id} has a condition that names no choice")
   }
 }
@@ -241,7 +241,7 @@ fn check_condition(owner: Str, condition: Condition, earlier: [Question]) {
     "{owner} depends on {condition.question}, which has to come before it",
   )
 
-  if condition.any_of.first_where(id => not source.wording.offers(id)) is some(missing) {
+  if condition.choices().first_where(id => not source.wording.offers(id)) is some(missing) {
     fail Flaw(:broken_condition, "{owner} depends on {source.id} having the choice {missing}")
   }
 }

@@ -17,6 +17,11 @@ test "a condition has to name existing choices of an earlier question" {
       Condition { question: "unknown", any_of: ["car"] },
       Condition { question: "commute", any_of: ["car", "boat"] },
       Condition { question: "commute", any_of: [] },
+      Condition { question: "parking", none_of: ["yes"] },
+      Condition { question: "meals", none_of: ["lunch"] },
+      Condition { question: "unknown", none_of: ["car"] },
+      Condition { question: "commute", none_of: ["car", "boat"] },
+      Condition { question: "commute", none_of: [] },
     ),
   ]
   expect new.checked() fails Flaw { code: :broken_condition, .. }
@@ -52,7 +57,8 @@ test "a question's section has to exist" {
 }
 
 test "a stored survey with a broken condition can't be read" {
-  stored = json.encode(sample())
-  expect json.try_decode<Survey>(stored) == sample()
+  stored = json.encode(sample()).replace("any_of", each("any_of", "none_of"))
+  expect json.try_decode<Survey>(json.encode(sample())) == sample()
+  expect json.try_decode<Survey>(stored).map(survey => json.encode(survey)) == stored
   expect json.try_decode<Survey>(stored.replace(`["car"]`, `["boat"]`)) is none
 }

@@ -23,7 +23,7 @@ spec fn is_in(survey: Survey, asked: Question) -> Bool {
 }
 
 spec fn picks_any(source: Question, answer: Answer, condition: Condition) -> Bool {
-  any id in answer.choices { condition.any_of.has(source.means(id)) }
+  any id in answer.choices { condition.named().has(source.means(id)) }
 }
 
 spec fn is_followed(change: Edit, was: Condition, now: Condition) -> Bool {
@@ -41,8 +41,8 @@ proof fn picks_after_edit(
   require effects.turns_into(change, source, next), not effects.replaces(change, source)
   require was_given_to(answer, source), answer.version >= source.same_since
   require next.offers_nothing_retired(), is_followed(change, was, now), was.question == source.id
-  require every id in was.any_of { source.has_choice(id) }
-  require every id in now.any_of { next.has_choice(id) }
+  require every id in was.named() { source.has_choice(id) }
+  require every id in now.named() { next.has_choice(id) }
 
   claim picks_any(next, answer, now) == picks_any(source, answer, was)
   claim next.same_since == source.same_since
@@ -83,7 +83,7 @@ proof fn condition_after_edit(
 spec fn source_of(survey: Survey, asked: Question, at: Int) -> Question {
   require is_in(survey, asked), 0 <= at < asked.show_if.size
   claim is_in(survey, result) and result.id == asked.show_if[at].question
-  claim every id in asked.show_if[at].any_of { result.has_choice(id) }
+  claim every id in asked.show_if[at].named() { result.has_choice(id) }
 
   survey.content.questions.first_where(source => source.id == asked.show_if[at].question) else asked
 }

@@ -19,7 +19,7 @@ spec fn are_standing(survey: Survey, answers: Answers, picks: Picks) -> Bool {
 proof fn picks_meet(survey: Survey, answers: Answers, picks: Picks, condition: Condition) {
   require are_standing(survey, answers, picks)
   require any source in survey.content.questions {
-    source.id == condition.question and every id in condition.any_of { source.has_choice(id) }
+    source.id == condition.question and every id in condition.named() { source.has_choice(id) }
   }
 
   claim is_met_by(picks, condition)
