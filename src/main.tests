@@ -1089,6 +1089,45 @@ test "those who don't meet a none_of count as skipped, whatever is edited later"
   })
 }
 
+test "removing a choice can't take the answers behind a none_of, whatever anyone picked" {
+  with_server(() => {
+    author = create_survey(body: driving_survey)
+    expect author.change(add_walk).status() == 200
+    ann = author.invite("ann")
+    expect ann.pick("commute", each("walk", "bike"), 2).status() == 204
+    expect ann.say("why_not", "Near", 2).status() == 204
+
+    before = ann.get("/response").body
+    refused = author.change(choice_removal("commute", "walk"), 2)
+    expect ann.get("/response").body == before
+    expect refused.status() == 422 and refused.text_at("verdicts.0.code") == "broken_condition"
+    expect refused.text_at("verdicts.0.message")
+      == "why_not depends on commute through none_of alone, so removing a choice could cost its answers"
+  })
+}
+
+test "an author who sets a none_of again around a choice's removal is warned of what it costs" {
+  with_server(() => {
+    author = create_survey(body: driving_survey)
+    expect author.change(add_walk).status() == 200
+    (ann, bo) = (author.invite("ann"), author.invite("bo"))
+    for (member, picks) in [(ann, "walk"), (bo, "walk,bike")] {
+      expect member.pick("commute", picks, 2).status() == 204
+      expect member.say("why_not", "Near", 2).status() == 204
+    }
+
+    changes = [
+      new_conditions("why_not", ""),
+      choice_removal("commute", "walk"),
+      new_conditions("why_not", not_by_car),
+    ]
+
+    expect author.change(changes.join(","), 2).json_at("impact.at_risk") == `["commute","why_not"]`
+    expect ann.asked() == "commute" and bo.answered() == "commute why_not"
+    expect column(ann.get("/response"), "lost", "reason") == "replaced unreachable"
+  })
+}
+
 // Returns the replies to a new survey, an `add_question` and a `set_conditions` that have these.
 fn sent_everywhere(conditions: Str) -> List<Reply> {
   author = create_survey(body: driving_survey)

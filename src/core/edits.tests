@@ -164,6 +164,22 @@ test "a none_of follows a merge of choices that it treats alike, and stops any o
     == `[{"question":"meals","none_of":["day"]}]`
 }
 
+test "a question that a none_of names keeps its choices, unless an any_of stands beside that" {
+  ask_if = `{"op":"set_conditions","question":"wishes","show_if":[CONDITIONS]}`
+  no_lunch = `{"question":"meals","none_of":["lunch"]}`
+  for (conditions, removed, class) in [
+    (no_lunch, "dinner", "broken_condition"),
+    (no_lunch, "tea", "not_found"),
+    (no_lunch + `,{"question":"commute","any_of":["car"]}`, "dinner", "broken_condition"),
+    (no_lunch + `,{"question":"meals","any_of":["breakfast"]}`, "dinner", "new:meals"),
+    (no_lunch + `,{"question":"meals","any_of":["breakfast"]}`, "lunch", "broken_condition"),
+    (`{"question":"commute","none_of":["car"]}`, "dinner", "new:meals"),
+  ] {
+    removal = `{"op":"remove_choice","question":"meals","choice":"ID"}`.replace("ID", removed)
+    expect classes("{ask_if.replace("CONDITIONS", conditions)},{removal}") == "new:wishes {class}"
+  }
+}
+
 test "changing only a condition's sort needs a new version" {
   change = `
     {"op":"set_conditions","question":"parking","show_if":[{"question":"commute","none_of":["car"]}]}

@@ -76,6 +76,22 @@ pub fn RemoveChoice.make(self, edit content: Content) {
     asked.wording.choices.retain(choice => choice.id != @choice)
     asked.removed_choices.push(@choice)
   })
+
+  // Whoever picked only this choice loses their answer, which mustn't take others with it. An
+  // `any_of` is only met by a pick that can't be removed, but a `none_of` is met by this one.
+  for other in content.questions {
+    if has_only_none_of(other, @question) {
+      fail Flaw(
+        :broken_condition,
+        "{other.id} depends on {@question} through none_of alone, so removing a choice could cost its answers",
+      )
+    }
+  }
+}
+
+fn has_only_none_of(dependent: Question, source: Slug) -> Bool {
+  on_source = dependent.show_if.filter(condition => condition.question == source)
+  not on_source.is_empty() and on_source.all(condition => condition.any_of is none)
 }
 
 // The new choice takes the place of the first that's listed.
