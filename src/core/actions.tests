@@ -7,7 +7,7 @@ import ./layout {
   AddQuestion, AddSection, MoveQuestion, MoveSection, RemoveQuestion, RemoveSection, RenameSection,
 }
 import ./model { Item, Model, people }
-import ./question { Choice, Condition, Kind, Label, NewQuestion, Slug }
+import ./question { Choice, ChoiceIds, Condition, Kind, Label, NewQuestion, Slug }
 import ./rewrites {
   AddChoice, MergeChoices, RelabelChoice, RemoveChoice, ReplaceQuestion, RewordQuestion,
   SetConditions, SetRequired,
@@ -91,9 +91,11 @@ fn draw_edit(edit rng: Rng, model: Model) -> Edit {
   own_choice = some_choices(edit rng, item, 1).first() else choice.id
   show_if = List.filled_by(rng.below(3), _ => {
     source = one_of(edit rng, items)
-    Condition {
-      question: source.asked.id,
-      any_of: some_choices(edit rng, source, 1 + rng.below(3)),
+    ids: ChoiceIds = some_choices(edit rng, source, 1 + rng.below(3))
+    if rng.below(3) == 0 {
+      Condition { question: source.asked.id, none_of: ids }
+    } else {
+      Condition { question: source.asked.id, any_of: ids }
     }
   })
 

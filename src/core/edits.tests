@@ -259,6 +259,7 @@ type Trial {
   model: Model = Model(),
   wordings: Map<(Slug, Int), Wording> = Map(),
   seen: Set<Text> = Set(),  // The kinds of edit that were made, and of loss.
+  tried_near_none_of: Set<Text> = Set(),
 }
 
 fn Trial.run(edit self, seed: u64) {
@@ -287,11 +288,20 @@ fn Trial.fit(edit self, person: Int) -> List<response.Loss> {
   lost
 }
 
+fn op_of(change: Edit) -> Text { json.parse(json.encode(change)).at("op").text() }
+
+fn Trial.has_answer_behind_none_of(self) -> Bool {
+  @survey.content.questions.any(asked => {
+    asked.show_if.any(it => it.none_of is not none) and @answers.any(given => given.has(asked.id))
+  })
+}
+
 fn Trial.request(edit self, changes: [Edit]) {
   (survey_before, model_before) = (copy @survey, copy @model)
   var made = List<Edit>(), verdicts = List<Verdict>()
   for change in changes {
     paths = @model.sheets.map(sheet => @model.path(sheet).map(item => item.asked.id))
+    if @has_answer_behind_none_of() { @tried_near_none_of.add(op_of(change)) }
     verdict = apply(edit @survey, change)
     new_versions: List<Slug>? = match verdict {
       :harmless => some([])
@@ -301,7 +311,7 @@ fn Trial.request(edit self, changes: [Edit]) {
 
     expect new_versions == @model.apply(change)
     if new_versions is not none {
-      @seen.add(json.parse(json.encode(change)).at("op").text())
+      @seen.add(op_of(change))
       made.push(change)
       verdicts.push(verdict)
     }
@@ -361,4 +371,15 @@ test "those runs make every kind of edit, lose answers for each reason, and keep
   }
 
   expect seen.size == actions.edit_kinds + response.Reason.all.size + 1
+}
+
+test "those runs try every kind of edit while someone has an answer behind a none_of" {
+  var tried = Set<Text>()
+  for seed in 0..100 {
+    var trial = Trial {}
+    trial.run(u64(seed))
+    tried.add_all(trial.tried_near_none_of)
+  }
+
+  expect tried.size == actions.edit_kinds
 }

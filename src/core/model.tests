@@ -182,6 +182,11 @@ fn Model.make(edit self, change: Edit) {
       item.asked.choices[place_of(item.choice_ids(), it.choice)].label = it.label
     }
     :remove_choice(it) => {
+      for item in @items {
+        own = item.asked.show_if.filter(each => each.question == it.question)
+        insist(own.all(each => each.none_of is none) or own.any(each => each.none_of is none))
+      }
+
       @remove_choice(it.question, it.choice)
       @each_answer(it.question, given => {
         given.means.retain(id => id != it.choice)
