@@ -84,6 +84,20 @@ spec fn is_unreplaced(survey: Survey, answers: Answers, id: Slug) -> Bool {
   }
 }
 
+spec fn is_unspoiled(survey: Survey, answers: Answers, id: Slug) -> Bool {
+  every asked in survey.content.questions {
+    if asked.id == id and answers.get(id) is some(answer) { still_answers(answer, asked) }
+  }
+}
+
+// An answer that meets an `any_of` has a pick left, but one that meets a `none_of` needn't.
+spec fn has_sources_left(survey: Survey, answers: Answers, asked: Question) -> Bool {
+  every condition in asked.show_if {
+    effects.has_any_of_on(asked, condition.question)
+      or is_unspoiled(survey, answers, condition.question)
+  }
+}
+
 // It has conditions on the same questions as before, and the answers meet the same ones.
 spec fn is_reached_alike(
   before: Survey,
@@ -139,7 +153,8 @@ spec fn is_carried(
   is_answered_alike
     and (may_move(changes, was.id) or now.section == was.section)
     and (may_reroute(changes, verdicts, was.id)
-      or is_reached_alike(before, after, answers, was, now))
+      or (is_reached_alike(before, after, answers, was, now)
+        and has_sources_left(after, answers, now)))
 }
 
 // Any other edit is free: a move, a merge, new words, or something added.
@@ -199,5 +214,16 @@ pub proof fn each_loss_is_asked_for(
         }
       }
     }
+  }
+
+  prove every was in before.content.questions {
+    every now in after.content.questions {
+      if now.id == was.id and answers.has(was.id) and not may_reroute(changes, verdicts, was.id) {
+        is_on_path(after, answers, now)
+          and every condition in now.show_if { is_unspoiled(after, answers, condition.question) }
+      }
+    }
+  } by {
+    path_is_whole(before, after, answers, was, now)
   }
 }

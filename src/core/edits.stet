@@ -46,7 +46,7 @@ fn Edit.make(self, edit content: Content) {
     effects.is_made(self, (old content).questions, content.questions)
   }
 
-  claim if succeeds { effects.replaces_no_source(self, (old content).questions) }
+  claim if succeeds { effects.spoils_no_source(self, (old content).questions) }
 
   match self {
     :add_section(change) => change.make(edit content)
@@ -82,7 +82,7 @@ pub fn apply(edit survey: Survey, change: Edit) -> Verdict {
   }
 
   claim if result is not :impossible(_) {
-    effects.replaces_no_source(change, (old survey).content.questions)
+    effects.spoils_no_source(change, (old survey).content.questions)
   }
 
   claim if (old survey).reuses_no_id() { lineage.descends((old survey).content, survey.content) }

@@ -26,10 +26,18 @@ pub spec fn sets_conditions(change: Edit, asked: Question) -> Bool {
   change is :set_conditions(it) and it.question == asked.id
 }
 
-pub spec fn replaces_no_source(change: Edit, before: [Question]) -> Bool {
+pub spec fn has_any_of_on(asked: Question, source: Slug) -> Bool {
+  any condition in asked.show_if { condition.question == source and condition.none_of is none }
+}
+
+// It leaves standing every answer that leads to another question.
+pub spec fn spoils_no_source(change: Edit, before: [Question]) -> Bool {
   every asked in before {
     every condition in asked.show_if {
       not (change is :replace_question(it) and it.question == condition.question)
+        and if change is :remove_choice(gone) and gone.question == condition.question {
+          has_any_of_on(asked, condition.question)
+        }
     }
   }
 }

@@ -156,6 +156,28 @@ proof fn later_answer_is_ignored(survey: Survey, at: Int, later: Int, a: Picks, 
   }
 }
 
+// Rule 11, for any answers, even those that don't fit the survey.
+pub proof fn none_of_needs_an_answer(
+  survey: Survey,
+  answers: Answers,
+  asked: Question,
+  picks: Picks,
+) {
+  require standing(survey, answers) == picks, is_reachable(asked, picks)
+
+  claim every condition in asked.show_if {
+    if condition.none_of is some(barred) {
+      answers.get(condition.question) is some(answer) and any source in survey.content.questions {
+        source.id == condition.question
+          and still_answers(answer, source)
+          and every id in answer.choices {
+            not (source.has_choice(source.means(id)) and barred.has(source.means(id)))
+          }
+      }
+    }
+  }
+}
+
 pub type Reason = removed | replaced | unreachable
 pub Reason is Json
 pub Reason is Row

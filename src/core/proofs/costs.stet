@@ -46,6 +46,7 @@ proof fn picks_after_edit(
 
   claim picks_any(next, answer, now) == picks_any(source, answer, was)
   claim next.same_since == source.same_since
+  claim (now.none_of is none) == (was.none_of is none)
 }
 
 spec fn has_sound_answer(survey: Survey, answers: Answers, id: Slug) -> Bool {
@@ -66,7 +67,7 @@ proof fn condition_after_edit(
   require effects.is_made(change, before.content.questions, after.content.questions)
   require is_in(before, was), is_in(after, now), 0 <= at < was.show_if.size, at < now.show_if.size
   require is_followed(change, was.show_if[at], now.show_if[at])
-  require effects.replaces_no_source(change, before.content.questions), after.reuses_no_id()
+  require effects.spoils_no_source(change, before.content.questions), after.reuses_no_id()
   require has_sound_answer(before, answers, was.show_if[at].question)
 
   claim now.show_if[at].question == was.show_if[at].question
@@ -103,7 +104,7 @@ proof fn question_after_edit(
 ) {
   require carries_over(done, verdicts, first, before, answers), before.reuses_no_id()
   require effects.is_made(change, before.content.questions, after.content.questions)
-  require effects.replaces_no_source(change, before.content.questions)
+  require effects.spoils_no_source(change, before.content.questions)
   require after.reuses_no_id(), was.version <= now.version, verdicts.size == done.size
   require verdict is :new_version(_) or now.show_if == was.show_if
   require is_in(first, start),
@@ -129,6 +130,40 @@ proof fn question_after_edit(
     source_is_sound(done, verdicts, first, before, answers, start, at)
     condition_after_edit(change, before, after, answers, was, now, at)
   }
+
+  prove every at in 0..now.show_if.size {
+    effects.has_any_of_on(now, now.show_if[at].question)
+      or is_unspoiled(after, answers, now.show_if[at].question)
+  } by {
+    source_is_sound(done, verdicts, first, before, answers, start, at)
+    source_after_edit(change, before, after, answers, was, now, at)
+  }
+}
+
+proof fn source_after_edit(
+  change: Edit,
+  before: Survey,
+  after: Survey,
+  answers: Answers,
+  was: Question,
+  now: Question,
+  at: Int,
+) {
+  require effects.is_made(change, before.content.questions, after.content.questions)
+  require effects.spoils_no_source(change, before.content.questions), after.reuses_no_id()
+  require is_in(before, was), is_in(after, now), 0 <= at < was.show_if.size
+  require now.show_if.size == was.show_if.size
+  require every i in 0..was.show_if.size { is_followed(change, was.show_if[i], now.show_if[i]) }
+  require has_sound_answer(before, answers, was.show_if[at].question)
+  require has_sources_left(before, answers, was)
+
+  claim effects.has_any_of_on(now, now.show_if[at].question)
+    or is_unspoiled(after, answers, now.show_if[at].question)
+
+  spec source = source_of(before, was, at)
+  spec next = source_of(after, now, at)
+  if effects.has_any_of_on(was, source.id) { return }
+  if answers.get(source.id) is some(answer) { answer_after_edit(change, source, next, answer) }
 }
 
 proof fn one_more_verdict(
@@ -185,7 +220,7 @@ pub proof fn one_more_edit(
 ) {
   require carries_over(done, verdicts, first, before, answers), before.reuses_no_id()
   require effects.is_made(change, before.content.questions, after.content.questions)
-  require effects.replaces_no_source(change, before.content.questions)
+  require effects.spoils_no_source(change, before.content.questions)
   require lineage.descends(before.content, after.content), after.reuses_no_id()
   require verdicts.size == done.size, verdict is :new_version(_) or keeps_conditions(before, after)
 
@@ -222,6 +257,20 @@ pub proof fn one_impossible_edit(
   require carries_over(done, verdicts, first, before, answers), verdicts.size == done.size
 
   claim carries_over(done + [change], verdicts + [verdict], first, before, answers)
+}
+
+proof fn path_is_whole(
+  before: Survey,
+  after: Survey,
+  answers: Answers,
+  was: Question,
+  now: Question,
+) {
+  require is_in(after, now), is_on_path(before, answers, was)
+  require is_reached_alike(before, after, answers, was, now), has_sources_left(after, answers, now)
+
+  claim is_on_path(after, answers, now)
+  claim every condition in now.show_if { is_unspoiled(after, answers, condition.question) }
 }
 
 pub proof fn free_edits_cost_nothing(
