@@ -123,6 +123,7 @@ pub fn standing(survey: Survey, answers: Answers) -> Picks {
       any done in questions[..at] { done.id == id }
     }
 
+    // What's settled for the questions so far stays so, since conditions only look back.
     invariant every done in questions[..at] { picks.has(done.id) == stands(done, answers, picks) }
 
     answer = answers.get(asked.id) else continue
