@@ -22,6 +22,13 @@ def tangled(number):
     }
 
 
+def barred(number):
+    """Its conditions name half of the choices, so each is compared with all of the other half."""
+    question = tangled(number)
+    conditions = [{"question": each["question"], "none_of": CHOICES[25:]} for each in question["show_if"]]
+    return {**question, "show_if": conditions}
+
+
 def exercise(question, answer, lines_each):
     print(question.__name__)
     author, survey = create_survey([question(number) for number in range(200)])
@@ -63,3 +70,4 @@ def exercise(question, answer, lines_each):
 with server():
     exercise(wordy, {"text": "\x01" * 2000}, 1)  # Each of these takes six bytes in JSON.
     exercise(tangled, {"choices": CHOICES}, len(CHOICES))
+    exercise(barred, {"choices": CHOICES[:25]}, 25)
