@@ -63,3 +63,53 @@ README.md or NOTES.md names each of these. I tried them, and they could hurt a u
   database during an export, which curl reported as an error over both HTTP/1.1 and 1.0.
 - 10,000 responses of 200 answers, with fresh statistics: the summary took 3 s, the export 5 s, and an
   edit that deleted two million answers 46 s.
+
+## 2027-01-07, a second review, at 292f412
+
+I found no new bug. The code is as it was for the review above, so its bug and its gaps still stand.
+I looked where it didn't.
+
+### More for the owner to decide
+
+I saw each of these, and wouldn't call it a bug. README.md or NOTES.md names the last three.
+
+- **A misnamed filter gives everyone's results.** With one response from sales and one from ops,
+  `…/summary?question=team&choice=sales` counts one. `?team=sales` and `?Question=team&Choice=sales`
+  count both, with 200, and the summary doesn't say whether it was filtered. The export ignores
+  `?team=sales` too, and `…/responses` ignores even a well-formed filter. A blank filter gets 400, as
+  does a misspelled field in a body.
+- **Thousands of tiny surveys slow a large one's edits, even with fresh statistics.** After 3,000
+  surveys of one answer each, I gave one 3,000 responses of 20 answers, half of them submitted, and ran
+  `analyze`. Like edits then took from 0.08 s to 2.6 s, and mostly about 1.6 s. The worst that I could
+  make was 5 s, for 9,000 unfinished responses of 50 answers beside 1,000 tiny surveys, where README.md
+  gives 1 s. Whoever mends the bug above should time this too.
+- **A replaced token's download goes on for a while.** An export that had begun sent 44 MB in the 26 s
+  after the admin replaced its token. Removing or demoting the analyst ended it at once.
+- **An old answer satisfies a reworded question.** Answer a text question, and have the author reword it
+  to "May we publish your name?" and make it required. The response can be submitted with no new answer,
+  and the summary has `answered` 1 under the new prompt. Its `versions` has the true wording.
+- **A summary that's too large can't be had in pages.** With 3,630 answered wordings of the largest size
+  it got 507, which says "ask for less at a time", though it has no `limit`. A filter that matched
+  nobody worked, and so did the export.
+- **Twelve stalled downloads keep a survey's other exports out,** with 429, until they're dropped after
+  a minute.
+
+### What I tried, and found right
+
+- Upgrading one database from aac2029 to 551af3e to this release, with 20 random surveys that were
+  edited and answered under each (rule 12). All 480 replies that I compared across an upgrade were the
+  same, and at the end the summary and the export agreed on all 319 entries.
+- Two copies on one database: 150 races of an edit, its repeat, answers and submissions, with the busy
+  database connections killed in a third of them. A replaced token stopped working on both at once.
+- 1,000 revisions of a survey of 200 questions, each with a submission and a replacement. The summary
+  took 10 s and the export 11 s.
+- An export of 174 MB read over 150 s, which came whole. Each one that was cut off gave the client an
+  error. After 60 hang-ups and five summaries that ran out of memory, summaries and exports still worked.
+- 60 people answering the largest survey at once, and twelve of its largest previews beside another
+  survey's answers.
+- A chain of 200 conditions of both sorts, cut at its top by an answer and by an edit. A submission
+  that lacks 200 answers, a survey with no questions, and one that's emptied and filled again.
+- Repeated query parameters and JSON fields, the largest `after` and `limit`, `HEAD`, paging through
+  the longest and oddest titles, and README.md's example.
+- An `Idempotency-Key` used again on another survey, by another account, after a preview, and after
+  its author was removed.
