@@ -82,3 +82,17 @@ def invite(author, survey):
 def yes_or_no(number):
     choices = [{"id": "yes", "label": "Yes"}, {"id": "no", "label": "No"}]
     return {"id": f"q{number}", "section": "s", "prompt": "?", "kind": "single", "choices": choices}
+
+
+def sql(statement):
+    psql = ["psql", "-qAt", os.environ["DATABASE_URL"], "-c", statement]
+    return subprocess.check_output(psql, text=True).strip()
+
+
+def stop_autovacuum():
+    for table in sql("select relname from pg_stat_user_tables").split():
+        sql(f"alter table {table} set (autovacuum_enabled = false)")
+
+
+def analyze():
+    sql("set client_min_messages = error; analyze")

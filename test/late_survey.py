@@ -3,19 +3,12 @@
 its statistics, and if those miss the new survey, it reads all of the survey's rows for each row that
 it wants. So each route may only read rows in proportion to its job. Unlike a time, that count doesn't
 depend on the machine."""
-import os
-import subprocess
 import time
 
-from harness import add_account, create_survey, ok, send, server, yes_or_no
+from harness import add_account, analyze, create_survey, ok, send, server, sql, stop_autovacuum, yes_or_no
 
 QUESTIONS = 10
 OLD_PEOPLE, PEOPLE = 12_000, 1_000  # Half of each have submitted.
-
-
-def sql(statement):
-    psql = ["psql", "-qAt", os.environ["DATABASE_URL"], "-c", statement]
-    return subprocess.check_output(psql, text=True).strip()
 
 
 def filled_survey(people):
@@ -61,12 +54,9 @@ def rows_read():
 
 
 with server():
-    # The real autovacuum would run at a different point each time.
-    for table in sql("select relname from pg_stat_user_tables").split():
-        sql(f"alter table {table} set (autovacuum_enabled = false)")
-
+    stop_autovacuum()  # The real one would run at a different point each time.
     filled_survey(OLD_PEOPLE)
-    sql("set client_min_messages = error; analyze")
+    analyze()
     author, survey = filled_survey(PEOPLE)
     guest, _ = add_account()
 

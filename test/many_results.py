@@ -3,22 +3,15 @@
 Postgres's statistics miss the survey, as they may just after it has filled up."""
 import contextlib
 import json
-import os
-import subprocess
 import time
 import zlib
 from concurrent.futures import ThreadPoolExecutor
 
-from harness import create_survey, invite, ok, send, server, timed, yes_or_no
+from harness import create_survey, invite, ok, send, server, sql, timed, yes_or_no
 
 QUESTIONS, PEOPLE = 50, 10_000
 ANALYZE = "analyze question_version, response, answer, submission"
 YES = {"revision": 1, "choices": ["yes"]}
-
-
-def sql(statement):
-    psql = ["psql", "-qAt", os.environ["DATABASE_URL"], "-c", statement]
-    return subprocess.check_output(psql, text=True).strip()
 
 
 def filled_survey(people):
