@@ -96,3 +96,15 @@ def stop_autovacuum():
 
 def analyze():
     sql("set client_min_messages = error; analyze")
+
+
+def rows_read(after="%"):
+    """A connection only reports its last counts as it ends. So this waits for all others to end, or
+    just for those whose application's name is `after`."""
+    others = f"""select 1 from pg_stat_activity where datname = current_database()
+        and backend_type = 'client backend' and pid <> pg_backend_pid()
+        and application_name like '{after}'"""
+    while sql(others):
+        time.sleep(0.05)
+    return int(sql("""select (select sum(seq_tup_read) from pg_stat_user_tables)
+        + (select sum(idx_tup_read) from pg_stat_user_indexes)"""))

@@ -1,11 +1,9 @@
 #!/usr/bin/env python3
 """A survey fills up in a database that already has a much larger one. Postgres plans statements by
 its statistics, and if those miss the new survey, it reads all of the survey's rows for each row that
-it wants. So each route may only read rows in proportion to its job. Unlike a time, that count doesn't
-depend on the machine."""
-import time
-
-from harness import add_account, analyze, create_survey, ok, send, server, sql, stop_autovacuum, yes_or_no
+it wants. So each route may only read rows in proportion to its job, both before autovacuum has come
+by and after. Unlike a time, that count doesn't depend on the machine."""
+from harness import add_account, analyze, create_survey, ok, rows_read, send, server, sql, stop_autovacuum, yes_or_no
 
 QUESTIONS = 10
 OLD_PEOPLE, PEOPLE = 12_000, 1_000  # Half of each have submitted.
@@ -43,26 +41,16 @@ def autovacuum():
             sql(f"analyze {table}")
 
 
-def rows_read():
-    """A connection only reports its last counts as it ends, so no server may be running."""
-    others = """select 1 from pg_stat_activity where datname = current_database()
-        and backend_type = 'client backend' and pid <> pg_backend_pid()"""
-    while sql(others):
-        time.sleep(0.05)
-    return int(sql("""select (select sum(seq_tup_read) from pg_stat_user_tables)
-        + (select sum(idx_tup_read) from pg_stat_user_indexes)"""))
-
-
 with server():
     stop_autovacuum()  # The real one would run at a different point each time.
     filled_survey(OLD_PEOPLE)
     analyze()
-    author, survey = filled_survey(PEOPLE)
+    unnoticed, noticed = filled_survey(PEOPLE), filled_survey(PEOPLE)
     guest, _ = add_account()
 
 ONE_PERSON = 40 * QUESTIONS
 A_PAGE = 20 * ONE_PERSON
-EVERYONE = 30 * PEOPLE * QUESTIONS
+EVERYONE = 3 * PEOPLE * QUESTIONS
 EVERY_RESULT = 2 * PEOPLE * QUESTIONS
 
 removal = {"revision": 1, "edits": [{"op": "remove_question", "question": "q0"}]}
@@ -87,14 +75,16 @@ CALLS = [
 ]
 
 too_costly = []
-for method, path, body, most in CALLS:
-    autovacuum()
-    before = rows_read()
-    with server(), send(author, method, survey + path, body) as reply:
-        sent = reply.read()
-        assert reply.status < 300, (method, path, reply.status, sent)
-    read = rows_read() - before
-    if read > most:
-        too_costly.append(f"{method} {path} read {read:,} rows, and may read {most:,}")
+for when, (author, survey) in [("before", unnoticed), ("after", noticed)]:
+    for method, path, body, most in CALLS:
+        if when == "after":
+            autovacuum()
+        before = rows_read()
+        with server(), send(author, method, survey + path, body) as reply:
+            sent = reply.read()
+            assert reply.status < 300, (method, path, reply.status, sent)
+        read = rows_read() - before
+        if read > most:
+            too_costly.append(f"{when} autovacuum, {method} {path} read {read:,} rows, and may read {most:,}")
 
 assert not too_costly, "\n".join(too_costly)

@@ -1,0 +1,111 @@
+#!/usr/bin/env python3
+"""An edit holds its survey's lock, so what it reads may depend on that survey alone. Postgres plans
+by statistics that cover all surveys and may be old, and each connection keeps the plans that it has
+made. So this leads up to one edit in every order of the events that affect those, and counts the rows
+that it reads. Unlike a time, that count doesn't depend on the machine."""
+import itertools
+import os
+
+from harness import analyze, create_survey, invite, ok, rows_read, server, sql, stop_autovacuum, yes_or_no
+
+QUESTIONS, PEOPLE = 10, 400  # Half of them have submitted.
+MOST_ROWS = 3 * PEOPLE * QUESTIONS
+WARM_UPS = 8  # Postgres may settle on a statement's plan once it has run it five times.
+
+os.environ["SQL_POOL"] = "1"  # The edit gets the connection that made the earlier plans.
+
+
+def add_responses(surveys, people, questions):
+    """`surveys` is a pattern for their ids. Every second person submits, beginning with the first."""
+    everyone = f"survey, generate_series(1001, {1000 + people}) n where id like '{surveys}'"
+    sql(f"""
+        insert into account (id, name) select generate_series(1001, {1000 + people}), 'someone'
+        on conflict do nothing;
+        insert into st_seat (tenant, who, role) select id, n, 'respondent' from {everyone};
+        insert into response select id, n from {everyone};
+        insert into answer (survey_id, account_id, question, version, revision, section_title, choices)
+        select id, n, 'q' || q, 1, 1, 'S', array['yes']
+        from generate_series(0, {questions - 1}) q, {everyone} order by id, n""")
+    sql(f"insert into submission select id, n, n, 1 from {everyone} and n % 2 = 1")
+
+
+class Story:
+    def __init__(self):
+        self.author, self.survey = create_survey([yes_or_no(n) for n in range(QUESTIONS + WARM_UPS)])
+        self.id, self.revision = self.survey.removeprefix("/surveys/"), 1
+        early = invite(self.author, self.survey)
+        self.answer(early, "q0")
+        ok(early, "POST", f"{self.survey}/response/submit", {"revision": 1})
+        self.answer(self.author, "q0")
+
+    def answer(self, token, question):
+        ok(token, "PUT", f"{self.survey}/response/answers/{question}", {"revision": 1, "choices": ["yes"]})
+
+    def remove(self, question):
+        removal = {"revision": self.revision, "edits": [{"op": "remove_question", "question": question}]}
+        self.revision += 1
+        return ok(self.author, "POST", f"{self.survey}/edits", removal)["impact"]
+
+    def add_others(self, surveys, people, questions):
+        copies = f"generate_series(1, {surveys}) n"
+        sql(f"""
+            insert into survey select 'other ' || n, 'Other' from {copies};
+            insert into question_version select 'other ' || n, question, version, wording
+            from {copies}, question_version where survey_id = '{self.id}' and question = any(
+              select 'q' || generate_series(0, {questions - 1}));
+            insert into revision select 'other ' || n, 1, '{{}}' from {copies}""")
+        add_responses("other %", people, questions)
+
+    def tiny_surveys(self):
+        self.add_others(1000, 1, 1)
+
+    def a_larger_survey(self):
+        self.add_others(1, 3000, 4)
+
+    def statistics(self):
+        analyze()
+
+    def early_edits(self):
+        for number in range(QUESTIONS, QUESTIONS + WARM_UPS):
+            self.answer(self.author, f"q{number}")
+            self.answer(self.author, "q0")
+            self.remove(f"q{number}")
+
+        # As if a question that's gone had been reworded many times.
+        sql(f"insert into question_version select '{self.id}', 'gone', generate_series(1, 10000), '{{}}'")
+
+    def the_rush(self):
+        add_responses(self.id, PEOPLE, QUESTIONS)
+
+
+def orders():
+    for others in ["tiny_surveys", "a_larger_survey"]:
+        for maybe in [[], ["statistics"]]:
+            for events in itertools.permutations([others, "early_edits", "the_rush", *maybe]):
+                if events.index("early_edits") < events.index("the_rush"):
+                    yield events
+
+
+def rows_read_after(events):
+    sql("set client_min_messages = error; drop schema public cascade; create schema public")
+    with server():
+        stop_autovacuum()
+        story = Story()
+        for event in events:
+            getattr(story, event)()
+
+        # What the server hasn't yet reported of the events is counted against the edit.
+        before = rows_read(after="psql")
+        assert story.remove("q1") == {"unfinished": PEOPLE // 2 + 1, "at_risk": ["q1"]}
+
+    read = rows_read() - before
+    assert sql("select count(*) from lost_answer where question = 'q1'") == str(PEOPLE // 2)
+    assert read > PEOPLE // 2 * QUESTIONS, "the edit's rows weren't counted"
+    return read
+
+
+costs = {events: rows_read_after(events) for events in orders()}
+for events, read in costs.items():
+    print(f"{read:>11,} rows after {', '.join(events)}")
+too_costly = sum(read > MOST_ROWS for read in costs.values())
+assert not too_costly, f"{too_costly} of {len(costs)} edits read over {MOST_ROWS:,} rows"
