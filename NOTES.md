@@ -33,6 +33,8 @@
     names, with none of those choices.
 12. A survey that has never had a `none_of`, including one that's already stored, behaves just as it
     did before there was one.
+13. How long my edit holds up my respondents depends on my survey, and not on other surveys or on how
+    lately the answers came.
 
 ## Other rules
 - The service can't tell a new meaning from a mended typo. An author who changes what a question means

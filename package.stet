@@ -9,5 +9,6 @@ limits src/main.stet
   only src/access may use server/tables
   only src/unfinished may use src/access.Author.unfinished_responses
   only src/unfinished may use src/access.Author.unfinished_answers
+  only src/unfinished may use src/access.Author.deletable_answers
   only src/unfinished may use src/access.Author.notices
   nobody may use db.unchecked

@@ -8,7 +8,6 @@ import server/auth
 import server/db { Tx }
 import server/http { SignedIn, Staff }
 import server/owned
-import server/row
 import server/row_ids { Id }
 import server/tables { Admits, OfTenant }
 import server/verbs
@@ -122,6 +121,15 @@ Notices is tables.OfTenant {
   mentions = ["account_id"]
 }
 
+// Has Postgres use its indexes for the rest of the transaction. A connection keeps its plans, even
+// for the database's own checks on each row, so a scan that suited a small table would go on after
+// a rush. JIT goes by the same estimates, and can only slow statements as short as these.
+pub fn go_by_keys(edit tx: Tx) {
+  _ = tx.one<Text>(
+    "select set_config('enable_seqscan', 'off', true) || set_config('jit', 'off', true)"
+  )
+}
+
 pub fn surveys_of(user: SignedIn<Text>) -> sql.Rows<Surveys> {
   Surveys.readable_in(Seats.tenants_of(user.owner()))
 }
@@ -129,6 +137,7 @@ pub fn surveys_of(user: SignedIn<Text>) -> sql.Rows<Surveys> {
 // Adds a survey whose only member is its author.
 pub fn add_survey(edit tx: Tx, user: SignedIn<Text>, title: Str) -> Author {
   account = account_of(user)
+  go_by_keys(edit tx)
   survey = owned.create_tenant(edit tx, user.owner(), Role.author.name)
   tx.execute("insert into {Surveys.writable(survey)} (title) values ({title})")
   Author { member: Member { survey, role: :author, account } }
@@ -143,6 +152,7 @@ pub check Member { survey: owned.Tenant, role: Role, pub readonly account: Int }
 pub data InSurvey { survey: Text }
 
 fn admit_member(user: SignedIn<Text>, path: InSurvey, edit tx: Tx) -> Member {
+  go_by_keys(edit tx)
   (survey, seat) = Seats.admit_in(edit tx, user.owner(), path.survey)
   Member { survey, role: seat.role, account: account_of(user) }
 }
@@ -165,6 +175,34 @@ pub fn Member.own_answers(self) -> sql.Writable<AnswerRows> {
   AnswerRows.writable(@survey).restrict_to("account_id = {@account}")
 }
 
+pub data StoredAnswer is Row {
+  account_id: Int,
+  question: Slug,
+  version: Int,
+  revision: Int,
+  section_title: Text,
+  choices: ChoiceIds,
+  text: Text?,
+  position: Int,
+}
+
+pub fn Member.own_stored_answers(self) -> sql.Rows<StoredAnswer> {
+  "select * from {@own_answers()}"
+}
+
+// The answers of those accounts that have submitted, or of those that haven't. `offset 0` makes
+// Postgres look up one account at a time. If its statistics took the survey for a tiny one, it
+// would otherwise go through all of the survey's answers.
+fn Member.answers_of(self, accounts: [Int], is_submitted: Bool) -> sql.Rows<StoredAnswer> {
+  """
+    select given.* from unnest({accounts}::bigint[]) as wanted (id), lateral (
+      select * from {AnswerRows.readable(@survey)}
+      where answer.account_id = wanted.id and {is_submitted} = exists (
+        select 1 from {Submissions.readable(@survey)} where submission.account_id = wanted.id)
+      offset 0) as given
+    """
+}
+
 pub fn Member.own_notices(self) -> sql.Writable<Notices> {
   Notices.writable(@survey).restrict_to("account_id = {@account}")
 }
@@ -175,9 +213,13 @@ pub fn Member.own_submission(self) -> sql.Writable<Submissions> {
 
 // Under the survey's lock, numbers are committed in order, so an analyst who pages misses none.
 pub fn Member.next_submission_number(self, edit tx: Tx) -> Int {
-  row.required(
-    tx.one<Int>("select coalesce(max(number), 0) + 1 from {Submissions.readable(@survey)}")
-  )
+  last = tx.one<Int>("select number from {@submissions_by_number()} order by number desc limit 1")
+  (last else 0) + 1
+}
+
+// Every row meets the condition. Postgres only uses the index of numbers if there is one.
+fn Member.submissions_by_number(self) -> sql.Rows<Submissions> {
+  Submissions.readable(@survey).where("number > 0")
 }
 
 // ## Analysts
@@ -194,14 +236,10 @@ pub Analyst is verbs.Caller<Text> {
   }
 }
 
-pub fn Analyst.submissions(self) -> sql.Rows<Submissions> { Submissions.readable(@member.survey) }
+pub fn Analyst.submissions(self) -> sql.Rows<Submissions> { @member.submissions_by_number() }
 
-// Both tables are narrowed to the accounts, since Postgres may start from either.
-pub fn Analyst.submitted_answers(self, accounts: [Int]) -> sql.Rows<AnswerRows> {
-  submissions = @submissions().where("account_id = any({accounts})")
-  AnswerRows.readable(@member.survey)
-    .where("account_id = any({accounts})")
-    .where("account_id in (select submission.account_id from {submissions})")
+pub fn Analyst.submitted_answers(self, accounts: [Int]) -> sql.Rows<StoredAnswer> {
+  @member.answers_of(accounts, is_submitted: true)
 }
 
 pub data SubmittedAnswer is Row {
@@ -241,20 +279,24 @@ pub fn Author.survey_id(self) -> Id<Surveys> { Id<Surveys>(@member.survey.id) }
 pub fn Author.revisions(self) -> sql.Writable<Revisions> { Revisions.writable(@member.survey) }
 pub fn Author.versions(self) -> sql.Writable<Versions> { Versions.writable(@member.survey) }
 
+pub data Respondent is Row { account_id: Int }
+
 // An edit has to reach other people's unfinished responses, but its author mustn't see them. So
-// package.stet lets only src/unfinished call these three.
-pub fn Author.unfinished_responses(self) -> sql.Rows<Responses> {
-  submissions = Submissions.readable(@member.survey)
-  Responses.readable(@member.survey).where(
-    "not exists (select 1 from {submissions} where submission.account_id = response.account_id)"
-  )
+// package.stet lets only src/unfinished call these four. None leaves Postgres a join to plan.
+pub fn Author.unfinished_responses(self) -> sql.Rows<Respondent> {
+  """
+    select account_id from {Responses.readable(@member.survey)}
+    except select account_id from {Submissions.readable(@member.survey)}
+    """
 }
 
-pub fn Author.unfinished_answers(self) -> sql.Writable<AnswerRows> {
-  submissions = Submissions.readable(@member.survey)
-  AnswerRows.writable(@member.survey).where(
-    "not exists (select 1 from {submissions} where submission.account_id = answer.account_id)"
-  )
+pub fn Author.unfinished_answers(self, accounts: [Int]) -> sql.Rows<StoredAnswer> {
+  @member.answers_of(accounts, is_submitted: false)
+}
+
+// The database refuses to delete these if they've been submitted.
+pub fn Author.deletable_answers(self, account: Int) -> sql.Writable<AnswerRows> {
+  AnswerRows.writable(@member.survey).where("account_id = {account}")
 }
 
 pub fn Author.notices(self) -> sql.Writable<Notices> { Notices.writable(@member.survey) }

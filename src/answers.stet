@@ -3,14 +3,14 @@
 import json { Json }
 import sql { Row }
 import server/db { Tx }
-import ./access { AnswerRows, Member }
+import ./access { Member, StoredAnswer }
 import ./core/question { Choice, ChoiceIds, Slug, Wording }
 import ./core/response { Answer, Answers }
 
 data Picked is Row { account_id: Int, question: Slug, version: Int, choices: ChoiceIds }
 
 // Returns each account's answers, without their texts.
-pub fn load(edit tx: Tx, rows: sql.Rows<AnswerRows>) -> Map<Int, Answers> {
+pub fn load(edit tx: Tx, rows: sql.Rows<StoredAnswer>) -> Map<Int, Answers> {
   var by_account = Map<Int, Answers>()
   for row in tx.all<Picked>("select account_id, question, version, choices from {rows}") {
     answer = Answer { version: row.version, choices: row.choices }
@@ -47,12 +47,12 @@ data Worded is Row {
 pub fn as_given(
   edit tx: Tx,
   member: Member,
-  rows: sql.Rows<AnswerRows>,
+  rows: sql.Rows<StoredAnswer>,
 ) -> Map<Int, List<AnswerView>> {
   worded = tx.all<Worded>("""
     select account_id, question, version, revision, section_title, wording, choices, text
     from {rows} join {member.versions()} using (question, version)
-    order by answer.position
+    order by position
     """)
 
   var by_account = Map<Int, List<AnswerView>>()

@@ -166,5 +166,38 @@ pub Migrations is db.Schema {
         set (autovacuum_analyze_scale_factor = 0, autovacuum_analyze_threshold = 0)
         """,
     ).ignorable(),
+
+    // If Postgres takes a survey for a tiny one, any index that begins with `survey_id` seems as
+    // good as the primary key for finding an account's submission. This one holds every row too,
+    // but can only serve a statement that has a condition on `number`.
+    db.step(
+      "index_submission_by_number",
+      """
+        create unique index concurrently if not exists submission_by_number
+        on submission (survey_id, number) where number is not null
+        """,
+    ),
+    db.step(
+      "drop_submission_number_key",
+      "alter table submission drop constraint submission_survey_id_number_key",
+    ).ignorable(),
+
+    // This is `revision_matches_its_versions` with `offset 0`, which makes Postgres look up each
+    // version. It could otherwise compare each question with every version that the survey has had.
+    db_rules.on_insert(
+      "revision_has_its_versions",
+      "revision",
+      """
+        not exists (
+          select 1 from jsonb_array_elements(new.survey -> 'content' -> 'questions') as asked
+          where not exists (
+            select 1 from question_version
+            where survey_id = new.survey_id and question = asked.value ->> 'id'
+              and version = (asked.value ->> 'version')::bigint
+              and wording = asked.value -> 'wording'
+            offset 0))
+        """,
+    ).ignorable(),
+    db_rules.drop("revision_matches_its_versions").ignorable(),
   ]
 }

@@ -29,6 +29,7 @@ claim never uses revisions.publish except [surveys.create_survey, editing.edit_s
 
 // Other people's unfinished answers are only read to fit them to an edit, which returns nothing.
 claim never uses access.Author.unfinished_answers except [unfinished.fit]
+claim never uses access.Author.deletable_answers except [unfinished.fit]
 
 fn add_routes(edit router: http.Router<Text>) {
   accounts.add_routes(edit router)

@@ -22,7 +22,7 @@ pub fn add_routes(edit router: http.Router<Text>) {
 }
 
 fn own_answers(edit tx: Tx, member: Member) -> Answers {
-  var by_account = answers.load(edit tx, member.own_answers().read_only())
+  var by_account = answers.load(edit tx, member.own_stored_answers())
   by_account.swap_remove(member.account) else Answers()
 }
 
@@ -66,7 +66,7 @@ data ResponseView is Json {
 }
 
 fn show_response(member: Member, edit tx: Tx) -> ResponseView {
-  var by_account = answers.as_given(edit tx, member, member.own_answers().read_only())
+  var by_account = answers.as_given(edit tx, member, member.own_stored_answers())
   given = by_account.swap_remove(member.account) else []
   if own_receipt(edit tx, member) is some(receipt) {
     return ResponseView { revision: receipt.revision, submitted: receipt, answers: given }

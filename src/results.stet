@@ -25,7 +25,10 @@ data SubmittedView is Json {
 }
 
 fn list_responses(analyst: Analyst, edit tx: Tx, paging: owned.Wanted<20>) -> Page<SubmittedView> {
-  page = tx.page<Submitted>(analyst.submissions(), "number", paging.page())
+  // Numbers are unique, but `page` can't tell that of the table, whose index has a condition.
+  rows: sql.Rows<Submitted> =
+    "select account_id, number, revision, submitted_at from {analyst.submissions()}"
+  page = tx.page<Submitted>(rows, "number", paging.page())
   Page { items: with_answers(edit tx, analyst, page.items), next: page.next }
 }
 

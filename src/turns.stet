@@ -7,6 +7,7 @@ import tasks
 import server/db { Tx }
 import server/http
 import server/slots
+import ./access
 import ./revisions
 
 // There's one limit for every route, since one that raised it would read its body inside its turn.
@@ -63,6 +64,9 @@ const batches_at_once = 3
 // reply may have begun.
 pub fn read_in_turn<R: Owned>(step: fn(edit Tx) -> R fails error.Error) -> R {
   slots.run_when_free("results", () => batches_at_once, forever, () => {
-    tasks.limit_waits(30s, () => db.snapshot(tx => step(edit tx)))
+    tasks.limit_waits(30s, () => db.snapshot(tx => {
+      access.go_by_keys(edit tx)
+      step(edit tx)
+    }))
   }) else fail error.new(503, "the server is busy", code: "busy")
 }

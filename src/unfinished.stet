@@ -31,9 +31,8 @@ pub fn fit(edit tx: Tx, author: Author, survey: Survey) {
 
 // Returns the answers that these accounts have to lose.
 fn losses(edit tx: Tx, author: Author, survey: Survey, accounts: [Int]) -> List<Lost> {
-  rows = author.unfinished_answers().where("account_id = any({accounts})").read_only()
   var lost = List<Lost>()
-  for account_id, given in answers.load(edit tx, rows) {
+  for account_id, given in answers.load(edit tx, author.unfinished_answers(accounts)) {
     for loss in response.losses(survey, given) {
       lost.push(Lost { account_id, question: loss.question, reason: loss.reason })
     }
@@ -44,11 +43,13 @@ fn losses(edit tx: Tx, author: Author, survey: Survey, accounts: [Int]) -> List<
 
 // Deletes the answers, and leaves each respondent a notice.
 fn remove(edit tx: Tx, author: Author, lost: [Lost]) {
-  accounts = lost.map(loss => loss.account_id)
-  questions = lost.map(loss => loss.question)
-  tx.execute("""
-    delete from {author.unfinished_answers()} where (account_id, question) in
-      (select * from unnest({accounts}::bigint[], {questions}::text[]))
-    """)
+  for own in lost.chunks_by(loss => loss.account_id) {
+    rows = author.deletable_answers(own[0].account_id)
+    questions = own.map(loss => loss.question)
+
+    // Without the subquery, Postgres would plan this again for each account.
+    tx.execute("delete from {rows} where question = any((select {questions}::text[])::text[])")
+  }
+
   _ = tx.insert_all(author.notices(), lost)
 }

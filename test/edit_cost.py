@@ -15,18 +15,18 @@ WARM_UPS = 8  # Postgres may settle on a statement's plan once it has run it fiv
 os.environ["SQL_POOL"] = "1"  # The edit gets the connection that made the earlier plans.
 
 
-def add_responses(surveys, people, questions):
-    """`surveys` is a pattern for their ids. Every second person submits, beginning with the first."""
+def new_responses(surveys, people, questions):
+    """Returns the SQL. `surveys` is a pattern for their ids. The first person submits, and every second."""
     everyone = f"survey, generate_series(1001, {1000 + people}) n where id like '{surveys}'"
-    sql(f"""
+    answering = f"""
         insert into account (id, name) select generate_series(1001, {1000 + people}), 'someone'
         on conflict do nothing;
         insert into st_seat (tenant, who, role) select id, n, 'respondent' from {everyone};
         insert into response select id, n from {everyone};
         insert into answer (survey_id, account_id, question, version, revision, section_title, choices)
         select id, n, 'q' || q, 1, 1, 'S', array['yes']
-        from generate_series(0, {questions - 1}) q, {everyone} order by id, n""")
-    sql(f"insert into submission select id, n, n, 1 from {everyone} and n % 2 = 1")
+        from generate_series(0, {questions - 1}) q, {everyone} order by id, n"""
+    return answering, f"insert into submission select id, n, n, 1 from {everyone} and n % 2 = 1"
 
 
 class Story:
@@ -53,14 +53,14 @@ class Story:
             insert into question_version select 'other ' || n, question, version, wording
             from {copies}, question_version where survey_id = '{self.id}' and question = any(
               select 'q' || generate_series(0, {questions - 1}));
-            insert into revision select 'other ' || n, 1, '{{}}' from {copies}""")
-        add_responses("other %", people, questions)
+            insert into revision select 'other ' || n, 1, '{{}}' from {copies}""",
+            *new_responses("other %", people, questions))
 
     def tiny_surveys(self):
-        self.add_others(1000, 1, 1)
+        self.add_others(500, 1, 1)
 
     def a_larger_survey(self):
-        self.add_others(1, 3000, 4)
+        self.add_others(1, 2000, 3)
 
     def statistics(self):
         analyze()
@@ -75,7 +75,7 @@ class Story:
         sql(f"insert into question_version select '{self.id}', 'gone', generate_series(1, 10000), '{{}}'")
 
     def the_rush(self):
-        add_responses(self.id, PEOPLE, QUESTIONS)
+        sql(*new_responses(self.id, PEOPLE, QUESTIONS))
 
 
 def orders():

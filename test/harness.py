@@ -84,14 +84,14 @@ def yes_or_no(number):
     return {"id": f"q{number}", "section": "s", "prompt": "?", "kind": "single", "choices": choices}
 
 
-def sql(statement):
-    psql = ["psql", "-qAt", os.environ["DATABASE_URL"], "-c", statement]
-    return subprocess.check_output(psql, text=True).strip()
+def sql(*transactions):
+    psql = ["psql", "-qAt", "-v", "ON_ERROR_STOP=1", os.environ["DATABASE_URL"]]
+    return subprocess.check_output(psql + [f"--command={each}" for each in transactions], text=True).strip()
 
 
 def stop_autovacuum():
-    for table in sql("select relname from pg_stat_user_tables").split():
-        sql(f"alter table {table} set (autovacuum_enabled = false)")
+    tables = sql("select relname from pg_stat_user_tables").split()
+    sql(";".join(f"alter table {table} set (autovacuum_enabled = false)" for table in tables))
 
 
 def analyze():

@@ -113,5 +113,4 @@ with server():
 
     bodies = read_alone()
     answer_beside_a_crowd(bodies)
-    sql(ANALYZE)  # An edit would be slow without it.
     edit_beside_stalled_downloads(bodies["/export"])
