@@ -993,6 +993,56 @@ test "a filter needs a live question, and one of its current or removed choices"
   })
 }
 
+// Returns the author of a survey with one response from sales, and then one from ops.
+fn sales_and_ops() -> Visit {
+  author = create_survey(body: teams_survey)
+  for team in ["sales", "ops"] { author.add_response("team={team}") }
+  author
+}
+
+fn is_refused_for(reply: Reply, fields: [Str]) -> Bool {
+  reply.status() == 400 and fields.has(reply.text_at("field"))
+}
+
+test "a misnamed filter is refused, and doesn't give everyone's results" {
+  with_server(() => {
+    author = sales_and_ops()
+    for route in ["/summary", "/export"] {
+      expect is_refused_for(author.get("{route}?team=sales"), ["team"])
+      expect is_refused_for(author.get("{route}?Question=team&Choice=sales"), [
+        "Question", "Choice",
+      ])
+      expect is_refused_for(author.get("{route}?question=team&choice=sales&x=1"), ["x"])
+    }
+
+    expect is_refused_for(author.get("/summary?limit=1"), ["limit"])
+    expect is_refused_for(author.get("/responses?question=team&choice=sales"), [
+      "question", "choice",
+    ])
+  })
+}
+
+test "the results take their own parameters, and other routes ignore any" {
+  with_server(() => {
+    author = sales_and_ops()
+    expect author.get("/summary").int_at("responses") == 2
+    expect author.get("/summary?question=team&choice=sales").int_at("responses") == 1
+    expect exported(author.get("/export?question=team&choice=sales&after=0&limit=1")) == [
+      "1,team,1,answered,1,Team?,sales,Sales,sales,",
+      "1,commute,1,passed,,,,,,",
+      "1,parking,1,skipped,,,,,,",
+      "1,boss,1,passed,,,,,,",
+    ]
+
+    first = author.get("/responses?limit=1")
+    expect column(first, "items", "number") == "1"
+    expect column(author.get("/responses?after={first.text_at("next")}"), "items", "number") == "2"
+    for rest in ["", "/response", "/responses/1", "/revisions", "/members"] {
+      expect author.get("{rest}?team=sales").body == author.get(rest).body
+    }
+  })
+}
+
 // ## Asking those who didn't pick a choice
 
 const driving_survey: Str = `
