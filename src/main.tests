@@ -1022,6 +1022,93 @@ test "a misnamed filter is refused, and doesn't give everyone's results" {
   })
 }
 
+// Returns how many responses are in the reply from one of the routes of results.
+fn count_responses(route: Str, reply: Reply) -> Int {
+  match route {
+    "/summary" => reply.int_at("responses")
+    "/export" => exported(reply).count(line => line.contains(",team,"))
+    else => reply.int_at("items.size")
+  }
+}
+
+// Returns a name as it might be typed, which is often right.
+fn draw_spelling(edit rng: random.Rng, name: Str) -> Text {
+  slips = [
+    name.upper_ascii(),
+    copy name[1..],
+    "{name}s",
+    "{name}[]",
+    "{name} ",
+    "?{name}",
+    "{name}\0",
+    "é{name}",
+    "filter.{name}",
+    "team",
+    name.repeat(40),
+  ]
+
+  if rng.below(3) > 0 { name } else { slips[rng.below(slips.size)] }
+}
+
+test "however a query is spelled, results are narrowed as it asks, or it's refused" {
+  (route, taken) = each(
+    ("/summary", "question choice"),
+    ("/export", "question choice after limit"),
+    ("/responses", "after limit"),
+  )
+
+  with_server(() => {
+    author = sales_and_ops()
+    first = if route == "/export" { "1" } else { author.get("/responses?limit=1").text_at("next") }
+
+    // Each of these would leave one of the two responses.
+    narrowings: List<List<(Str, Str)>> = [
+      [("question", "team"), ("choice", "ops")],
+      [("after", first)],
+      [("limit", "1")],
+    ]
+    var rng = random.new(1), accepted = 0
+    for _ in 0..150 {
+      var sent = List<Text>(), unknown = List<Text>()
+      for (name, value) in narrowings.filter(_ => rng.below(2) == 0).flat_map(pairs => copy pairs) {
+        spelled = draw_spelling(edit rng, name)
+        if not taken.words().has(spelled) { unknown.push(spelled) }
+
+        // Any byte of a name may be escaped.
+        escaped = spelled.bytes.map(byte => {
+          if byte.is_letter() and rng.below(9) > 0 { "{Char(byte)}" } else { "%{Int(byte).hex(2)}" }
+        })
+
+        sent.push("{escaped.join("")}={value}")
+      }
+
+      reply = author.get("{route}?{sent.join("&")}")
+      if unknown.is_empty() {
+        expect count_responses(route, reply) == if sent.is_empty() { 2 } else { 1 }
+        if not sent.is_empty() { accepted += 1 }
+      } else {
+        expect reply.status() == 400 and unknown.has(reply.text_at("field"))
+      }
+    }
+
+    expect accepted > 0
+  })
+}
+
+test "an unknown parameter is named even if it's blank or others are wrong, but not to a stranger" {
+  with_server(() => {
+    (author, route) = (sales_and_ops(), each("/summary", "/export", "/responses"))
+    invalid = if route == "/summary" { "question=Team" } else { "limit=x" }
+    for query in ["x", "x=", "&x=1&x=2", "{invalid}&x=1"] {
+      expect is_refused_for(author.get("{route}?{query}"), ["x"])
+    }
+
+    expect author.get("{route}?=sales").status() == 400
+    expect author.invite("ann").get("{route}?x=1").status() == 403
+    expect add_person("stranger").client.get("{author.path}{route}?x=1").status() == 404
+  })
+}
+
 test "the results take their own parameters, and other routes ignore any" {
   with_server(() => {
     author = sales_and_ops()
