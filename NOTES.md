@@ -35,6 +35,7 @@
     did before there was one.
 13. How long my edit holds up my respondents depends on my survey, and not on other surveys or on how
     lately the answers came.
+14. Results that I asked to have narrowed are narrowed, or I'm refused.
 
 ## Other rules
 - The service can't tell a new meaning from a mended typo. An author who changes what a question means

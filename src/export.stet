@@ -9,6 +9,7 @@ import ./access { Analyst }
 import ./core/lines { Sheet }
 import ./core/outcomes
 import ./core/question { Slug, Wording }
+import ./refusals
 import ./revisions
 import ./submitted { Basis, FilterQuery, Response }
 import ./turns
@@ -22,7 +23,15 @@ type Limit = Int where it >= 1
 
 data Range is http.Query { after: Number?, limit: Limit? }
 
-fn send_export(analyst: Analyst, edit out: http.Stream, query: FilterQuery, range: Range) {
+fn send_export(
+  analyst: Analyst,
+  edit out: http.Stream,
+  request: http.Request,
+  filter_query: http.Later<FilterQuery>,
+  range_query: http.Later<Range>,
+) {
+  refusals.check_query_names(request, ["question", "choice", "after", "limit"])
+  (query, range) = (filter_query.read(), range_query.read())
   selection = submitted.Selection {
     ..submitted.select(analyst, query),
     after: range.after else 0,

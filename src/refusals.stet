@@ -1,7 +1,8 @@
-// Turns the core's failures into replies.
+// Refuses requests, and turns the core's failures into replies.
 
 import error
 import json
+import url
 import server/http
 import ./core/survey { Flaw }
 
@@ -9,6 +10,17 @@ import ./core/survey { Flaw }
 pub fn of_flaw(flaw: Flaw) -> error.Error {
   refusal = error.new(422, "the survey has a flaw", code: "{flaw.code}")
   error.with_sentence(refusal, `{why}`, [("why", flaw.message)])
+}
+
+// The library ignores a query's unknown names, so a misnamed filter would give everyone's results.
+// Call this before reading the query, so that the name is reported even if a value is wrong too.
+pub fn check_query_names(request: http.Request, taken: [Str]) {
+  query = request.target().cut('?').1 else return
+  for param in url.parse_query(query) {
+    if not taken.has(param.name) {
+      fail error.with_field(error.bad_request("isn't a parameter of this route"), param.name)
+    }
+  }
 }
 
 pub fn respond(request: http.Request, failure: error.Error) -> http.Response {

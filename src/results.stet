@@ -9,6 +9,7 @@ import server/owned
 import server/verbs { Verbs }
 import ./access { Analyst }
 import ./answers { AnswerView }
+import ./refusals
 
 pub fn add_routes(edit router: http.Router<Text>) {
   router.query("GET /surveys/:survey/responses", list_responses)
@@ -24,11 +25,18 @@ data SubmittedView is Json {
   answers: List<AnswerView>,
 }
 
-fn list_responses(analyst: Analyst, edit tx: Tx, paging: owned.Wanted<20>) -> Page<SubmittedView> {
+fn list_responses(
+  analyst: Analyst,
+  edit tx: Tx,
+  request: http.Request,
+  paging: http.Later<owned.Wanted<20>>,
+) -> Page<SubmittedView> {
+  refusals.check_query_names(request, ["after", "limit"])
+
   // Numbers are unique, but `page` can't tell that of the table, whose index has a condition.
   rows: sql.Rows<Submitted> =
     "select account_id, number, revision, submitted_at from {analyst.submissions()}"
-  page = tx.page<Submitted>(rows, "number", paging.page())
+  page = tx.page<Submitted>(rows, "number", paging.read().page())
   Page { items: with_answers(edit tx, analyst, page.items), next: page.next }
 }
 

@@ -5,6 +5,7 @@ import server/http
 import server/verbs { Verbs }
 import ./access { Analyst }
 import ./core/tallies { Entry, Tallies }
+import ./refusals
 import ./revisions
 import ./submitted { FilterQuery }
 import ./turns
@@ -18,8 +19,9 @@ pub fn add_routes(edit router: http.Router<Text>) {
 
 data Summary is Json { revision: Int, responses: Int, questions: List<Entry> }
 
-fn summarize(analyst: Analyst, query: FilterQuery) -> Summary {
-  selection = submitted.select(analyst, query)
+fn summarize(analyst: Analyst, request: http.Request, query: http.Later<FilterQuery>) -> Summary {
+  refusals.check_query_names(request, ["question", "choice"])
+  selection = submitted.select(analyst, query.read())
   var counted = Tallies(selection.live.survey)
   submitted.each_response(analyst, selection, (response, basis) => {
     counted.add(basis.revision.survey, basis.latest, response.answers)
