@@ -1530,23 +1530,27 @@ test "a submission that races with an edit is kept whole, or refused" {
   })
 }
 
+// Returns the author of a survey whose results take longer to read than a few other calls do.
+fn survey_of_many_batches() -> Visit {
+  author = create_survey()
+  author.add_response("commute=bus")
+  with db.Pool = db.new_pool(), db.Db = test_db.of_scene() {
+    _ = db.execute("""
+      insert into response select survey_id, n from response, generate_series(1002, 1400) n
+      """)
+    _ = db.execute("""
+      insert into submission select survey_id, account_id, account_id - 1000, 1
+      from response where account_id > 1000
+      """)
+  }
+
+  author
+}
+
 test "results show the moment that they began, whatever is edited and submitted meanwhile" {
   route = each("/summary", "/export")
   with_server(() => {
-    author = create_survey()
-    author.add_response("commute=bus")
-
-    // Reading this many batches takes longer than the edit and the submission do.
-    with db.Pool = db.new_pool(), db.Db = test_db.of_scene() {
-      _ = db.execute("""
-        insert into response select survey_id, n from response, generate_series(1002, 1400) n
-        """)
-      _ = db.execute("""
-        insert into submission select survey_id, account_id, account_id - 1000, 1
-        from response where account_id > 1000
-        """)
-    }
-
+    author = survey_of_many_batches()
     author.fill_in("commute=train")
     before = author.get(route).body
     seen = tasks.map_index(2, i => {
@@ -1731,6 +1735,72 @@ test "each route keeps surveys apart, and unfinished responses private" {
     ],
     read_rows: test_db.rows,
   )
+}
+
+// A new token has to end a request that's under way wherever a removal does.
+type Cutoff = removal | new_token
+
+fn Visit.cut_off(self, other: Visit, how: Cutoff) -> Reply {
+  reply = match how {
+    :removal => @remove(other)
+    :new_token => admin().post("/accounts/{other.id}/token", "")
+  }
+
+  expect reply.status() < 300
+  reply
+}
+
+test "requests that are waiting for a turn are refused once their sender is cut off" {
+  how = each(Cutoff.all)
+  (method, rest, body) = each(
+    ("GET", "/responses", ""),
+    ("GET", "/revisions", ""),
+    ("GET", "/summary", ""),
+    ("POST", "/edits/preview", edit_request(drop_food, 1)),
+  )
+
+  with_server(() => {
+    author = create_survey()
+    author.add_response("commute=bus")
+    ann = author.invite("ann", "author")
+    began = Clock.monotonic()
+    expect ann.client.call(method, ann.path + rest, body).status() == 200
+    one_call = Clock.monotonic() - began
+    ends = tasks.map_index(40, i => {
+      if i > 0 {
+        return (ann.client.call(method, ann.path + rest, body).status(), Clock.monotonic())
+      }
+
+      wait(one_call * 2)
+      (author.cut_off(ann, how).status(), Clock.monotonic())
+    })
+
+    // Only the three that had a turn can still end well.
+    late = ends.filter(((_, at)) => at > ends[0].1).map(((status, _)) => status)
+    expect late.count(status => status is not (401 | 404)) <= 3
+
+    // A removal waits behind the previews.
+    if method == "GET" or how == :new_token { expect late.size > 10 }
+  })
+}
+
+test "results that are being read end for someone who's cut off, and for nobody else" {
+  (how, route) = (each(Cutoff.all), each("/summary", "/export"))
+  with_server(() => {
+    author = survey_of_many_batches()
+    readers = [author.invite("ann", "analyst"), author.invite("bo", "analyst")]
+    began = Clock.monotonic()
+    whole = author.get(route).body
+    delay = (Clock.monotonic() - began) * each(1..=3) / 5
+    replies = tasks.map_index(3, i => {
+      if readers.get(i) is some(reader) { return reader.get(route) }
+      wait(delay)
+      author.cut_off(readers[0], how)
+    })
+
+    expect replies[0].end is not :status(200)
+    expect replies[1].status() == 200 and replies[1].body == whole
+  })
 }
 
 // ## What others can tell about an unfinished response
