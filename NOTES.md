@@ -36,6 +36,7 @@
 13. How long my edit holds up my respondents depends on my survey, and not on other surveys or on how
     lately the answers came.
 14. Results that I asked to have narrowed are narrowed, or I'm refused.
+15. Once my token is replaced, the old one reads no more than it would if I'd been removed.
 
 ## Other rules
 - The service can't tell a new meaning from a mended typo. An author who changes what a question means
@@ -58,5 +59,6 @@
   revision, so the summary and the export don't read picks through it.
 - A condition's `any_of` or `none_of` can't be null, even beside the other. That gets 400.
 - A filter may name a removed choice that the summary doesn't list. It matches no response.
+- A write that's still waiting for its turn when its token is replaced gets 401, and isn't made.
 - A blank `question` or `choice` in a filter gets 400. So does an export's `limit` under 1, or an
   `after` under 0. `limit` counts the responses that pass the filter.

@@ -20,24 +20,36 @@ pub const admin_rank = 1
 
 data AccountId is Row { id: Int }
 
+// Who signed in, and with which of an account's tokens.
+pub type Login { id: Text, token_hash: [u8; 32]? = none }
+pub Login is Equal
+
 // The admin's token is a setting, and has no account. Every other is stored as its hash.
-pub fn sign_in(request: http.SignInRequest, admin_token: keys.Key) -> auth.SignIn<Text> {
+pub fn sign_in(request: http.SignInRequest, admin_token: keys.Key) -> auth.SignIn<Login> {
   proof = auth.verify_key("ADMIN_TOKEN", request.bearer(), admin_token) catch e {
     return auth.key_unavailable(e)
   }
 
   if proof is not none {
-    return auth.by_proof_lookup(proof, _ => :found("admin", admin_rank))
+    return auth.by_proof_lookup_with_id(
+      proof,
+      _ => :found(Login { id: "admin" }, admin_rank),
+      it => it.id,
+    )
   }
 
-  auth.by_hash(request.bearer(), hash => {
-    owner = Accounts.whole().find_by_token<AccountId>("token_hash", hash) else return :unknown
-    :found("{owner.id}", user_rank)
-  })
+  auth.by_hash_with_id(
+    request.bearer(),
+    hash => {
+      owner = Accounts.whole().find_by_token<AccountId>("token_hash", hash) else return :unknown
+      :found(Login { id: "{owner.id}", token_hash: hash }, user_rank)
+    },
+    it => it.id,
+  )
 }
 
-fn account_of(user: SignedIn<Text>) -> Int {
-  user.id.to_int() else fail error.forbidden("the admin has no account")
+fn account_of(user: SignedIn<Login>) -> Int {
+  user.id.id.to_int() else fail error.forbidden("the admin has no account")
 }
 
 pub type Accounts {}
@@ -47,7 +59,7 @@ Accounts is tables.OfMember {
   member_column = "id"
 }
 
-pub fn accounts(admin: Staff<Text>) -> sql.Writable<Accounts, sql.Everyone> {
+pub fn accounts(admin: Staff<Login>) -> sql.Writable<Accounts, sql.Everyone> {
   Accounts.whole().for_staff(admin)
 }
 
@@ -130,36 +142,47 @@ pub fn go_by_keys(edit tx: Tx) {
   )
 }
 
-pub fn surveys_of(user: SignedIn<Text>) -> sql.Rows<Surveys> {
+pub fn surveys_of(user: SignedIn<Login>) -> sql.Rows<Surveys> {
   Surveys.readable_in(Seats.tenants_of(user.owner()))
 }
 
 // Adds a survey whose only member is its author.
-pub fn add_survey(edit tx: Tx, user: SignedIn<Text>, title: Str) -> Author {
+pub fn add_survey(edit tx: Tx, user: SignedIn<Login>, title: Str) -> Author {
   account = account_of(user)
   go_by_keys(edit tx)
   survey = owned.create_tenant(edit tx, user.owner(), Role.author.name)
   tx.execute("insert into {Surveys.writable(survey)} (title) values ({title})")
-  Author { member: Member { survey, role: :author, account } }
+  Author { member: Member { survey, role: :author, account, login: user.id } }
 }
 
 // ## Members
 // Anyone else gets 404. In a change, admitting a member locks their survey until the commit, so no
 // answer is saved or submitted while an edit is being made.
 
-pub check Member { survey: owned.Tenant, role: Role, pub readonly account: Int }
+pub check Member { survey: owned.Tenant, role: Role, pub readonly account: Int, login: Login }
 
 pub data InSurvey { survey: Text }
 
-fn admit_member(user: SignedIn<Text>, path: InSurvey, edit tx: Tx) -> Member {
+fn admit_member(user: SignedIn<Login>, path: InSurvey, edit tx: Tx) -> Member {
   go_by_keys(edit tx)
   (survey, seat) = Seats.admit_in(edit tx, user.owner(), path.survey)
-  Member { survey, role: seat.role, account: account_of(user) }
+  member = Member { survey, role: seat.role, account: account_of(user), login: user.id }
+  member.check_token(edit tx)
+  member
 }
 
-pub Member is verbs.Caller<Text> {
+// The library tests a membership whenever it's used, but a token only as its request arrives, and
+// every 30 s. So each of a member's transactions calls this, once it has waited for its turn.
+pub fn Member.check_token(self, edit tx: Tx) {
+  holders = Accounts.whole().any_owner_read<AccountId>("token_hash = {@login.token_hash}")
+  if tx.find<AccountId>(holders, @account) is none {
+    fail error.new(401, "your token has been replaced", code: "token_replaced")
+  }
+}
+
+pub Member is verbs.Caller<Login> {
   checks = ["member"]
-  fn admit(take by: SignedIn<Text>, given: InSurvey, edit tx: Tx) -> Member {
+  fn admit(take by: SignedIn<Login>, given: InSurvey, edit tx: Tx) -> Member {
     admit_member(by, given, edit tx)
   }
 }
@@ -227,9 +250,9 @@ fn Member.submissions_by_number(self) -> sql.Rows<Submissions> {
 
 pub check Analyst { pub readonly member: Member }
 
-pub Analyst is verbs.Caller<Text> {
+pub Analyst is verbs.Caller<Login> {
   checks = ["member", "analyst"]
-  fn admit(take by: SignedIn<Text>, given: InSurvey, edit tx: Tx) -> Analyst {
+  fn admit(take by: SignedIn<Login>, given: InSurvey, edit tx: Tx) -> Analyst {
     member = admit_member(by, given, edit tx)
     if member.role is not (:analyst | :author) { fail error.forbidden() }
     Analyst { member }
@@ -265,9 +288,9 @@ pub fn Analyst.answers_in(self, first: Int, last: Int) -> sql.Rows<SubmittedAnsw
 
 pub check Author { pub readonly member: Member }
 
-pub Author is verbs.Caller<Text> {
+pub Author is verbs.Caller<Login> {
   checks = ["member", "analyst", "author"]
-  fn admit(take by: SignedIn<Text>, given: InSurvey, edit tx: Tx) -> Author {
+  fn admit(take by: SignedIn<Login>, given: InSurvey, edit tx: Tx) -> Author {
     member = admit_member(by, given, edit tx)
     if member.role != :author { fail error.forbidden() }
     Author { member }

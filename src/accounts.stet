@@ -7,10 +7,10 @@ import server/db { Tx }
 import server/http { Created, Staff }
 import server/row
 import server/verbs { Verbs }
-import ./access
+import ./access { Login }
 import ./core/storable { has_nul }
 
-pub fn add_routes(edit router: http.Router<Text>) {
+pub fn add_routes(edit router: http.Router<Login>) {
   router.change("POST /accounts", add_account)
 
   // A token is never stored, so a retry gets a new one.
@@ -23,7 +23,7 @@ type StorableName = Name where not has_nul(it), "can't have a NUL"
 data NewAccount is Json { name: StorableName }
 data Added is Json, Row { id: Int }
 
-fn add_account(admin: Staff<Text>, edit tx: Tx, new: NewAccount) -> Created<Added> {
+fn add_account(admin: Staff<Login>, edit tx: Tx, new: NewAccount) -> Created<Added> {
   Created(
     row.required(
       tx.execute_one<Added>(
@@ -33,7 +33,7 @@ fn add_account(admin: Staff<Text>, edit tx: Tx, new: NewAccount) -> Created<Adde
   )
 }
 
-fn replace_token(admin: Staff<Text>, edit tx: Tx, id: Int) -> http.Response {
+fn replace_token(admin: Staff<Login>, edit tx: Tx, id: Int) -> http.Response {
   token = auth.new_token()
   tx.must_change("update {access.accounts(admin)} set token_hash = {token.hash} where id = {id}")
   http.json_with_token(201, "token", token)

@@ -4,7 +4,7 @@ import json { Json }
 import server/db { Db, Tx }
 import server/http
 import server/verbs { Verbs }
-import ./access { Author }
+import ./access { Author, Login }
 import ./core/edits { Edit, Verdict }
 import ./core/impact
 import ./core/question { Slug }
@@ -12,7 +12,7 @@ import ./core/storable { has_nul }
 import ./revisions { Revision, Step }
 import ./unfinished
 
-pub fn add_routes(edit router: http.Router<Text>) {
+pub fn add_routes(edit router: http.Router<Login>) {
   // An edit reads every unfinished response, and a preview waits in the same queue.
   router.with(http.Options { time_limit: 2m }, group => {
     group.change("POST /surveys/:survey/edits", edit_survey)

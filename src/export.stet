@@ -5,7 +5,7 @@ import error
 import server/http
 import server/sheets
 import server/verbs { Verbs }
-import ./access { Analyst }
+import ./access { Analyst, Login }
 import ./core/lines { Sheet }
 import ./core/outcomes
 import ./core/question { Slug, Wording }
@@ -14,7 +14,7 @@ import ./revisions
 import ./submitted { Basis, FilterQuery, Response }
 import ./turns
 
-pub fn add_routes(edit router: http.Router<Text>) {
+pub fn add_routes(edit router: http.Router<Login>) {
   router.stream("GET /surveys/:survey/export", send_export)
 }
 
@@ -88,8 +88,10 @@ fn Wordings.of(edit self, analyst: Analyst, question: Slug, version: Int) -> edi
   key = (copy question, version)
   if not @known.has(key) {
     if @known.size == most_wordings { @known.clear() }
-    found =
-      turns.read_in_turn(tx => revisions.wordings(edit tx, analyst.member, question, [version]))
+    found = turns.read_in_turn(
+      analyst,
+      tx => revisions.wordings(edit tx, analyst.member, question, [version]),
+    )
     @known[key] = found[version]
   }
 

@@ -7,10 +7,10 @@ import server/db { Page, Tx }
 import server/http
 import server/owned
 import server/verbs { Verbs }
-import ./access { Analyst }
+import ./access { Analyst, Login }
 import ./revisions { RevisionView, Step }
 
-pub fn add_routes(edit router: http.Router<Text>) {
+pub fn add_routes(edit router: http.Router<Login>) {
   router.query("GET /surveys/:survey/revisions", list_revisions)
   router.query("GET /surveys/:survey/revisions/:number", show_revision)
 }

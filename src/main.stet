@@ -8,7 +8,7 @@ import system
 import server/config
 import server/db { Db }
 import server/http
-import ./access
+import ./access { Login }
 import ./accounts
 import ./database
 import ./editing
@@ -31,7 +31,7 @@ claim never uses revisions.publish except [surveys.create_survey, editing.edit_s
 claim never uses access.Author.unfinished_answers except [unfinished.fit]
 claim never uses access.Author.deletable_answers except [unfinished.fit]
 
-fn add_routes(edit router: http.Router<Text>) {
+fn add_routes(edit router: http.Router<Login>) {
   accounts.add_routes(edit router)
   surveys.add_routes(edit router)
   members.add_routes(edit router)

@@ -7,9 +7,9 @@ import server/db { Page, Tx }
 import server/http
 import server/owned
 import server/verbs { Verbs }
-import ./access { Author, Role }
+import ./access { Author, Login, Role }
 
-pub fn add_routes(edit router: http.Router<Text>) {
+pub fn add_routes(edit router: http.Router<Login>) {
   router.query("GET /surveys/:survey/members", list_members)
   router.change("PUT /surveys/:survey/members/:account", set_role)
   router.change("DELETE /surveys/:survey/members/:account", remove_member)

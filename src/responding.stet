@@ -7,14 +7,14 @@ import server/db { Tx }
 import server/http
 import server/row
 import server/verbs { Verbs }
-import ./access { Member }
+import ./access { Login, Member }
 import ./answers { AnswerView }
 import ./core/question { ChoiceIds, Question, Slug, Wording }
 import ./core/response { Answers, Reason }
 import ./core/storable { has_nul }
 import ./revisions { Revision }
 
-pub fn add_routes(edit router: http.Router<Text>) {
+pub fn add_routes(edit router: http.Router<Login>) {
   router.query("GET /surveys/:survey/response", show_response)
   router.change("PUT /surveys/:survey/response/answers/:question", save_answer)
   router.change("DELETE /surveys/:survey/response/answers/:question", withdraw_answer)

@@ -7,11 +7,11 @@ import server/db { Page, Tx }
 import server/http
 import server/owned
 import server/verbs { Verbs }
-import ./access { Analyst }
+import ./access { Analyst, Login }
 import ./answers { AnswerView }
 import ./refusals
 
-pub fn add_routes(edit router: http.Router<Text>) {
+pub fn add_routes(edit router: http.Router<Login>) {
   router.query("GET /surveys/:survey/responses", list_responses)
   router.query("GET /surveys/:survey/responses/:number", show_response)
 }

@@ -32,7 +32,7 @@ pub data FilterQuery { question: Slug?, choice: Slug? }
 pub FilterQuery is http.Query { null_is_none = false }
 
 pub fn select(analyst: Analyst, query: FilterQuery) -> Selection {
-  turns.read_in_turn(tx => {
+  turns.read_in_turn(analyst, tx => {
     live = revisions.current(edit tx, analyst.member)
     filter = query.filter(live)
     last = tx.one<Int>("select coalesce(max(number), 0) from {analyst.submissions()}")
@@ -69,13 +69,15 @@ pub fn each_response(
   latest = Map.of(live.survey.content.questions, asked => (copy asked.id, copy asked))
   var basis = Basis { revision: live, latest }, after = selection.after, visited = 0
   loop {
-    batch = turns.read_in_turn(tx => load_batch(edit tx, analyst, selection, after))
+    batch = turns.read_in_turn(analyst, tx => load_batch(edit tx, analyst, selection, after))
     after = batch.last()?.number else return
     for response in batch {
       if selection.filter is some(filter) and not filter.keeps(response.answers) { continue }
       if response.revision != basis.revision.number {
-        basis =
-          turns.read_in_turn(tx => load_basis(edit tx, analyst, response.revision, live, basis))
+        basis = turns.read_in_turn(
+          analyst,
+          tx => load_basis(edit tx, analyst, response.revision, live, basis),
+        )
       }
 
       visit(response, basis)

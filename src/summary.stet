@@ -3,14 +3,14 @@
 import json { Json }
 import server/http
 import server/verbs { Verbs }
-import ./access { Analyst }
+import ./access { Analyst, Login }
 import ./core/tallies { Entry, Tallies }
 import ./refusals
 import ./revisions
 import ./submitted { FilterQuery }
 import ./turns
 
-pub fn add_routes(edit router: http.Router<Text>) {
+pub fn add_routes(edit router: http.Router<Login>) {
   // It reads every response, and takes turns with other summaries and exports as it does.
   router.with(http.Options { time_limit: 10m }, group => {
     group.read("GET /surveys/:survey/summary", summarize)
@@ -27,7 +27,7 @@ fn summarize(analyst: Analyst, request: http.Request, query: http.Later<FilterQu
     counted.add(basis.revision.survey, basis.latest, response.answers)
   })
 
-  questions = counted.in_order().map(tally => turns.read_in_turn(tx => {
+  questions = counted.in_order().map(tally => turns.read_in_turn(analyst, tx => {
     wordings = revisions.wordings(edit tx, analyst.member, tally.latest.id, tally.versions.keys())
     labels = revisions.removed_labels(edit tx, analyst.member, tally.latest)
     tally.entry(counted.responses, wordings, labels)

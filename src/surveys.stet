@@ -7,12 +7,12 @@ import server/http { Created, SignedIn }
 import server/owned
 import server/row_ids { Id }
 import server/verbs { Verbs }
-import ./access { Member, Surveys }
+import ./access { Login, Member, Surveys }
 import ./core/survey { Flaw, NewSurvey }
 import ./refusals
 import ./revisions { Revision, RevisionView }
 
-pub fn add_routes(edit router: http.Router<Text>) {
+pub fn add_routes(edit router: http.Router<Login>) {
   router.change("POST /surveys", create_survey)
   router.read("GET /surveys", list_surveys)
   router.query("GET /surveys/:survey", show_survey)
@@ -20,7 +20,7 @@ pub fn add_routes(edit router: http.Router<Text>) {
 
 data Summary is Json, Row { id: Id<Surveys>, title: Text }
 
-fn create_survey(user: SignedIn<Text>, edit tx: Tx, new: NewSurvey) -> Created<Summary> {
+fn create_survey(user: SignedIn<Login>, edit tx: Tx, new: NewSurvey) -> Created<Summary> {
   survey = new.checked() catch Flaw(flaw) { fail refusals.of_flaw(flaw) }
   revisions.check_size(survey)
   author = access.add_survey(edit tx, user, new.title)
@@ -28,7 +28,7 @@ fn create_survey(user: SignedIn<Text>, edit tx: Tx, new: NewSurvey) -> Created<S
   Created(Summary { id: author.survey_id(), title: new.title })
 }
 
-fn list_surveys(user: SignedIn<Text>, paging: owned.Wanted<100>) -> Page<Summary> {
+fn list_surveys(user: SignedIn<Login>, paging: owned.Wanted<100>) -> Page<Summary> {
   db.page<Summary>(access.surveys_of(user), "title, id", paging.page())
 }
 

@@ -7,7 +7,7 @@ import tasks
 import server/db { Tx }
 import server/http
 import server/slots
-import ./access
+import ./access { Analyst, Login }
 import ./revisions
 
 // There's one limit for every route, since one that raised it would read its body inside its turn.
@@ -33,8 +33,12 @@ table queue_for_read(pattern: Str) -> Queue? {
 
 pub data BySurvey {}
 
-pub BySurvey is http.Order<Text> {
-  fn answer(self, edit arrived: http.Arrived<Text>, steps: http.OrderSteps<Text>) -> http.Response {
+pub BySurvey is http.Order<Login> {
+  fn answer(
+    self,
+    edit arrived: http.Arrived<Login>,
+    steps: http.OrderSteps<Login>,
+  ) -> http.Response {
     arrived.require_path()
     route = arrived.require_route()
     is_read = arrived.request().method is "GET" | "HEAD"
@@ -62,10 +66,11 @@ const batches_at_once = 3
 // Summaries and exports read in short steps. Those of all surveys take turns here, which leaves the
 // other connections to the people who are answering. A step waits as long as it takes, since its
 // reply may have begun.
-pub fn read_in_turn<R: Owned>(step: fn(edit Tx) -> R fails error.Error) -> R {
+pub fn read_in_turn<R: Owned>(analyst: Analyst, step: fn(edit Tx) -> R fails error.Error) -> R {
   slots.run_when_free("results", () => batches_at_once, forever, () => {
     tasks.limit_waits(30s, () => db.snapshot(tx => {
       access.go_by_keys(edit tx)
+      analyst.member.check_token(edit tx)
       step(edit tx)
     }))
   }) else fail error.new(503, "the server is busy", code: "busy")
