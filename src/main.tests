@@ -1238,8 +1238,39 @@ test "removing a choice can't take the answers behind a none_of, whatever anyone
     refused = author.change(choice_removal("commute", "walk"), 2)
     expect ann.get("/response").body == before
     expect refused.status() == 422 and refused.text_at("verdicts.0.code") == "broken_condition"
-    expect refused.text_at("verdicts.0.message")
-      == "why_not depends on commute through none_of alone, so removing a choice could cost its answers"
+    expect refused.text_at("verdicts.0.message") == way_round
+  })
+}
+
+const way_round: Str = "why_not depends on commute through none_of alone, so removing a choice could cost its answers. To remove it anyway, clear the condition, remove the choice and set the condition again, in one request"
+
+test "the refusal to remove a choice gives the way round, unless a condition lists the choice" {
+  with_server(() => {
+    author = create_survey(body: `
+      {"title": "Driving", "sections": [{"id": "work", "title": "At work"}],
+       "questions": [
+         {"id": "commute", "section": "work", "prompt": "Commute?", "kind": "multiple",
+          "choices": [{"id": "car", "label": "Car"}, {"id": "bus", "label": "Bus"},
+                      {"id": "walk", "label": "Walk"}]},
+         {"id": "why_not", "section": "work", "prompt": "Why don't you drive?", "kind": "text",
+          "show_if": [{"question": "commute", "none_of": ["car"]}]}]}
+      `)
+    for (choice, message) in [
+      ("car", "why_not depends on commute having the choice car"),
+      ("walk", way_round),
+    ] {
+      refused = author.change(choice_removal("commute", choice))
+      expect refused.status() == 422 and refused.text_at("verdicts.0.code") == "broken_condition"
+      expect refused.text_at("verdicts.0.message") == message
+    }
+
+    changes = [
+      new_conditions("why_not", ""),
+      choice_removal("commute", "walk"),
+      new_conditions("why_not", not_by_car),
+    ]
+
+    expect author.change(changes.join(",")).json_at("impact.at_risk") == `["commute","why_not"]`
   })
 }
 
