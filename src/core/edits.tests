@@ -2,9 +2,9 @@ import random
 import ./actions
 import ./impact
 import ./model { Model, people }
-import ./question { Choice, Wording }
+import ./question { Choice, Condition, Conditions, Wording }
 import ./response { Answer, Answers }
-import ./samples { order_of, sample }
+import ./samples { order_of, sample, slug }
 import ./survey { Section }
 
 // Makes some edits to the sample, and returns it with each one's class or flaw.
@@ -178,6 +178,71 @@ test "a question that a none_of names keeps its choices, unless an any_of stands
     removal = `{"op":"remove_choice","question":"meals","choice":"ID"}`.replace("ID", removed)
     expect classes("{ask_if.replace("CONDITIONS", conditions)},{removal}") == "new:wishes {class}"
   }
+}
+
+// Returns one of the ways that a question can depend on commute, which may be not at all.
+fn any_conditions_on_commute() -> Conditions {
+  var conditions = List<Condition>()
+  (wanted, unwanted) = (each("", "car", "bus"), each("", "car", "train"))
+  if wanted != "" {
+    conditions.push(Condition { question: slug("commute"), any_of: [slug(wanted)] })
+  }
+
+  if unwanted != "" {
+    conditions.push(Condition { question: slug("commute"), none_of: [slug(unwanted)] })
+  }
+
+  conditions
+}
+
+fn setting(id: Slug, show_if: Conditions) -> Edit {
+  :set_conditions(rewrites.SetConditions { question: id, show_if })
+}
+
+test "a refusal to remove a choice names a question that lists it, or gives a way that works" {
+  var survey = sample()
+  dependents = ["parking", "wishes"].map(id => (slug(id), any_conditions_on_commute()))
+  for (id, conditions) in dependents {
+    expect apply(edit survey, setting(id, conditions)) is not :impossible(_)
+  }
+
+  choice = slug(each("car", "bus", "train", "bike"))
+  removal = Edit.remove_choice(rewrites.RemoveChoice { question: slug("commute"), choice })
+  listing = dependents.filter(((_, conditions)) => conditions.any(it => it.choices().has(choice)))
+  :impossible(flaw) = apply(edit survey, removal) else {
+    expect listing.is_empty()
+    return
+  }
+
+  expect flaw.code == :broken_condition
+  if listing.first() is some((id, _)) {
+    expect flaw.message == "{id} depends on commute having the choice {choice}"
+    return
+  }
+
+  // Clearing the condition that it names may bring another question's to light.
+  var refusal = some(flaw), restoring = List<Edit>()
+  while refusal is some(Flaw { message, .. }) {
+    expect message.contains("clear the condition, remove the choice and set the condition again")
+    (id, conditions) = dependents.first_where(((id, _)) => message.starts_with("{id} depends"))
+      else panic("it names one of the two")
+    expect apply(edit survey, setting(id, [])) is :new_version(_)
+    restoring.push(setting(id, conditions))
+    refusal = if apply(edit survey, removal) is :impossible(next) { next } else { none }
+  }
+
+  expect apply_all(edit survey, restoring).all(verdict => verdict is :new_version(_))
+}
+
+test "a question's only choice is refused for the none_of that lists it" {
+  var survey = samples.edited(`
+    {"op":"remove_choice","question":"meals","choice":"breakfast"},
+    {"op":"remove_choice","question":"meals","choice":"dinner"},
+    {"op":"set_conditions","question":"wishes","show_if":[{"question":"meals","none_of":["lunch"]}]}
+    `)
+  removal = json.decode<Edit>(`{"op":"remove_choice","question":"meals","choice":"lunch"}`)
+  expect apply(edit survey, removal)
+    == :impossible(Flaw(:broken_condition, "wishes depends on meals having the choice lunch"))
 }
 
 test "changing only a condition's sort needs a new version" {
