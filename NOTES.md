@@ -1,13 +1,7 @@
 # Notes
 
 ## Open questions
-- **May a choice be removed from a question that a `none_of` names?** Taken as no, unless each question
-  with such a `none_of` also has an `any_of` on it. Someone who picked only that choice would lose
-  their answer, and so the answers behind the `none_of`, even those whose picks are all still offered.
-  Rule 3 forbids that, and `at_risk` wouldn't list them (rule 7). By rule 6 the refusal can't depend on
-  what anyone picked. The author can still clear the condition, remove the choice and set the condition
-  again, in one request, whose `at_risk` does list them. To allow the plain removal, rule 3 would need
-  an exception, and `at_risk` would have to list the questions behind a `none_of`.
+None.
 
 ## Rules that must always hold
 1. A condition only ever refers to an existing choice on an earlier question.
@@ -57,6 +51,9 @@
 - There's no quota on surveys or revisions, since only the admin can add accounts.
 - A merge that's followed in the same request by its question's removal or replacement is in no
   revision, so the summary and the export don't read picks through it.
+- No choice can be removed from a question that another depends on through `none_of` alone, even one
+  that nobody picked. It could cost the answers behind the `none_of` (rules 3 and 7), and the refusal
+  can't depend on what anyone picked (rule 6).
 - A condition's `any_of` or `none_of` can't be null, even beside the other. That gets 400.
 - A filter may name a removed choice that the summary doesn't list. It matches no response.
 - A write that's still waiting for its turn when its token is replaced gets 401, and isn't made.

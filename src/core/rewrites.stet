@@ -80,13 +80,21 @@ pub fn RemoveChoice.make(self, edit content: Content) {
   // Whoever picked only this choice loses their answer, which mustn't take others with it. An
   // `any_of` is only met by a pick that can't be removed, but a `none_of` is met by this one.
   for other in content.questions {
-    if has_only_none_of(other, @question) {
-      fail Flaw(
-        :broken_condition,
-        "{other.id} depends on {@question} through none_of alone, so removing a choice could cost its answers",
-      )
+    if has_only_none_of(other, @question) { fail @refusal(other, content.questions) }
+  }
+}
+
+// The way round is no use for a choice that a condition lists, since that couldn't be set again.
+fn RemoveChoice.refusal(self, dependent: Question, questions: [Question]) -> Flaw {
+  for other in questions {
+    if other.show_if.any(it => it.question == @question and it.choices().has(@choice)) {
+      return Flaw.missing_choice(other.id, @question, @choice)
     }
   }
+
+  why = "{dependent.id} depends on {@question} through none_of alone, so removing a choice could cost its answers"
+  way_round = "clear the condition, remove the choice and set the condition again, in one request"
+  Flaw(:broken_condition, "{why}. To remove it anyway, {way_round}")
 }
 
 fn has_only_none_of(dependent: Question, source: Slug) -> Bool {

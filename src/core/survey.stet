@@ -91,6 +91,10 @@ pub data Flaw is Json { code: FlawCode, message: Text }
 
 pub fn Flaw.new(code: FlawCode, take message: Text) -> Flaw { Flaw { code, message } }
 
+pub fn Flaw.missing_choice(owner: Str, source: Str, choice: Str) -> Flaw {
+  Flaw(:broken_condition, "{owner} depends on {source} having the choice {choice}")
+}
+
 // Puts the questions in their sections' order, and keeps their order within each section.
 pub fn Survey.checked(take content: Content) -> Survey {
   claim if succeeds and offer_nothing_retired((old content).questions) { result.reuses_no_id() }
@@ -242,7 +246,7 @@ fn check_condition(owner: Str, condition: Condition, earlier: [Question]) {
   )
 
   if condition.choices().first_where(id => not source.wording.offers(id)) is some(missing) {
-    fail Flaw(:broken_condition, "{owner} depends on {source.id} having the choice {missing}")
+    fail Flaw.missing_choice(owner, source.id, missing)
   }
 }
 
