@@ -280,6 +280,21 @@ test "the database itself refuses to alter what was submitted" {
   })
 }
 
+test "the database itself refuses a second submission with the same number" {
+  with_server(() => {
+    author = create_survey()
+    author.add_response("commute=bus")
+    author.fill_in("commute=bus")
+
+    with db.Pool = db.new_pool(), db.Db = test_db.of_scene() {
+      expect db.execute(
+        "insert into submission select id, {author.id}, 1, 1 from survey"
+      ) fails error.Error { .. }
+      expect db.execute("insert into submission select id, {author.id}, 2, 1 from survey") == 1
+    }
+  })
+}
+
 // ## Editing
 
 fn edit_request(changes: Str, revision: Int) -> Text {
