@@ -157,7 +157,7 @@ proof fn later_answer_is_ignored(survey: Survey, at: Int, later: Int, a: Picks, 
   }
 }
 
-// Rule 11, for any answers, even those that don't fit the survey.
+// What rule 4 says of a `none_of`, for any answers, even those that don't fit the survey.
 pub proof fn none_of_needs_an_answer(
   survey: Survey,
   answers: Answers,
