@@ -15,7 +15,7 @@ import ./core/edits { Edit }
 import ./core/ledger { Ledger }
 import ./core/model { Item, Model, Sheet, people }
 import ./core/question { Choice, Slug }
-import ./core/samples { slug, staff_survey }
+import ./core/samples { choice_removal, new_conditions, slug, staff_survey }
 import ./core/tallies { Entry }
 import ./submitted
 import ./unfinished
@@ -570,10 +570,6 @@ fn perks_with(answers: Str) -> (Visit, Visit) {
   ann = author.invite("ann")
   ann.fill_in(answers)
   (author, ann)
-}
-
-fn choice_removal(question: Str, choice: Str) -> Text {
-  json.object().put("op", "remove_choice").put("question", question).put("choice", choice).finish()
 }
 
 test "an answer with a pick left stays as it was given, and so do those behind it" {
@@ -1170,12 +1166,6 @@ const not_by_car: Str = `{"question":"commute","none_of":["car"]}`
 
 const add_walk: Str =
   `{"op":"add_choice","question":"commute","choice":{"id":"walk","label":"Walk"}}`
-
-fn new_conditions(question: Str, conditions: Str) -> Text {
-  `{"op":"set_conditions","question":"QUESTION","show_if":[CONDITIONS]}`
-    .replace("QUESTION", question)
-    .replace("CONDITIONS", conditions)
-}
 
 test "a question behind a none_of is asked of those whose answer has none of its choices" {
   with_server(() => {

@@ -2,29 +2,30 @@ import random
 import ./actions
 import ./impact
 import ./model { Model, people }
-import ./question { Choice, Condition, Conditions, Wording }
+import ./question { Choice, Wording }
 import ./response { Answer, Answers }
-import ./samples { order_of, sample, slug }
+import ./samples {
+  any_of, choice_removal, edited, edits_of, make_all, new_conditions, none_of, order_of, sample,
+  slug,
+}
 import ./survey { Section }
 
-// Makes some edits to the sample, and returns it with each one's class or flaw.
-fn edited(edits: Str) -> (Survey, Text) {
-  var survey = sample(), classes = List<Text>()
-  for change in json.decode<List<Edit>>("[{edits}]") {
-    classes.push(match apply(edit survey, change) {
-      :harmless => "harmless"
-      :new_version(new) => "new:{new.questions.join(",")}"
-      :impossible(flaw) => "{flaw.code}"
-    })
-  }
+// Tries some edits on the sample, and returns it with each one's class or flaw.
+fn classed(changes: Str) -> (Survey, Text) {
+  var survey = sample()
+  words = apply_all(edit survey, edits_of(changes)).map(verdict => match verdict {
+    :harmless => "harmless"
+    :new_version(new) => "new:{new.questions.join(",")}"
+    :impossible(flaw) => "{flaw.code}"
+  })
 
-  (survey, classes.join(" "))
+  (survey, words.join(" "))
 }
 
-fn classes(edits: Str) -> Text { edited(edits).1 }
+fn classes(changes: Str) -> Text { classed(changes).1 }
 
 fn order_after_harmless(change: Str) -> Text {
-  (survey, class) = edited(change)
+  (survey, class) = classed(change)
   expect class == "harmless"
   order_of(survey)
 }
@@ -66,7 +67,7 @@ test "a section goes with its own conditions, but not if another section depends
 }
 
 test "sections and questions can be added anywhere" {
-  (survey, verdicts) = edited(`
+  (survey, verdicts) = classed(`
     {"op":"add_section","section":{"id":"you","title":"Yuo"},"before":"travel"},
     {"op":"rename_section","section":"you","title":"You"},
     {"op":"add_question","question":{"id":"team","section":"you","prompt":"Team?","kind":"text"}},
@@ -100,7 +101,7 @@ test "an edit of something that isn't there is impossible" {
 }
 
 test "a change to what a question asks, or of whom, needs a new version" {
-  (survey, class) = edited(
+  (survey, class) = classed(
     each(
       `{"op":"reword_question","question":"meals","prompt":"Which meals?"}`,
       `{"op":"replace_question","question":"meals","prompt":"Any allergies?","kind":"text"}`,
@@ -122,7 +123,7 @@ expect classes(
 ) == "new:wishes"
 
 test "requiring an answer is harmless" {
-  (survey, class) = edited(`{"op":"set_required","question":"wishes","required":true}`)
+  (survey, class) = classed(`{"op":"set_required","question":"wishes","required":true}`)
   expect class == "harmless" and survey.content.questions[4].required
 }
 
@@ -138,7 +139,7 @@ test "a choice that a condition names can't go, even if its id would stay" {
 }
 
 test "conditions follow a merge of choices that they treat alike" {
-  (survey, verdicts) = edited(`
+  (survey, verdicts) = classed(`
     {"op":"set_conditions","question":"parking",
      "show_if":[{"question":"commute","any_of":["car","train","bike"]}]},
     {"op":"merge_choices","question":"commute","choices":["car","bike"],
@@ -151,7 +152,7 @@ test "conditions follow a merge of choices that they treat alike" {
 }
 
 test "a none_of follows a merge of choices that it treats alike, and stops any other" {
-  (survey, verdicts) = edited(`
+  (survey, verdicts) = classed(`
     {"op":"set_conditions","question":"wishes",
      "show_if":[{"question":"meals","none_of":["breakfast","lunch"]}]},
     {"op":"merge_choices","question":"meals","choices":["lunch","dinner"],
@@ -165,50 +166,37 @@ test "a none_of follows a merge of choices that it treats alike, and stops any o
 }
 
 test "a question that a none_of names keeps its choices, unless an any_of stands beside that" {
-  ask_if = `{"op":"set_conditions","question":"wishes","show_if":[CONDITIONS]}`
-  no_lunch = `{"question":"meals","none_of":["lunch"]}`
+  no_lunch = none_of("meals", "lunch")
   for (conditions, removed, class) in [
     (no_lunch, "dinner", "broken_condition"),
     (no_lunch, "tea", "not_found"),
-    (no_lunch + `,{"question":"commute","any_of":["car"]}`, "dinner", "broken_condition"),
-    (no_lunch + `,{"question":"meals","any_of":["breakfast"]}`, "dinner", "new:meals"),
-    (no_lunch + `,{"question":"meals","any_of":["breakfast"]}`, "lunch", "broken_condition"),
-    (`{"question":"commute","none_of":["car"]}`, "dinner", "new:meals"),
+    ("{no_lunch},{any_of("commute", "car")}", "dinner", "broken_condition"),
+    ("{no_lunch},{any_of("meals", "breakfast")}", "dinner", "new:meals"),
+    ("{no_lunch},{any_of("meals", "breakfast")}", "lunch", "broken_condition"),
+    (none_of("commute", "car"), "dinner", "new:meals"),
   ] {
-    removal = `{"op":"remove_choice","question":"meals","choice":"ID"}`.replace("ID", removed)
-    expect classes("{ask_if.replace("CONDITIONS", conditions)},{removal}") == "new:wishes {class}"
+    changes = [new_conditions("wishes", conditions), choice_removal("meals", removed)]
+    expect classes(changes.join(",")) == "new:wishes {class}"
   }
 }
 
 // Returns one of the ways that a question can depend on commute, which may be not at all.
-fn any_conditions_on_commute() -> Conditions {
-  var conditions = List<Condition>()
+fn any_conditions_on_commute() -> Text {
+  var conditions = List<Text>()
   (wanted, unwanted) = (each("", "car", "bus"), each("", "car", "train"))
-  if wanted != "" {
-    conditions.push(Condition { question: slug("commute"), any_of: [slug(wanted)] })
-  }
-
-  if unwanted != "" {
-    conditions.push(Condition { question: slug("commute"), none_of: [slug(unwanted)] })
-  }
-
-  conditions
-}
-
-fn setting(id: Slug, show_if: Conditions) -> Edit {
-  :set_conditions(rewrites.SetConditions { question: id, show_if })
+  if wanted != "" { conditions.push(any_of("commute", wanted)) }
+  if unwanted != "" { conditions.push(none_of("commute", unwanted)) }
+  conditions.join(",")
 }
 
 test "a refusal to remove a choice names a question that lists it, or gives a way that works" {
-  var survey = sample()
   dependents = ["parking", "wishes"].map(id => (slug(id), any_conditions_on_commute()))
-  for (id, conditions) in dependents {
-    expect apply(edit survey, setting(id, conditions)) is not :impossible(_)
-  }
+  var survey =
+    edited(dependents.map(((id, conditions)) => new_conditions(id, conditions)).join(","))
 
-  choice = slug(each("car", "bus", "train", "bike"))
-  removal = Edit.remove_choice(rewrites.RemoveChoice { question: slug("commute"), choice })
-  listing = dependents.filter(((_, conditions)) => conditions.any(it => it.choices().has(choice)))
+  choice = each("car", "bus", "train", "bike")
+  removal = json.decode<Edit>(choice_removal("commute", choice))
+  listing = dependents.filter(((_, conditions)) => conditions.contains(json.quote(choice)))
   :impossible(flaw) = apply(edit survey, removal) else {
     expect listing.is_empty()
     return
@@ -221,26 +209,26 @@ test "a refusal to remove a choice names a question that lists it, or gives a wa
   }
 
   // Clearing the condition that it names may bring another question's to light.
-  var refusal = some(flaw), restoring = List<Edit>()
+  var refusal = some(flaw), restoring = List<Text>()
   while refusal is some(Flaw { message, .. }) {
     expect message.contains("clear the condition, remove the choice and set the condition again")
     (id, conditions) = dependents.first_where(((id, _)) => message.starts_with("{id} depends"))
       else panic("it names one of the two")
-    expect apply(edit survey, setting(id, [])) is :new_version(_)
-    restoring.push(setting(id, conditions))
+    expect make_all(edit survey, new_conditions(id, ""))[0] is :new_version(_)
+    restoring.push(new_conditions(id, conditions))
     refusal = if apply(edit survey, removal) is :impossible(next) { next } else { none }
   }
 
-  expect apply_all(edit survey, restoring).all(verdict => verdict is :new_version(_))
+  expect make_all(edit survey, restoring.join(",")).all(verdict => verdict is :new_version(_))
 }
 
 test "a question's only choice is refused for the none_of that lists it" {
-  var survey = samples.edited(`
+  var survey = edited(`
     {"op":"remove_choice","question":"meals","choice":"breakfast"},
     {"op":"remove_choice","question":"meals","choice":"dinner"},
     {"op":"set_conditions","question":"wishes","show_if":[{"question":"meals","none_of":["lunch"]}]}
     `)
-  removal = json.decode<Edit>(`{"op":"remove_choice","question":"meals","choice":"lunch"}`)
+  removal = json.decode<Edit>(choice_removal("meals", "lunch"))
   expect apply(edit survey, removal)
     == :impossible(Flaw(:broken_condition, "wishes depends on meals having the choice lunch"))
 }

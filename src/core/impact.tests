@@ -1,23 +1,11 @@
-import json
-import ./samples { sample }
+import ./samples { any_of, edited, edits_of, make_all, new_conditions }
 
 // Returns the questions that a request puts at risk, once the sample has had the `earlier` edits.
 fn warning(request: Str, earlier: Str = "") -> Text {
-  var before = sample()
-  _ = edits.apply_all(edit before, json.decode<List<Edit>>("[{earlier}]"))
-
+  before = edited(earlier)
   var after = copy before
-  changes = json.decode<List<Edit>>("[{request}]")
-  verdicts = edits.apply_all(edit after, changes)
-  expect verdicts.all(verdict => verdict is not :impossible(_))
-  at_risk(changes, verdicts, before, after).join(" ")
-}
-
-fn ask_if(question: Str, source: Str, choice: Str) -> Text {
-  `{"op":"set_conditions","question":"QUESTION","show_if":[{"question":"SOURCE","any_of":["CHOICE"]}]}`
-    .replace("QUESTION", question)
-    .replace("SOURCE", source)
-    .replace("CHOICE", choice)
+  verdicts = make_all(edit after, request)
+  at_risk(edits_of(request), verdicts, before, after).join(" ")
 }
 
 test "removing a choice doesn't put the questions behind its own at risk" {
@@ -34,9 +22,10 @@ test "a removed section takes the questions that it has by then" {
 }
 
 test "conditions put a question at risk if they change, even if they're then changed back" {
-  same = ask_if("parking", "commute", "car")
+  same = new_conditions("parking", any_of("commute", "car"))
   expect warning(same) == ""
-  expect warning("{ask_if("parking", "commute", "bus")},{same}") == "parking instead"
+  other = new_conditions("parking", any_of("commute", "bus"))
+  expect warning("{other},{same}") == "parking instead"
 }
 
 test "a merge that rewrites a condition puts nothing at risk" {
@@ -48,7 +37,7 @@ test "a merge that rewrites a condition puts nothing at risk" {
     {"op":"merge_choices","question":"commute","choices":["bus","train"],"into":{"id":"t","label":"T"}}
     `
   expect warning(merge, earlier: add_fare) == ""
-  expect warning(ask_if("fare", "commute", "bus"), earlier: add_fare) == "fare"
+  expect warning(new_conditions("fare", any_of("commute", "bus")), earlier: add_fare) == "fare"
 }
 
 test "a question that the request adds is never listed" {
@@ -56,6 +45,10 @@ test "a question that the request adds is never listed" {
     {"op":"add_question","question":{"id":"fine","section":"travel","prompt":"Fined?",
      "kind":"single","choices":[{"id":"yes","label":"Yes"}]}}
     `
-  changes = [copy added, ask_if("fine", "commute", "car"), ask_if("wishes", "fine", "yes")]
+  changes = [
+    copy added,
+    new_conditions("fine", any_of("commute", "car")),
+    new_conditions("wishes", any_of("fine", "yes")),
+  ]
   expect warning(changes.join(",")) == "wishes"
 }

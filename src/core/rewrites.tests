@@ -1,16 +1,9 @@
-import json
-import ./edits { Edit }
 import ./response
-import ./samples { answers_of, sample }
+import ./samples { answers_of, edited }
 
 // Returns what these answers lose when the sample is edited.
 fn lost(answers: Str, changes: Str) -> Text {
-  var survey = sample()
-  for change in json.decode<List<Edit>>("[{changes}]") {
-    expect edits.apply(edit survey, change) is not :impossible(_)
-  }
-
-  response.losses(survey, answers_of(answers))
+  response.losses(edited(changes), answers_of(answers))
     .map(loss => "{loss.question}:{loss.reason}")
     .join(" ")
 }

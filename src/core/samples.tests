@@ -1,7 +1,7 @@
-// The survey that the tests share.
+// The survey that the tests share, and ways to write edits and answers to it.
 
 import json
-import ./edits { Edit }
+import ./edits { Edit, Verdict }
 import ./question { Slug }
 import ./response { Answer, Answers }
 import ./survey { NewSurvey, Survey }
@@ -33,12 +33,40 @@ pub fn new_survey() -> NewSurvey { json.decode<NewSurvey>(staff_survey) }
 
 pub fn sample() -> Survey { new_survey().checked() }
 
-// Returns the sample after these edits, which are JSON with commas between them.
+// Reads edits that are JSON, with commas between them.
+pub fn edits_of(changes: Str) -> List<Edit> { json.decode<List<Edit>>("[{changes}]") }
+
+// Makes edits that have to be possible.
+pub fn make_all(edit survey: Survey, changes: Str) -> List<Verdict> {
+  verdicts = edits.apply_all(edit survey, edits_of(changes))
+  expect verdicts.all(verdict => verdict is not :impossible(_))
+  verdicts
+}
+
+// Returns the sample after these edits.
 pub fn edited(changes: Str) -> Survey {
   var survey = sample()
-  verdicts = edits.apply_all(edit survey, json.decode<List<Edit>>("[{changes}]"))
-  expect verdicts.all(verdict => verdict is not :impossible(_))
+  _ = make_all(edit survey, changes)
   survey
+}
+
+// The conditions are JSON too, with commas between them.
+pub fn new_conditions(question: Str, conditions: Str) -> Text {
+  `{"op":"set_conditions","question":"QUESTION","show_if":[CONDITIONS]}`
+    .replace("QUESTION", question)
+    .replace("CONDITIONS", conditions)
+}
+
+pub fn any_of(question: Str, choice: Str) -> Text { condition(question, "any_of", choice) }
+pub fn none_of(question: Str, choice: Str) -> Text { condition(question, "none_of", choice) }
+
+fn condition(question: Str, sort: Str, choice: Str) -> Text {
+  choices: List<Text> = [choice]
+  json.object().put("question", question).put(sort, choices).finish()
+}
+
+pub fn choice_removal(question: Str, choice: Str) -> Text {
+  json.object().put("op", "remove_choice").put("question", question).put("choice", choice).finish()
 }
 
 pub fn order_of(survey: Survey) -> Text {

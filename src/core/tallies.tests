@@ -1,4 +1,4 @@
-import ./samples { answers_of, edited, sample }
+import ./samples { answers_of, choice_removal, edited, sample }
 
 // Returns the entries for responses that were submitted to the sample before it became `live`.
 fn entries(live: Survey, responses: [Str]) -> List<Entry> {
@@ -55,10 +55,7 @@ test "an answer counts once for a merged choice, and its version keeps the picks
 }
 
 test "removed choices follow by id, if they were offered" {
-  removals = ["early", "dinner", "tea"].map(id => {
-    `{"op":"remove_choice","question":"meals","choice":"ID"}`.replace("ID", id)
-  })
-
+  removals = ["early", "dinner", "tea"].map(id => choice_removal("meals", id))
   cake = `{"op":"add_choice","question":"meals","choice":{"id":"cake","label":"Cake"}}`
   meals = entries(edited("{merge_early},{cake},{removals.join(",")}"), ["meals=lunch"])[3]
   expect meals.shares() == "Cake 0/0, Supper 0/1, early 1/1"
