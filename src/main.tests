@@ -2,7 +2,6 @@
 
 import error
 import json
-import keys { FakeKeys }
 import random
 import tasks
 import server/access_test { Customer }
@@ -16,33 +15,25 @@ import ./core/ledger { Ledger }
 import ./core/model { Item, Model, Sheet, people }
 import ./core/question { Choice, Slug }
 import ./core/samples { choice_removal, new_conditions, slug, staff_survey }
-import ./core/tallies { Entry }
+import ./stories {
+  drop_commute, drop_food, drop_lunch, drop_parking, edits_with_words, merge_transit,
+  parking_for_bikes, survey_of_many_batches, teams_story, teams_survey,
+}
 import ./submitted
 import ./unfinished
+import ./visits {
+  Person, Visit, add_person, admin, admin_token, column, create_survey, edit_request, entries,
+  exported,
+}
 
 with scenarios
 
-const admin_token: Str = "the admin's token for tests"
-
-with Keys, KeyChecks =
-  FakeKeys.with_keys([("DATABASE_URL", "".bytes), ("ADMIN_TOKEN", admin_token.bytes)])
-
-fn with_server(scene: fn()) { test_db.run(main, database.Migrations.steps, scene) }
+// Starts the real server beside an empty database, on a simulated network and clock.
+pub fn with_server(scene: fn()) {
+  test_db.run(main, database.Migrations.steps, settings: ["ADMIN_TOKEN={admin_token}"], scene)
+}
 
 // ## Accounts
-
-fn with_token(name: Str, token: Str) -> TestClient {
-  as_user(name).with_header("authorization", "Bearer {token}")
-}
-
-fn admin() -> TestClient { with_token("admin", admin_token) }
-
-data Person { id: Int, client: TestClient }
-
-fn add_person(name: Str) -> Person {
-  id = admin().post("/accounts", json.object().text("name", name).finish()).int_at("id")
-  Person { id, client: with_token(name, admin().post("/accounts/{id}/token", "").text_at("token")) }
-}
 
 test "only the admin hands out tokens, and a new token ends the last one" {
   with_server(() => {
@@ -57,17 +48,6 @@ test "only the admin hands out tokens, and a new token ends the last one" {
 }
 
 // ## Surveys
-
-// The sample survey, as one person reaches it.
-data Visit { id: Int, client: TestClient, path: Text }
-
-fn create_survey(name: Str = "author", body: Str = staff_survey) -> Visit {
-  Person { id, client } = add_person(name)
-  created = client.post("/surveys", body.replace("Staff survey", "Survey by {name}"))
-  Visit { id, client, path: "/surveys/{created.text_at("id")}" }
-}
-
-fn Visit.get(self, rest: Str = "") -> Reply { @client.get("{@path}{rest}") }
 
 test "a survey is shown to its author, and not to a stranger" {
   with_server(() => {
@@ -103,18 +83,6 @@ test "a retry doesn't create a second survey, even if a reply is lost" {
 
 // ## Members
 
-fn Visit.set_role(self, account: Int, role: Str) -> Reply {
-  @client.put("{@path}/members/{account}", json.object().text("role", role).finish())
-}
-
-fn Visit.remove(self, other: Visit) -> Reply { @client.delete("{@path}/members/{other.id}") }
-
-fn Visit.invite(self, name: Str, role: Str = "respondent") -> Visit {
-  Person { id, client } = add_person(name)
-  expect @set_role(id, role).status() == 204
-  Visit { id, client, path: @path }
-}
-
 test "only an author adds and removes members" {
   with_server(() => {
     author = create_survey()
@@ -143,35 +111,6 @@ test "a survey keeps an author, even if two remove each other at once" {
 
 // ## Answering
 
-fn Visit.pick(self, question: Str, choices: Str, revision: Int = 1) -> Reply {
-  ids: List<Text> = choices.split(',').map(id => copy id)
-  body = json.object().put("revision", revision).put("choices", ids).finish()
-  @client.put("{@path}/response/answers/{question}", body)
-}
-
-fn Visit.say(self, question: Str, text: Str, revision: Int = 1) -> Reply {
-  body = json.object().put("revision", revision).put("text", text).finish()
-  @client.put("{@path}/response/answers/{question}", body)
-}
-
-// Answers all five of the sample's questions.
-fn Visit.answer_as_driver(self) {
-  expect @pick("commute", "car").status() == 204
-  expect @pick("parking", "no").status() == 204
-  expect @say("instead", "Outside {@client.name}'s café").status() == 204
-  expect @pick("meals", "breakfast,lunch").status() == 204
-  expect @say("wishes", "Soup").status() == 204
-}
-
-// Returns one field of each item in a reply's list, with spaces between them.
-fn column(reply: Reply, list: Str, field: Str) -> Text {
-  count = Size.of(reply.int_at("{list}.size")) else panic("a size isn't negative")
-  List.filled_by(count, i => reply.text_at("{list}.{i}.{field}")).join(" ")
-}
-
-fn Visit.asked(self) -> Text { column(@get("/response"), "questions", "id") }
-fn Visit.answered(self) -> Text { column(@get("/response"), "answers", "question") }
-
 test "questions appear after the answers that lead to them" {
   with_server(() => {
     ann = create_survey().invite("ann")
@@ -196,7 +135,7 @@ test "changing or withdrawing an answer drops those behind it, and nobody else's
     bo.answer_as_driver()
     expect ann.pick("commute", "bus").status() == 204
     expect ann.answered() == "meals wishes commute"
-    expect bo.client.delete("{bo.path}/response/answers/parking").status() == 204
+    expect bo.withdraw("parking").status() == 204
     expect bo.answered() == "commute meals wishes"
   })
 }
@@ -216,10 +155,6 @@ test "an answer that doesn't suit its question is refused" {
 
 // ## Submitting
 
-fn Visit.submit(self, revision: Int = 1) -> Reply {
-  @client.post("{@path}/response/submit", json.object().put("revision", revision).finish())
-}
-
 test "a response needs the required questions that it reaches, and is then final" {
   with_server(() => {
     ann = create_survey().invite("ann")
@@ -230,7 +165,7 @@ test "a response needs the required questions that it reaches, and is then final
 
     expect ann.submit().text_at("code") == "submitted"
     expect ann.pick("commute", "bike").text_at("code") == "submitted"
-    expect ann.client.delete("{ann.path}/response/answers/commute").text_at("code") == "submitted"
+    expect ann.withdraw("commute").text_at("code") == "submitted"
     expect ann.get("/response").int_at("submitted.number") == 1 and ann.answered() == "commute"
   })
 }
@@ -297,29 +232,6 @@ test "the database itself refuses a second submission with the same number" {
 
 // ## Editing
 
-fn edit_request(changes: Str, revision: Int) -> Text {
-  `{"revision":` + "{revision}" + `,"edits":[` + changes + "]\}"
-}
-
-fn Visit.change(self, changes: Str, revision: Int = 1) -> Reply {
-  @client.post("{@path}/edits", edit_request(changes, revision))
-}
-
-fn Visit.preview(self, changes: Str, revision: Int = 1) -> Reply {
-  @client.post("{@path}/edits/preview", edit_request(changes, revision))
-}
-
-const merge_transit: Str = `
-  {"op":"merge_choices","question":"commute","choices":["bus","train"],
-   "into":{"id":"transit","label":"Public transport"}}
-  `
-
-const drop_food: Str = `{"op":"remove_section","section":"food"}`
-
-const parking_for_bikes: Str = `
-  {"op":"set_conditions","question":"parking","show_if":[{"question":"commute","any_of":["bike"]}]}
-  `
-
 test "halfway through, an author reorders questions, combines two choices and drops a section" {
   with_server(() => {
     author = create_survey()
@@ -375,18 +287,6 @@ test "one impossible edit stops them all, and each is still classed" {
     expect author.get("/response").body == before
   })
 }
-
-// Every field of an edit that takes an author's own words, which go in place of WORDS.
-const edits_with_words: List<Text> = [
-  `{"op":"add_section","section":{"id":"you","title":WORDS}}`,
-  `{"op":"rename_section","section":"food","title":WORDS}`,
-  `{"op":"add_question","question":{"id":"job","section":"food","prompt":WORDS,"kind":"text"}}`,
-  `{"op":"reword_question","question":"meals","prompt":WORDS}`,
-  `{"op":"replace_question","question":"wishes","prompt":WORDS,"kind":"text"}`,
-  `{"op":"add_choice","question":"meals","choice":{"id":"tea","label":WORDS}}`,
-  `{"op":"relabel_choice","question":"meals","choice":"lunch","label":WORDS}`,
-  merge_transit.replace(`"Public transport"`, "WORDS"),
-]
 
 test "whatever its words, an edit is made just if its preview says so, and keeps them exactly" {
   // Every control character, and the odd corners of JSON and Unicode.
@@ -714,78 +614,6 @@ test "a NUL in any string of any request gets a 400 that says where it is" {
 
 // ## The summary
 
-const teams_survey: Str = `
-  {
-    "title": "Teams",
-    "sections": [{"id": "work", "title": "At work"}],
-    "questions": [
-      {"id": "team", "section": "work", "prompt": "Team?", "kind": "single",
-       "choices": [{"id": "ops", "label": "Ops"}, {"id": "sales", "label": "Sales"}]},
-      {"id": "commute", "section": "work", "prompt": "Commute?", "kind": "multiple",
-       "choices": [{"id": "car", "label": "Car"}, {"id": "bus", "label": "Bus"},
-                   {"id": "train", "label": "Train"}]},
-      {"id": "parking", "section": "work", "prompt": "Parking?", "kind": "text",
-       "show_if": [{"question": "commute", "any_of": ["car"]}]},
-      {"id": "boss", "section": "work", "prompt": "Boss?", "kind": "single",
-       "choices": [{"id": "good", "label": "Good"}, {"id": "poor", "label": "Poor"}]}
-    ]
-  }
-  `
-
-// Adds a respondent who gives these answers at revision 1, and submits them.
-fn Visit.add_response(self, answers: Str) {
-  member = @invite("respondent")
-  member.fill_in(answers)
-  expect member.submit().status() == 200
-}
-
-// Plays a story in up to three parts, each of which ends with a submission. Returns the author.
-fn teams_story(parts: Int) -> Visit {
-  author = create_survey(body: teams_survey)
-  author.add_response("team=ops commute=bus,train boss=good")
-  author.add_response("team=sales commute=car")
-  third = author.invite("third")
-  third.fill_in("team=ops commute=bus,car")
-  expect third.say("parking", `=Roof, "top"`).status() == 204
-  if parts == 1 { return author }
-
-  expect author.change(`
-    {"op":"merge_choices","question":"commute","choices":["bus","train"],
-     "into":{"id":"transit","label":"Transit"}},
-    {"op":"add_choice","question":"commute","choice":{"id":"bike","label":"Bike"}},
-    {"op":"replace_question","question":"boss","prompt":"Stay?","kind":"single",
-     "choices":[{"id":"good","label":"Good"},{"id":"no","label":"No"}]}
-    `)
-      .status()
-    == 200
-  expect third.submit(2).status() == 200
-  if parts == 2 { return author }
-
-  fourth = author.invite("fourth")
-  for (question, choices) in [("team", "sales"), ("commute", "transit,bike"), ("boss", "good")] {
-    expect fourth.pick(question, choices, 2).status() == 204
-  }
-
-  changes = `
-    {"op":"remove_choice","question":"commute","choice":"bike"},
-    {"op":"set_conditions","question":"parking","show_if":[]},
-    {"op":"add_question","question":{"id":"note","section":"work","prompt":"Note?","kind":"text"}}
-    `
-  expect author.change(changes, 2).status() == 200 and fourth.submit(3).status() == 200
-  author
-}
-
-const drop_parking: Str = `{"op":"remove_question","question":"parking"}`
-
-// Returns each of a summary's entries in brief, as in "boss@1 (gone) 1,1,0,1 good 1/1 poor 0/1".
-fn entries(reply: Reply) -> List<Text> {
-  json.decode<List<Entry>>(reply.json_at("questions")).map(it => {
-    name = "{it.question}@{it.same_since}{if it.live { "" } else { " (gone)" }}"
-    shares = it.choices.map(choice => " {choice.id} {choice.picked}/{choice.offered}").join("")
-    "{name} {it.answered},{it.passed},{it.skipped},{it.absent}{shares}"
-  })
-}
-
 test "until somebody submits, the summary has the live questions and no counts" {
   with_server(() => {
     author = create_survey(body: teams_survey)
@@ -887,16 +715,6 @@ test "an entry is read as of its last revision, even if nobody submitted at that
 }
 
 // ## The export
-
-// Returns an export's lines, once it has checked what comes before them and how each one ends.
-fn exported(reply: Reply) -> List<Text> {
-  expect reply.status() == 200 and reply.header("content-type") == "text/csv; charset=utf-8"
-  found: List<Text> = reply.body.split_text("\r\n").map(line => copy line)
-  expect found[0]
-    == "\u{feff}response,question,same_since,status,version,prompt,choice,label,counted_as,text"
-  expect found.last() == ""
-  copy found[1..found.size - 1]
-}
 
 const first_lines: List<Text> = [
   "1,team,1,answered,1,Team?,ops,Ops,ops,",
@@ -1202,7 +1020,7 @@ test "those who don't meet a none_of count as skipped, whatever is edited later"
     expect bo.say("why_not", "Fitness").status() == 204 and bo.submit().int_at("number") == 2
 
     cy.fill_in("commute=bike why_not:Near")
-    expect cy.client.delete("{cy.path}/response/answers/commute").status() == 204
+    expect cy.withdraw("commute").status() == 204
     expect cy.answered() == "" and cy.submit().int_at("number") == 3
     expect entries(author.get("/summary"))[1] == "why_not@1 1,0,2,0"
     lines = exported(author.get("/export"))
@@ -1351,7 +1169,7 @@ test "both sorts of condition share the limit of 10" {
 
 fn Visit.answer(self, item: Item, picked: List<Slug>?, revision: Int) -> Reply {
   id = item.asked.id
-  ids = picked else return @client.delete("{@path}/response/answers/{id}")
+  ids = picked else return @withdraw(id)
   if ids.is_empty() { @say(id, "Words", revision) } else { @pick(id, ids.join(","), revision) }
 }
 
@@ -1564,23 +1382,6 @@ test "a submission that races with an edit is kept whole, or refused" {
       expect ann.answered() == "commute parking instead"
     }
   })
-}
-
-// Returns the author of a survey whose results take longer to read than a few other calls do.
-fn survey_of_many_batches() -> Visit {
-  author = create_survey()
-  author.add_response("commute=bus")
-  with db.Pool = db.new_pool(), db.Db = test_db.of_scene() {
-    _ = db.execute("""
-      insert into response select survey_id, n from response, generate_series(1002, 1400) n
-      """)
-    _ = db.execute("""
-      insert into submission select survey_id, account_id, account_id - 1000, 1
-      from response where account_id > 1000
-      """)
-  }
-
-  author
 }
 
 test "results show the moment that they began, whatever is edited and submitted meanwhile" {
@@ -1858,21 +1659,6 @@ test "no route shows an analyst or a respondent an unfinished response" {
 
 // The tests below play one scene in two surveys that differ only in a secret, and compare all that
 // an outsider is sent. They cover edits and authors, for whom server/two_worlds doesn't finish.
-
-// Gives answers such as "commute=car meals=lunch,dinner wishes:Soup".
-fn Visit.fill_in(self, answers: Str) {
-  for word in answers.words() {
-    reply = match (word.cut('='), word.cut(':')) {
-      ((question, some(choices)), _) => @pick(question, choices)
-      (_, (question, text)) => @say(question, text else panic("an answer has = or :"))
-    }
-
-    expect reply.status() == 204
-  }
-}
-
-const drop_lunch: Str = `{"op":"remove_choice","question":"meals","choice":"lunch"}`
-const drop_commute: Str = `{"op":"remove_question","question":"commute"}`
 
 const replace_wishes: Str =
   `{"op":"replace_question","question":"wishes","prompt":"Any allergies?","kind":"text"}`
