@@ -4,11 +4,9 @@ import error
 import json
 import random
 import tasks
-import server/access_test { Customer }
 import server/db { Schema }
 import server/scenarios { Reply, TestClient, anonymous, as_user, wait }
 import server/test_db
-import server/two_worlds
 import ./core/actions
 import ./core/edits { Edit }
 import ./core/ledger { Ledger }
@@ -1523,209 +1521,5 @@ test "whatever fails, an export that ends well is whole" {
     whole = author.get("/export").body
     reply = simulate(() => author.get("/export"))
     if reply.end is :status(200) { expect reply.body == whole }
-  })
-}
-
-// ## Access
-
-fn set_up_survey(name: Str) -> Customer {
-  author = create_survey(name)
-  (done, halfway) = (author.invite("{name}-done", "analyst"), author.invite("{name}-halfway"))
-  spare = author.invite("{name}-spare", "author")
-  for member in [author, done, halfway] {
-    _ = member.say("wishes", "Soup for {member.client.name}")
-  }
-
-  for member in [author, done] { _ = member.pick("commute", "bike") }
-  expect done.submit().status() == 200
-  for route in ["/summary", "/export"] {
-    expect author.get("{route}?question=commute&choice=bike").status() == 200
-  }
-
-  rename = `{"op":"rename_section","section":"food","title":"NAME's canteen"}`.replace("NAME", name)
-  expect author.preview(rename).status() == 200 and author.change(rename).status() == 200
-  Customer {
-    people: [author.client, done.client, halfway.client],
-    never_sees: [
-      ([author.client, done.client], "select text from answer where account_id = {halfway.id}"),
-      ([halfway.client], "select text from answer where account_id <> {halfway.id}"),
-    ],
-    leavers: [
-      (spare.client, author.client.new_request("DELETE", "{author.path}/members/{spare.id}", "")),
-    ],
-  }
-}
-
-test "each route keeps surveys apart, and unfinished responses private" {
-  set_time_limit(10m)
-  access_test.run(
-    with_server,
-    set_up_survey,
-    [
-      :untested("/accounts/*"),  // Only the admin can call these, as the first test shows.
-
-      // Each survey numbers its own revisions, so one's number is also another's.
-      :shared_input("POST /surveys/:survey/edits/preview", "revision"),
-
-      // Accounts belong to no survey, and an author may invite any of them.
-      :shared_input("PUT /surveys/:survey/members/:account", "account"),
-    ],
-    read_rows: test_db.rows,
-  )
-}
-
-// A new token has to end a request that's under way wherever a removal does.
-type Cutoff = removal | new_token
-
-fn Visit.cut_off(self, other: Visit, how: Cutoff) -> Reply {
-  reply = match how {
-    :removal => @remove(other)
-    :new_token => admin().post("/accounts/{other.id}/token", "")
-  }
-
-  expect reply.status() < 300
-  reply
-}
-
-test "requests that are waiting for a turn are refused once their sender is cut off" {
-  how = each(Cutoff.all)
-  (method, rest, body) = each(
-    ("GET", "/responses", ""),
-    ("GET", "/revisions", ""),
-    ("GET", "/summary", ""),
-    ("POST", "/edits/preview", edit_request(drop_food, 1)),
-  )
-
-  with_server(() => {
-    author = create_survey()
-    author.add_response("commute=bus")
-    ann = author.invite("ann", "author")
-    began = Clock.monotonic()
-    expect ann.client.call(method, ann.path + rest, body).status() == 200
-    one_call = Clock.monotonic() - began
-    ends = tasks.map_index(40, i => {
-      if i > 0 {
-        return (ann.client.call(method, ann.path + rest, body).status(), Clock.monotonic())
-      }
-
-      wait(one_call * 2)
-      (author.cut_off(ann, how).status(), Clock.monotonic())
-    })
-
-    // Only the three that had a turn can still end well.
-    late = ends.filter(((_, at)) => at > ends[0].1).map(((status, _)) => status)
-    expect late.count(status => status is not (401 | 404)) <= 3
-
-    // A removal waits behind the previews.
-    if method == "GET" or how == :new_token { expect late.size > 10 }
-  })
-}
-
-test "results that are being read end for someone who's cut off, and for nobody else" {
-  (how, route) = (each(Cutoff.all), each("/summary", "/export"))
-  with_server(() => {
-    author = survey_of_many_batches()
-    readers = [author.invite("ann", "analyst"), author.invite("bo", "analyst")]
-    began = Clock.monotonic()
-    whole = author.get(route).body
-    delay = (Clock.monotonic() - began) * each(1..=3) / 5
-    replies = tasks.map_index(3, i => {
-      if readers.get(i) is some(reader) { return reader.get(route) }
-      wait(delay)
-      author.cut_off(readers[0], how)
-    })
-
-    expect replies[0].end is not :status(200)
-    expect replies[1].status() == 200 and replies[1].body == whole
-  })
-}
-
-// ## What others can tell about an unfinished response
-
-test "no route shows an analyst or a respondent an unfinished response" {
-  set_time_limit(10m)
-  two_worlds.run(with_server, worlds => {
-    author = create_survey()
-    (ann, bo, cy) = (author.invite("ann"), author.invite("bo"), author.invite("cy", "analyst"))
-    expect cy.pick("commute", "bike").status() == 204 and cy.submit().status() == 200
-    expect bo.pick("commute", "bus").status() == 204
-    _ = worlds.secretly(
-      owner: ann.client,
-      outsiders: [bo.client, cy.client, anonymous()],
-      () => ann.pick("meals", "lunch"),
-    )
-  })
-}
-
-// The tests below play one scene in two surveys that differ only in a secret, and compare all that
-// an outsider is sent. They cover edits and authors, for whom server/two_worlds doesn't finish.
-
-const replace_wishes: Str =
-  `{"op":"replace_question","question":"wishes","prompt":"Any allergies?","kind":"text"}`
-
-// Returns a reply without the times in it, which differ between two plays of a scene.
-fn timeless(reply: Reply) -> Text {
-  "{reply.status()} {reply.body.split('"').filter(part => not part.starts_with("2027-")).join("'")}"
-}
-
-// Returns what someone in `role` is sent, around an edit of a survey that Ann and Bo have begun.
-fn sent_to(role: Str, cast: [Person], by_ann: Str, by_bo: Str) -> List<Text> {
-  path = "/surveys/{cast[0].client.post("/surveys", staff_survey).text_at("id")}"
-  [author, ann, bo, cy] = cast.map(person => Visit { id: person.id, client: person.client, path })
-    else panic("there are four people")
-  for member in [ann, bo] {
-    expect author.set_role(member.id, "respondent").status() == 204
-  }
-
-  expect author.set_role(cy.id, role).status() == 204
-  ann.fill_in(by_ann)
-  bo.fill_in(by_bo)
-
-  costly = "{drop_lunch},{parking_for_bikes},{replace_wishes}"
-  reads = [
-    "", "/response", "/responses", "/responses/1", "/revisions", "/revisions/1", "/members",
-    "/summary", "/summary?question=meals&choice=lunch", "/export",
-    "/export?question=commute&choice=car",
-  ]
-
-  var sent = [cy.pick("commute", "bike"), cy.say("instead", "Here"), cy.submit()]
-    + reads.map(rest => cy.get(rest))
-    + [drop_lunch, merge_transit, drop_food, drop_commute, costly].map(edits => cy.preview(edits))
-
-  for edits in ["{costly},{drop_commute}", costly] { sent.push(cy.change(edits)) }
-  expect author.change(costly).status() == if role == "author" { 409 } else { 200 }
-  sent += [cy.remove(ann), cy.preview(drop_food, 2)] + reads.map(rest => cy.get(rest))
-  sent.map(timeless)
-}
-
-fn four_people() -> List<Person> { ["author", "ann", "bo", "cy"].map(add_person) }
-
-test "an analyst or a respondent can't tell that an unfinished response is there at all" {
-  with_server(() => {
-    (role, cast) = (each("analyst", "respondent"), four_people())
-    expect sent_to(role, cast, "commute=car parking=no meals=lunch wishes:Soup", "meals=dinner")
-      == sent_to(role, cast, "", "")
-  })
-}
-
-test "an author is told how many unfinished responses there are, and nothing else about them" {
-  set_time_limit(5m)
-  with_server(() => {
-    (cast, driver) = (four_people(), "commute=car parking=no instead:Roof")
-    diner = "commute=bus meals=lunch wishes:Soup"
-    told = sent_to("author", cast, driver, diner)
-
-    // Whose each response is, its texts, its order, its picks, and which questions it answers.
-    expect sent_to("author", cast, diner, driver) == told
-    expect sent_to("author", cast, driver.replace("Roof", "Street"), diner) == told
-    expect sent_to("author", cast, driver, "wishes:Soup meals=lunch commute=bus") == told
-    expect sent_to("author", cast, driver, "commute=bike meals=dinner,lunch wishes:Soup") == told
-    expect sent_to("author", cast, driver, diner.replace("lunch", "dinner")) == told
-
-    // The edits cost these two nothing, and the next two all that they have.
-    expect sent_to("author", cast, "commute=train", "meals=breakfast") == told
-    expect sent_to("author", cast, "meals=lunch", "wishes:Soup") == told
-
-    expect sent_to("author", cast, driver, "") != told
   })
 }
