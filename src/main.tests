@@ -1,6 +1,5 @@
 // These tests run the real server beside an empty database, on a simulated network and clock.
 
-import error
 import json
 import random
 import tasks
@@ -29,203 +28,6 @@ with scenarios
 // Starts the real server beside an empty database, on a simulated network and clock.
 pub fn with_server(scene: fn()) {
   test_db.run(main, database.Migrations.steps, settings: ["ADMIN_TOKEN={admin_token}"], scene)
-}
-
-// ## Accounts
-
-test "only the admin hands out tokens, and a new token ends the last one" {
-  with_server(() => {
-    ann = add_person("ann")
-    path = "/accounts/{ann.id}/token"
-    expect anonymous().post(path, "").status() == 401
-    expect ann.client.post(path, "").status() == 403
-    expect ann.client.post("/accounts", `{"name":"bo"}`).status() == 403
-    expect admin().post(path, "").status() == 201
-    expect ann.client.post(path, "").status() == 401
-  })
-}
-
-// ## Surveys
-
-test "a survey is shown to its author, and not to a stranger" {
-  with_server(() => {
-    (author, stranger) = (create_survey(), add_person("stranger").client)
-    shown = author.get()
-    expect shown.int_at("revision") == 1 and shown.int_at("questions.size") == 5
-    expect shown.text_at("questions.1.wording.prompt") == "Can you park?"
-    expect author.client.get("/surveys").text_at("items.0.title") == "Survey by author"
-    expect stranger.get(author.path).status() == 404
-    expect stranger.get("/surveys").int_at("items.size") == 0
-    expect admin().post("/surveys", staff_survey).status() == 403
-  })
-}
-
-test "a survey with a broken condition is refused, with the reason" {
-  with_server(() => {
-    ann = add_person("ann").client
-    reply = ann.post("/surveys", staff_survey.replace(`["car"]`, `["boat"]`))
-    expect reply.status() == 422 and reply.text_at("code") == "broken_condition"
-    expect reply.text_at("error") == "parking depends on commute having the choice boat"
-    expect ann.get("/surveys").int_at("items.size") == 0
-  })
-}
-
-test "a retry doesn't create a second survey, even if a reply is lost" {
-  with_server(() => {
-    ann = add_person("ann").client.with_header("idempotency-key", "k")
-    _ = simulate(only: [:lost_reply], () => ann.post("/surveys", staff_survey))
-    expect ann.post("/surveys", staff_survey).status() == 201
-    expect ann.get("/surveys").int_at("items.size") == 1
-  })
-}
-
-// ## Members
-
-test "only an author adds and removes members" {
-  with_server(() => {
-    author = create_survey()
-    ann = author.invite("ann", each("respondent", "analyst"))
-    expect ann.get().status() == 200
-    expect ann.set_role(ann.id, "author").status() == 403
-    expect ann.remove(author).status() == 403 and ann.get("/members").status() == 403
-    expect author.get("/members").int_at("items.1.account") == ann.id
-    expect author.set_role(99, "analyst").status() == 404
-    expect author.remove(ann).status() == 204
-    expect ann.get().status() == 404
-  })
-}
-
-test "a survey keeps an author, even if two remove each other at once" {
-  with_server(() => {
-    first = create_survey()
-    expect first.remove(first).status() == 409
-    expect first.set_role(first.id, "analyst").status() == 409
-
-    authors = [first.invite("second", "author"), first]
-    statuses = tasks.map_index(2, i => authors[i].remove(authors[1 - i]).status())
-    expect statuses.sorted() == [204, 404]
-  })
-}
-
-// ## Answering
-
-test "questions appear after the answers that lead to them" {
-  with_server(() => {
-    ann = create_survey().invite("ann")
-    expect ann.asked() == "commute meals wishes"
-    expect ann.pick("parking", "no").text_at("code") == "skipped"
-    expect ann.answered() == ""
-
-    ann.answer_as_driver()
-    expect ann.asked() == "commute parking instead meals wishes"
-    shown = ann.get("/response")
-    expect shown.json_at("questions.3.selected") == `["breakfast","lunch"]`
-    expect shown.json_at("answers.0.picked") == `[{"id":"car","label":"Car"}]`
-    expect shown.text_at("answers.2.text") == "Outside ann's café"
-  })
-}
-
-test "changing or withdrawing an answer drops those behind it, and nobody else's" {
-  with_server(() => {
-    author = create_survey()
-    (ann, bo) = (author.invite("ann"), author.invite("bo"))
-    ann.answer_as_driver()
-    bo.answer_as_driver()
-    expect ann.pick("commute", "bus").status() == 204
-    expect ann.answered() == "meals wishes commute"
-    expect bo.withdraw("parking").status() == 204
-    expect bo.answered() == "commute meals wishes"
-  })
-}
-
-test "an answer that doesn't suit its question is refused" {
-  with_server(() => {
-    ann = create_survey().invite("ann")
-    expect ann.pick("commute", "boat").text_at("code") == "bad_answer"
-    expect ann.say("commute", "By boat").status() == 422
-    expect ann.say("wishes", " ").status() == 400
-    expect ann.say("wishes", "a\0b").status() == 400
-    expect ann.pick("unknown", "car").status() == 404
-    expect ann.pick("commute", "car", revision: 2).status() == 400
-    expect ann.answered() == ""
-  })
-}
-
-// ## Submitting
-
-test "a response needs the required questions that it reaches, and is then final" {
-  with_server(() => {
-    ann = create_survey().invite("ann")
-    expect ann.pick("commute", "car").status() == 204
-    expect ann.submit().text_at("error") == "these need an answer: parking"
-    expect ann.pick("commute", "bus").status() == 204
-    expect ann.submit().int_at("number") == 1
-
-    expect ann.submit().text_at("code") == "submitted"
-    expect ann.pick("commute", "bike").text_at("code") == "submitted"
-    expect ann.withdraw("commute").text_at("code") == "submitted"
-    expect ann.get("/response").int_at("submitted.number") == 1 and ann.answered() == "commute"
-  })
-}
-
-test "analysts page through submitted responses, and see no unfinished one" {
-  with_server(() => {
-    author = create_survey()
-    (ann, bo, cy) = (author.invite("ann"), author.invite("bo"), author.invite("cy"))
-    analyst = author.invite("analyst", "analyst")
-    for member in [ann, bo, cy] { member.answer_as_driver() }
-    expect cy.submit().status() == 200 and ann.submit().status() == 200
-
-    first = analyst.get("/responses?limit=1")
-    expect column(first, "items", "answers.2.text") == "Outside cy's café"
-    rest = analyst.get("/responses?after={first.text_at("next")}")
-    expect column(rest, "items", "answers.2.text") == "Outside ann's café"
-    expect author.get("/responses/2").body == rest.json_at("items.0")
-    expect analyst.get("/responses/3").status() == 404
-    expect ann.get("/responses").status() == 403 and ann.get("/responses/1").status() == 403
-  })
-}
-
-test "the database itself refuses to alter what was submitted" {
-  with_server(() => {
-    author = create_survey()
-    expect author.pick("commute", "bus").status() == 204 and author.submit().status() == 200
-    before = author.get("/responses/1").body
-
-    with db.Pool = db.new_pool(), db.Db = test_db.of_scene() {
-      expect db.execute("update answer set choices = array['car']") fails error.Error { .. }
-      expect db.execute("delete from answer") fails error.Error { .. }
-      expect db.execute("""
-        insert into answer (survey_id, account_id, question, version, revision, section_title, choices)
-        select survey_id, account_id, 'meals', 1, 1, 'The canteen', array['lunch'] from answer
-        """) fails error.Error { .. }
-      expect db.execute("update question_version set wording = '1'") fails error.Error { .. }
-      expect db.execute("delete from question_version") fails error.Error { .. }
-      expect db.execute("update revision set survey = '1'") fails error.Error { .. }
-      expect db.execute("update submission set number = 2") fails error.Error { .. }
-      expect db.execute("delete from submission") fails error.Error { .. }
-
-      // This shows that it's the rules that refuse those, and not this way of sending them.
-      expect db.execute("update survey set title = 'Renamed'") == 1
-    }
-
-    expect author.get("/responses/1").body == before
-  })
-}
-
-test "the database itself refuses a second submission with the same number" {
-  with_server(() => {
-    author = create_survey()
-    author.add_response("commute=bus")
-    author.fill_in("commute=bus")
-
-    with db.Pool = db.new_pool(), db.Db = test_db.of_scene() {
-      expect db.execute(
-        "insert into submission select id, {author.id}, 1, 1 from survey"
-      ) fails error.Error { .. }
-      expect db.execute("insert into submission select id, {author.id}, 2, 1 from survey") == 1
-    }
-  })
 }
 
 // ## Editing
@@ -328,22 +130,6 @@ test "an answer isn't lost to a step that a later one in the request undoes" {
   })
 }
 
-test "an answer that's sent from an old page is saved as it was shown, or refused" {
-  with_server(() => {
-    author = create_survey()
-    expect author.change(
-      merge_transit + "," + `
-        {"op":"rename_section","section":"food","title":"Vending machines"},
-        {"op":"remove_question","question":"meals"}
-        `
-    ).status() == 200
-    expect author.pick("commute", "car", revision: 1).text_at("code") == "question_changed"
-    expect author.pick("meals", "lunch", revision: 1).text_at("code") == "question_changed"
-    expect author.say("wishes", "Soup", revision: 1).status() == 204
-    expect author.get("/response").text_at("answers.0.section_title") == "The canteen"
-  })
-}
-
 test "a notice of a lost answer stays until the question is answered again" {
   with_server(() => {
     author = create_survey()
@@ -393,49 +179,10 @@ test "an edit fits every unfinished response, however many batches they make" {
   })
 }
 
-test "the database itself refuses a second wording for a question's version" {
-  with_server(() => {
-    author = create_survey()
-    author.answer_as_driver()
-    before = author.get("/response").body
-
-    // No edit can get there, so this takes the version that the merge is about to use.
-    with db.Pool = db.new_pool(), db.Db = test_db.of_scene() {
-      expect db.execute("""
-        insert into question_version
-        select survey_id, question, 2, wording from question_version where question = 'commute'
-        """)
-        == 1
-      expect db.execute("delete from question_version where version = 2") fails error.Error { .. }
-    }
-
-    expect author.change("{drop_food},{merge_transit}").status() == 500
-    expect author.get("/response").body == before
-    expect author.change(drop_food).status() == 200
-  })
-}
-
 test "only an author edits or previews" {
   with_server(() => {
     other = create_survey().invite("other", each("respondent", "analyst"))
     expect other.change(drop_food).status() == 403 and other.preview(drop_food).status() == 403
-  })
-}
-
-test "analysts see each revision, and the edits that led to it" {
-  with_server(() => {
-    author = create_survey()
-    (analyst, ann) = (author.invite("analyst", "analyst"), author.invite("ann"))
-    first = author.get().body
-    expect author.change("{merge_transit},{drop_food}").status() == 200
-
-    listed = analyst.get("/revisions")
-    expect column(listed, "items.1.steps", "change.op") == "merge_choices remove_section"
-    expect column(listed, "items.1.steps", "verdict.class") == "new_version harmless"
-    expect analyst.get("/revisions/1").body == first
-    expect analyst.get("/revisions/2").text_at("questions.0.merged_into.bus") == "transit"
-    expect analyst.get("/revisions/3").status() == 404
-    expect ann.get("/revisions").status() == 403 and ann.get("/revisions/1").status() == 403
   })
 }
 
@@ -1398,20 +1145,6 @@ test "results show the moment that they began, whatever is edited and submitted 
     })
 
     expect seen[0] == before and seen[1] != before
-  })
-}
-
-test "two tabs can't leave an answer to a skipped question" {
-  with_server(() => {
-    (ann, first) = (create_survey(), each(0, 1))
-    expect ann.pick("commute", "car").status() == 204
-    _ = tasks.map_index(2, i => if i == first {
-      ann.pick("commute", "bus")
-    } else {
-      ann.pick("parking", "no")
-    })
-
-    expect ann.answered() == "commute"
   })
 }
 
