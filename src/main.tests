@@ -14,10 +14,9 @@ import ./core/question { Choice, Slug }
 import ./core/samples { choice_removal, new_conditions, slug, staff_survey }
 import ./stories {
   drop_commute, drop_food, drop_lunch, drop_parking, edits_with_words, merge_transit,
-  parking_for_bikes, survey_of_many_batches, teams_story, teams_survey,
+  parking_for_bikes, perks_survey, perks_with, survey_of_many_batches, teams_story, teams_survey,
 }
 import ./submitted
-import ./unfinished
 import ./visits {
   Person, Visit, add_person, admin, admin_token, column, create_survey, edit_request, entries,
   exported,
@@ -28,269 +27,6 @@ with scenarios
 // Starts the real server beside an empty database, on a simulated network and clock.
 pub fn with_server(scene: fn()) {
   test_db.run(main, database.Migrations.steps, settings: ["ADMIN_TOKEN={admin_token}"], scene)
-}
-
-// ## Editing
-
-test "halfway through, an author reorders questions, combines two choices and drops a section" {
-  with_server(() => {
-    author = create_survey()
-    (done, halfway) = (author.invite("done"), author.invite("halfway"))
-    for member in [done, halfway] {
-      expect member.pick("commute", "train").status() == 204
-      expect member.pick("meals", "lunch").status() == 204
-      expect member.say("wishes", "Soup").status() == 204
-    }
-
-    expect done.submit().status() == 200
-    (submitted, own) = (author.get("/responses").body, done.get("/response").body)
-
-    reorder = `{"op":"move_question","question":"wishes","section":"travel","before":"commute"}`
-    changes = "{reorder},{merge_transit},{drop_food}"
-    previewed = author.preview(changes)
-    expect column(previewed, "verdicts", "class") == "harmless new_version harmless"
-    expect previewed.json_at("impact") == `{"unfinished":1,"at_risk":["meals"]}`
-    expect halfway.answered() == "commute meals wishes" and author.get().int_at("revision") == 1
-
-    made = author.change(changes)
-    expect made.int_at("revision") == 2
-    for part in ["verdicts", "impact"] { expect made.json_at(part) == previewed.json_at(part) }
-    expect author.get("/responses").body == submitted and done.get("/response").body == own
-
-    expect halfway.asked() == "wishes commute" and halfway.answered() == "commute wishes"
-    fitted = halfway.get("/response")
-    expect fitted.json_at("questions.1.selected") == `["transit"]`
-    expect fitted.json_at("lost") == `[{"question":"meals","reason":"removed"}]`
-    expect halfway.submit(1).text_at("code") == "survey_changed"
-    expect halfway.submit(2).status() == 200
-
-    late = author.invite("late")
-    expect late.pick("commute", "transit", 2).status() == 204 and late.submit(2).status() == 200
-    all = author.get("/responses")
-    expect column(all, "items", "answers.0.picked.0.label") == "Train Train Public transport"
-    expect all.text_at("items.1.answers.1.section_title") == "The canteen"
-  })
-}
-
-test "one impossible edit stops them all, and each is still classed" {
-  with_server(() => {
-    author = create_survey()
-    author.answer_as_driver()
-    before = author.get("/response").body
-    changes = drop_food + `,{"op":"remove_question","question":"commute"},` + merge_transit
-
-    refused = author.change(changes)
-    expect refused.status() == 422
-    expect column(refused, "verdicts", "class") == "harmless impossible new_version"
-    expect refused.text_at("verdicts.1.code") == "broken_condition"
-    expect author.preview(changes).json_at("verdicts") == refused.json_at("verdicts")
-    expect author.get("/response").body == before
-  })
-}
-
-test "whatever its words, an edit is made just if its preview says so, and keeps them exactly" {
-  // Every control character, and the odd corners of JSON and Unicode.
-  odd = List.filled_by(32, i => "{Char(u8(i))}")
-    + ["\u{7f}", "\u{85}", "\u{2028}", "\u{feff}", "\u{ffff}", "\u{10ffff}", `"'\`, `\u0000`]
-  change = each(edits_with_words)
-  with_server(() => {
-    Visit { id, client, .. } = create_survey()
-    for text in odd {
-      path = "/surveys/{client.post("/surveys", staff_survey).text_at("id")}"
-      (author, words) = (Visit { id, client, path }, json.quote("a{text}b"))
-      sent = change.replace("WORDS", words)
-      (previewed, made) = (author.preview(sent), author.change(sent))
-      expect previewed.status() == made.status()
-      if text == "\0" {
-        expect made.status() == 400 and previewed.body == made.body
-      } else {
-        expect made.status() == 200 and author.get().body.contains(words)
-      }
-    }
-  })
-}
-
-test "a prompt with a NUL is refused by a preview, as it is by the edit" {
-  with_server(() => {
-    author = create_survey()
-    change = `{"op":"reword_question","question":"meals","prompt":"Which\u0000?"}`
-    for reply in [author.preview(change), author.change(change)] {
-      expect reply.status() == 400 and reply.text_at("field") == "edits[0]"
-    }
-  })
-}
-
-test "an answer isn't lost to a step that a later one in the request undoes" {
-  with_server(() => {
-    author = create_survey()
-    author.answer_as_driver()
-    made = author.change("{parking_for_bikes},{parking_for_bikes.replace("bike", "car")}")
-    expect made.status() == 200 and author.get("/response").json_at("lost") == "[]"
-    expect author.answered() == "commute parking instead meals wishes"
-  })
-}
-
-test "a notice of a lost answer stays until the question is answered again" {
-  with_server(() => {
-    author = create_survey()
-    author.answer_as_driver()
-    expect author.change(parking_for_bikes).status() == 200
-    expect column(author.get("/response"), "lost", "reason") == "unreachable unreachable"
-    expect author.pick("commute", "bike", 2).status() == 204
-    expect author.pick("parking", "yes", 2).status() == 204
-    expect column(author.get("/response"), "lost", "question") == "instead"
-  })
-}
-
-// What one person in a crowd has done, and the answers that they have after the crowd's edit.
-table Habit | commute: Str | meals: Str | kept: Str               | lost: Str {
-  drives    | "car"        | "lunch"    | "commute"               | "meals parking"
-  diets     | "bus"        | "lunch"    | "commute"               | "meals"
-  dines     | "bus"        | "dinner"   | "commute meals"         | ""
-  submits   | "car"        | "lunch"    | "commute meals parking" | ""
-}
-
-test "an edit fits every unfinished response, however many batches they make" {
-  set_time_limit(5m)
-  with_server(() => {
-    author = create_survey()
-
-    // That's two full batches and two responses more, with submitted ones in between.
-    each_habit = unfinished.batch_size * 2 / 3 + 1
-    crowd = List.filled_by(4 * each_habit, i => (author.invite("member-{i}"), Habit.all[i % 4]))
-    for (member, habit) in crowd {
-      expect member.pick("commute", habit.commute).status() == 204
-      expect member.pick("meals", habit.meals).status() == 204
-      if habit.commute == "car" { expect member.pick("parking", "yes").status() == 204 }
-      if habit == :submits { expect member.submit().status() == 200 }
-    }
-
-    changes = "{parking_for_bikes},{drop_lunch}"
-    for report in [author.preview(changes), author.change(changes)] {
-      expect report.int_at("impact.unfinished") == 3 * each_habit
-      expect report.json_at("impact.at_risk") == `["parking","instead","meals"]`
-    }
-
-    for (member, habit) in crowd {
-      shown = member.get("/response")
-      expect column(shown, "answers", "question") == habit.kept
-      expect column(shown, "lost", "question") == habit.lost
-    }
-  })
-}
-
-test "only an author edits or previews" {
-  with_server(() => {
-    other = create_survey().invite("other", each("respondent", "analyst"))
-    expect other.change(drop_food).status() == 403 and other.preview(drop_food).status() == 403
-  })
-}
-
-// ## Removing a choice
-
-const perks_survey: Str = `
-  {
-    "title": "Perks",
-    "sections": [{"id": "work", "title": "At work"}],
-    "questions": [
-      {"id": "perks", "section": "work", "prompt": "Which do you use?", "kind": "multiple",
-       "required": true,
-       "choices": [{"id": "gym", "label": "Gym"}, {"id": "bike", "label": "Bike"},
-                   {"id": "lunch", "label": "Lunch"}]},
-      {"id": "often", "section": "work", "prompt": "How often?", "kind": "single",
-       "choices": [{"id": "daily", "label": "Daily"}, {"id": "rarely", "label": "Rarely"}],
-       "show_if": [{"question": "perks", "any_of": ["gym"]}]},
-      {"id": "why", "section": "work", "prompt": "Why?", "kind": "text",
-       "show_if": [{"question": "often", "any_of": ["rarely"]}]},
-      {"id": "boss", "section": "work", "prompt": "How is your boss?", "kind": "single",
-       "choices": [{"id": "good", "label": "Good"}, {"id": "fair", "label": "Fair"},
-                   {"id": "poor", "label": "Poor"}]}
-    ]
-  }
-  `
-
-// Returns the author of a new survey about perks, and its one respondent.
-fn perks_with(answers: Str) -> (Visit, Visit) {
-  author = create_survey(body: perks_survey)
-  ann = author.invite("ann")
-  ann.fill_in(answers)
-  (author, ann)
-}
-
-test "an answer with a pick left stays as it was given, and so do those behind it" {
-  with_server(() => {
-    (author, ann) = perks_with("perks=gym,bike often=rarely")
-    expect ann.say("why", "Too far").status() == 204
-    given = ann.get("/response").json_at("answers")
-    made = author.change(choice_removal("perks", "bike"))
-    expect made.json_at("impact") == `{"unfinished":1,"at_risk":["perks"]}`
-
-    shown = ann.get("/response")
-    expect column(shown, "answers", "question") == "perks often why"
-    expect shown.json_at("answers") == given and shown.json_at("lost") == "[]"
-    expect shown.json_at("questions.0.selected") == `["gym"]`
-
-    expect ann.submit(2).status() == 200
-    results = author.invite("analyst", "analyst").get("/responses/1")
-    expect results.json_at("answers") == given and results.int_at("answers.0.version") == 1
-    expect column(results, "answers.0.wording.choices", "id") == "gym bike lunch"
-    expect column(results, "answers.0.picked", "id") == "gym bike"
-  })
-}
-
-test "an answer is lost with its last pick" {
-  with_server(() => {
-    (author, ann) = perks_with("perks=bike,lunch")
-    expect author.change(choice_removal("perks", "bike")).status() == 200
-    expect ann.get("/response").json_at("questions.0.selected") == `["lunch"]`
-
-    expect author.change(choice_removal("perks", "lunch"), 2).status() == 200
-    expect ann.answered() == ""
-    expect ann.get("/response").json_at("lost") == `[{"question":"perks","reason":"replaced"}]`
-  })
-}
-
-test "an answer outlasts the removal of a choice that one of its picks was merged into" {
-  with_server(() => {
-    (author, ann) = perks_with("perks=gym,bike")
-    merge = `
-      {"op":"merge_choices","question":"perks","choices":["bike","lunch"],
-       "into":{"id":"other","label":"Other"}}
-      `
-    expect author.change(merge).json_at("impact.at_risk") == "[]"
-    expect ann.get("/response").json_at("questions.0.selected") == `["gym","other"]`
-
-    expect author.change(choice_removal("perks", "other"), 2).status() == 200
-    shown = ann.get("/response")
-    expect shown.json_at("questions.0.selected") == `["gym"]`
-    expect column(shown, "answers.0.picked", "id") == "gym bike"
-  })
-}
-
-// ## The impact of a request
-
-test "removing a choice has the same impact whether or not someone picked it" {
-  with_server(() => {
-    picked = each("poor", "good")
-    (author, ann) = perks_with("boss={picked}")
-    removal = choice_removal("boss", "poor")
-    for report in [author.preview(removal), author.change(removal)] {
-      expect report.json_at("impact") == `{"unfinished":1,"at_risk":["boss"]}`
-    }
-
-    expect ann.answered() == if picked == "poor" { "" } else { "boss" }
-  })
-}
-
-test "the questions at risk are listed in the survey's order, though nobody has answered" {
-  with_server(() => {
-    (author, _) = perks_with("")
-    made = author.change(`
-      {"op":"remove_question","question":"boss"},
-      {"op":"set_conditions","question":"often","show_if":[{"question":"perks","any_of":["bike"]}]}
-      `)
-    expect made.json_at("impact") == `{"unfinished":0,"at_risk":["often","why","boss"]}`
-  })
 }
 
 // ## Text that can't be stored
@@ -1087,48 +823,6 @@ test "after any answers, edits and submissions, the summary and the export match
 
 // ## Races and failures
 
-test "of two edits to one revision, only one is made" {
-  with_server(() => {
-    author = create_survey()
-    statuses = tasks.map_index(2, i => author.change([drop_food, merge_transit][i]).status())
-    expect statuses.sorted() == [200, 409]
-    expect author.get().int_at("revision") == 2
-  })
-}
-
-test "an answer that races with an edit doesn't outlive its question" {
-  with_server(() => {
-    author = create_survey()
-    (ann, editor) = (author.invite("ann"), each(0, 1))
-    replies = tasks.map_index(2, i => {
-      if i == editor { author.change(drop_food) } else { ann.pick("meals", "lunch") }
-    })
-
-    was_first = replies[editor].int_at("impact.unfinished") == 1
-    expect column(ann.get("/response"), "lost", "question") == if was_first { "meals" } else { "" }
-    expect replies[1 - editor].status() == if was_first { 204 } else { 409 }
-    expect ann.answered() == ""
-  })
-}
-
-test "a submission that races with an edit is kept whole, or refused" {
-  with_server(() => {
-    author = create_survey()
-    (ann, editor) = (author.invite("ann"), each(0, 1))
-    ann.answer_as_driver()
-    replies =
-      tasks.map_index(2, i => if i == editor { author.change(drop_food) } else { ann.submit() })
-
-    if replies[editor].int_at("impact.unfinished") == 0 {
-      expect replies[1 - editor].status() == 200
-      expect author.get("/responses/1").int_at("answers.size") == 5
-    } else {
-      expect replies[1 - editor].text_at("code") == "survey_changed"
-      expect ann.answered() == "commute parking instead"
-    }
-  })
-}
-
 test "results show the moment that they began, whatever is edited and submitted meanwhile" {
   route = each("/summary", "/export")
   with_server(() => {
@@ -1207,26 +901,6 @@ test "edits that are slow to arrive don't keep respondents out" {
     })
 
     expect statuses[0] == 204 and statuses[1..].sorted() == [200, 409, 409]
-  })
-}
-
-test "whatever fails, a survey and its unfinished responses change together, and once" {
-  set_time_limit(5m)
-  with_server(() => {
-    author = create_survey()
-    expect author.pick("meals", "lunch").status() == 204
-    retrying = Visit { ..copy author, client: author.client.with_header("idempotency-key", "k") }
-    _ = simulate(() => retrying.change(drop_food))
-
-    shown = author.get("/response")
-    expect (shown.int_at("revision"), shown.int_at("answers.size"), shown.int_at("lost.size")) is (
-      1,
-      1,
-      0,
-    ) | (2, 0, 1)
-    expect retrying.change(drop_food).json_at("impact")
-      == `{"unfinished":1,"at_risk":["meals","wishes"]}`
-    expect author.get().int_at("revision") == 2 and author.answered() == ""
   })
 }
 

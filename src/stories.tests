@@ -32,6 +32,37 @@ pub const edits_with_words: List<Text> = [
   merge_transit.replace(`"Public transport"`, "WORDS"),
 ]
 
+// ## A survey about perks
+
+pub const perks_survey: Str = `
+  {
+    "title": "Perks",
+    "sections": [{"id": "work", "title": "At work"}],
+    "questions": [
+      {"id": "perks", "section": "work", "prompt": "Which do you use?", "kind": "multiple",
+       "required": true,
+       "choices": [{"id": "gym", "label": "Gym"}, {"id": "bike", "label": "Bike"},
+                   {"id": "lunch", "label": "Lunch"}]},
+      {"id": "often", "section": "work", "prompt": "How often?", "kind": "single",
+       "choices": [{"id": "daily", "label": "Daily"}, {"id": "rarely", "label": "Rarely"}],
+       "show_if": [{"question": "perks", "any_of": ["gym"]}]},
+      {"id": "why", "section": "work", "prompt": "Why?", "kind": "text",
+       "show_if": [{"question": "often", "any_of": ["rarely"]}]},
+      {"id": "boss", "section": "work", "prompt": "How is your boss?", "kind": "single",
+       "choices": [{"id": "good", "label": "Good"}, {"id": "fair", "label": "Fair"},
+                   {"id": "poor", "label": "Poor"}]}
+    ]
+  }
+  `
+
+// Returns the author of a new survey about perks, and its one respondent.
+pub fn perks_with(answers: Str) -> (Visit, Visit) {
+  author = create_survey(body: perks_survey)
+  ann = author.invite("ann")
+  ann.fill_in(answers)
+  (author, ann)
+}
+
 // ## A survey about teams
 
 pub const teams_survey: Str = `
