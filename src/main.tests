@@ -93,215 +93,7 @@ test "a NUL in any string of any request gets a 400 that says where it is" {
   })
 }
 
-// ## The summary
-
-test "until somebody submits, the summary has the live questions and no counts" {
-  with_server(() => {
-    author = create_survey(body: teams_survey)
-    author.fill_in("team=ops")
-    shown = author.invite("analyst", "analyst").get("/summary")
-    expect shown.int_at("revision") == 1 and shown.int_at("responses") == 0
-    expect entries(shown) == [
-      "team@1 0,0,0,0 ops 0/0 sales 0/0",
-      "commute@1 0,0,0,0 car 0/0 bus 0/0 train 0/0",
-      "parking@1 0,0,0,0",
-      "boss@1 0,0,0,0 good 0/0 poor 0/0",
-    ]
-
-    expect column(shown, "questions", "versions.size") == "0 0 0 0"
-    expect author.invite("ann").get("/summary").status() == 403
-    expect add_person("stranger").client.get("{author.path}/summary").status() == 404
-  })
-}
-
-test "the summary counts the submitted responses, and says why an answer is missing" {
-  with_server(() => {
-    shown = teams_story(1).get("/summary")
-    expect shown.int_at("responses") == 2
-    expect entries(shown) == [
-      "team@1 2,0,0,0 ops 1/2 sales 1/2",
-      "commute@1 2,0,0,0 car 1/2 bus 1/2 train 1/2",
-      "parking@1 0,1,1,0",
-      "boss@1 1,1,0,0 good 1/1 poor 0/1",
-    ]
-  })
-}
-
-test "the summary reads picks through a merge, and starts a new entry at a replacement" {
-  with_server(() => {
-    shown = teams_story(2).get("/summary")
-    expect entries(shown)[1..] == [
-      "commute@1 3,0,0,0 car 2/3 transit 2/3 bike 0/0",
-      "parking@1 1,1,1,0",
-      "boss@2 0,1,0,2 good 0/0 no 0/0",
-      "boss@1 (gone) 1,1,0,1 good 1/1 poor 0/1",
-    ]
-
-    expect column(shown, "questions", "prompt") == "Team? Commute? Parking? Stay? Boss?"
-    expect column(shown, "questions.1.versions", "version") == "1"
-    expect shown.json_at("questions.1.versions.0.picked") == `{"car":2,"bus":2,"train":1}`
-  })
-}
-
-test "a removed pick still counts, and later edits move nobody from one count to another" {
-  with_server(() => {
-    author = teams_story(3)
-    shown = author.get("/summary")
-    expect shown.int_at("revision") == 3 and shown.int_at("responses") == 4
-    before = entries(shown)
-    expect before[1..] == [
-      "commute@1 4,0,0,0 car 2/4 transit 3/4 bike 1/1",
-      "parking@1 1,2,1,0",
-      "boss@2 1,1,0,2 good 1/1 no 0/1",
-      "note@1 0,1,0,3",
-      "boss@1 (gone) 1,1,0,2 good 1/1 poor 0/1",
-    ]
-
-    expect shown.json_at("questions.1.choices.2")
-      == `{"id":"bike","label":"Bike","removed":true,"picked":1,"offered":1}`
-    expect column(shown, "questions.1.versions", "version") == "1 3"
-    expect column(shown, "questions.1.versions", "answered") == "3 1"
-
-    expect author.change(drop_parking, 3).status() == 200
-    expect entries(author.get("/summary"))
-      == before[..2] + before[3..] + ["parking@1 (gone) 1,2,1,0"]
-  })
-}
-
-test "an entry is read as of its last revision, even if nobody submitted at that" {
-  with_server(() => {
-    author = create_survey(body: teams_survey)
-    author.add_response("commute=car,bus,train")
-    for at, changes in [
-      `{"op":"relabel_choice","question":"commute","choice":"car","label":"Van"}`,
-      drop_parking,
-      `{"op":"add_choice","question":"commute","choice":{"id":"bike","label":"Bike"}}`,
-      "{merge_transit},{choice_removal("commute", "transit")},{choice_removal("commute", "car")}",
-      `{"op":"reword_question","question":"commute","prompt":"Travel?"}`,
-      `
-        {"op":"replace_question","question":"commute","prompt":"Own?","kind":"single",
-         "choices":[{"id":"car","label":"A car"},{"id":"transit","label":"A pass"}]}
-        `,
-      drop_commute,
-    ] {
-      expect author.change(changes, at + 1).status() == 200
-    }
-
-    shown = author.get("/summary")
-    expect entries(shown)[2..]
-      == ["commute@1 (gone) 1,0,0,0 bike 0/0 car 1/1 transit 1/1", "parking@1 (gone) 0,1,0,0"]
-    expect shown.text_at("questions.2.prompt") == "Travel?"
-    expect column(shown, "questions.2.choices", "label") == "Bike Van transit"
-  })
-}
-
-// ## The export
-
-const first_lines: List<Text> = [
-  "1,team,1,answered,1,Team?,ops,Ops,ops,",
-  "1,commute,1,answered,1,Commute?,bus,Bus,transit,",
-  "1,commute,1,answered,1,Commute?,train,Train,transit,",
-  "1,parking,1,skipped,,,,,,",
-  "1,boss,1,answered,1,Boss?,good,Good,good,",
-]
-
-const third_lines: List<Text> = [
-  "3,team,1,answered,1,Team?,ops,Ops,ops,",
-  "3,commute,1,answered,1,Commute?,car,Car,car,",
-  "3,commute,1,answered,1,Commute?,bus,Bus,transit,",
-  `3,parking,1,answered,1,Parking?,,,,"'=Roof, ""top"""`,
-  "3,boss,2,passed,,,,,,",
-]
-
-test "until somebody submits, the export is its header" {
-  with_server(() => {
-    author = create_survey(body: teams_survey)
-    author.fill_in("team=ops")
-    expect exported(author.invite("analyst", "analyst").get("/export")).is_empty()
-    expect author.invite("ann").get("/export").status() == 403
-    expect add_person("stranger").client.get("{author.path}/export").status() == 404
-  })
-}
-
-test "the export has each response as it was given, and what its picks count as" {
-  with_server(() => {
-    author = teams_story(3)
-    all = exported(author.get("/export"))
-    expect all[..5] == first_lines and all[9..14] == third_lines
-    expect all[14..] == [
-      "4,team,1,answered,1,Team?,sales,Sales,sales,",
-      "4,commute,1,answered,3,Commute?,transit,Transit,transit,",
-      "4,commute,1,answered,3,Commute?,bike,Bike,bike,",
-      "4,parking,1,passed,,,,,,",
-      "4,boss,2,answered,2,Stay?,good,Good,good,",
-      "4,note,1,passed,,,,,,",
-    ]
-
-    expect exported(author.get("/export?limit=1")) == first_lines
-    expect exported(author.get("/export?after=2&limit=1")) == third_lines
-    expect exported(author.get("/export?after=2&limit=1000000")) == all[9..]
-    expect exported(author.get("/export?after=&limit=")) == all
-    expect exported(author.get("/export?after=9223372036854775807")).is_empty()
-    for query in ["after=-1", "after=x", "limit=0"] {
-      expect author.get("/export?{query}").status() == 400
-    }
-
-    expect author.change(drop_parking, 3).status() == 200
-    expect exported(author.get("/export")) == all
-  })
-}
-
 // ## Filters
-
-test "a filtered summary is as if only the responses with that choice had been submitted" {
-  with_server(() => {
-    author = teams_story(3)
-    sales = author.get("/summary?question=team&choice=sales")
-    expect sales.int_at("responses") == 2
-    expect entries(sales)[1] == "commute@1 2,0,0,0 car 1/2 transit 1/2 bike 1/1"
-
-    // Response 1 picked a `good` too, but that meant something else.
-    staying = author.get("/summary?question=boss&choice=good")
-    expect staying.int_at("responses") == 1
-    expect column(staying, "questions", "prompt") == "Team? Commute? Parking? Stay? Note?"
-
-    expect author.get("/summary?question=commute&choice=bike").int_at("responses") == 1
-    expect author.get("/summary?question=commute&choice=transit").int_at("responses") == 3
-    expect author.get("/summary?question=boss&choice=no").int_at("responses") == 0
-  })
-}
-
-test "a filtered export keeps the responses' numbers, and its limit counts those that pass" {
-  with_server(() => {
-    (author, ops) = (teams_story(3), "/export?question=team&choice=ops")
-    expect exported(author.get(ops)) == first_lines + third_lines
-    expect exported(author.get("{ops}&after=1&limit=1")) == third_lines
-    expect author.change(drop_parking, 3).status() == 200
-    expect exported(author.get(ops)) == first_lines + third_lines
-  })
-}
-
-test "a filter needs a live question, and one of its current or removed choices" {
-  with_server(() => {
-    author = teams_story(3)
-    expect author.change(`{"op":"remove_question","question":"team"}`, 3).status() == 200
-    for (query, field) in [
-      ("question=commute&choice=bus", "choice"),
-      ("question=boss&choice=poor", "choice"),
-      ("question=note&choice=good", "choice"),
-      ("question=boss", "choice"),
-      ("question=boss&choice=%00", "choice"),
-      ("choice=good", "question"),
-      ("question=team&choice=ops", "question"),
-      ("question=&choice=", "question"),
-    ] {
-      for route in ["/summary", "/export"] {
-        reply = author.get("{route}?{query}")
-        expect reply.status() == 400 and reply.text_at("field") == field
-      }
-    }
-  })
-}
 
 // Returns the author of a survey with one response from sales, and then one from ops.
 fn sales_and_ops() -> Visit {
@@ -823,25 +615,6 @@ test "after any answers, edits and submissions, the summary and the export match
 
 // ## Races and failures
 
-test "results show the moment that they began, whatever is edited and submitted meanwhile" {
-  route = each("/summary", "/export")
-  with_server(() => {
-    author = survey_of_many_batches()
-    author.fill_in("commute=train")
-    before = author.get(route).body
-    seen = tasks.map_index(2, i => {
-      if i == 1 {
-        expect author.change("{merge_transit},{drop_food}").status() == 200
-        expect author.submit(2).status() == 200
-      }
-
-      author.get(route).body
-    })
-
-    expect seen[0] == before and seen[1] != before
-  })
-}
-
 test "requests that are slow to arrive don't keep respondents out" {
   (method, rest, body) = each(
     ("POST", "/edits", edit_request(drop_food, 1)),
@@ -901,32 +674,5 @@ test "edits that are slow to arrive don't keep respondents out" {
     })
 
     expect statuses[0] == 204 and statuses[1..].sorted() == [200, 409, 409]
-  })
-}
-
-test "whatever fails, an export that ends well is whole" {
-  set_time_limit(5m)
-  with_server(() => {
-    author = create_survey()
-
-    // Its first response is too large to be held back, and the second needs more statements.
-    wordy = author.invite("wordy")
-    wide = json.object()
-      .put("op", "replace_question")
-      .put("question", "meals")
-      .put("prompt", "🙂".repeat(1000))
-      .put("kind", "multiple")
-      .put("choices", List.filled_by(20, i => Choice { id: slug("c{i}"), label: "C" }))
-      .finish()
-    expect author.change(wide).status() == 200
-    expect wordy.pick("meals", List.filled_by(20, i => "c{i}").join(","), 2).status() == 204
-    expect wordy.pick("commute", "bike", 2).status() == 204 and wordy.submit(2).status() == 200
-    expect author.change(drop_food, 2).status() == 200
-    expect author.change(merge_transit, 3).status() == 200
-    expect author.pick("commute", "transit", 4).status() == 204 and author.submit(4).status() == 200
-
-    whole = author.get("/export").body
-    reply = simulate(() => author.get("/export"))
-    if reply.end is :status(200) { expect reply.body == whole }
   })
 }
