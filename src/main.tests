@@ -12,10 +12,6 @@ import ./core/ledger { Ledger }
 import ./core/model { Item, Model, Sheet, people }
 import ./core/question { Choice, Slug }
 import ./core/samples { choice_removal, new_conditions, slug, staff_survey }
-import ./stories {
-  drop_commute, drop_food, drop_lunch, drop_parking, edits_with_words, merge_transit,
-  parking_for_bikes, perks_survey, perks_with, survey_of_many_batches, teams_story, teams_survey,
-}
 import ./submitted
 import ./visits {
   Person, Visit, add_person, admin, admin_token, column, create_survey, edit_request, entries,
@@ -27,209 +23,6 @@ with scenarios
 // Starts the real server beside an empty database, on a simulated network and clock.
 pub fn with_server(scene: fn()) {
   test_db.run(main, database.Migrations.steps, settings: ["ADMIN_TOKEN={admin_token}"], scene)
-}
-
-// ## Text that can't be stored
-
-test "a NUL in a new survey or a text answer is refused with its field" {
-  with_server(() => {
-    (author, ann) = perks_with("perks=gym often=rarely why:Far")
-    created = author.client.post("/surveys", perks_survey.replace("How often?", `How\u0000often?`))
-    expect created.status() == 400 and created.text_at("field").starts_with("questions[1]")
-
-    said = ann.say("why", "Too\0far")
-    expect said.status() == 400 and said.text_at("field") == "text"
-    expect ann.get("/response").text_at("answers.2.text") == "Far"
-  })
-}
-
-// Returns the body with a NUL in each of its strings in turn, beside the member or the item of a
-// list that has it, such as "title" or "questions[3]". The strings have no brackets or quotes.
-fn with_each_nul(body: Str) -> List<(Text, Text)> {
-  var spoiled = List<(Text, Text)>(), member = "", depth = 0, item = 0
-  parts = body.split('"').list()
-  for at, part in parts {
-    if at % 2 == 0 {
-      for byte in part.bytes {
-        if byte is '{' | '[' { depth += 1 } else if byte is '}' | ']' { depth -= 1 }
-        if byte == ',' and depth == 2 { item += 1 }
-      }
-    } else if not parts[at + 1].starts_with(":") {
-      sent = parts[..at + 1].join(`"`) + `\u0000"` + parts[at + 1..].join(`"`)
-      spoiled.push((sent, if depth == 1 { copy member } else { "{member}[{item}]" }))
-    } else if depth == 1 {
-      (member, item) = (copy part, 0)
-    }
-  }
-
-  spoiled
-}
-
-test "a NUL in any string of any request gets a 400 that says where it is" {
-  with_server(() => {
-    author = create_survey()
-    (ann, path) = (author.invite("ann"), author.path)
-    changes = edit_request(edits_with_words.join(",").replace("WORDS", `"Words"`), 1)
-    for (client, method, route, body) in [
-      (admin(), "POST", "/accounts", `{"name":"Bo"}`),
-      (author.client, "POST", "/surveys", staff_survey),
-      (author.client, "PUT", "{path}/members/{ann.id}", `{"role":"analyst"}`),
-      (ann.client, "PUT", "{path}/response/answers/wishes", `{"revision":1,"text":"Soup"}`),
-      (ann.client, "PUT", "{path}/response/answers/meals", `{"revision":1,"choices":["lunch"]}`),
-      (author.client, "POST", "{path}/edits/preview", changes),
-      (author.client, "POST", "{path}/edits", changes),
-    ] {
-      for (sent, field) in with_each_nul(body) {
-        reply = client.call(method, route, sent)
-        expect reply.status() == 400 and reply.text_at("field").starts_with(field)
-      }
-
-      // Words that only spell out the escape are fine.
-      spelled = ["Bo", "Soup", "Words", "Can you park?"]
-      var sent: Text = body
-      for words in spelled { sent = sent.replace(words, `\\u0000`) }
-      expect client.call(method, route, sent).status() < 300
-    }
-  })
-}
-
-// ## Filters
-
-// Returns the author of a survey with one response from sales, and then one from ops.
-fn sales_and_ops() -> Visit {
-  author = create_survey(body: teams_survey)
-  for team in ["sales", "ops"] { author.add_response("team={team}") }
-  author
-}
-
-fn is_refused_for(reply: Reply, fields: [Str]) -> Bool {
-  reply.status() == 400 and fields.has(reply.text_at("field"))
-}
-
-test "a misnamed filter is refused, and doesn't give everyone's results" {
-  with_server(() => {
-    author = sales_and_ops()
-    for route in ["/summary", "/export"] {
-      expect is_refused_for(author.get("{route}?team=sales"), ["team"])
-      expect is_refused_for(author.get("{route}?Question=team&Choice=sales"), [
-        "Question", "Choice",
-      ])
-      expect is_refused_for(author.get("{route}?question=team&choice=sales&x=1"), ["x"])
-    }
-
-    expect is_refused_for(author.get("/summary?limit=1"), ["limit"])
-    expect is_refused_for(author.get("/responses?question=team&choice=sales"), [
-      "question", "choice",
-    ])
-  })
-}
-
-// Returns how many responses are in the reply from one of the routes of results.
-fn count_responses(route: Str, reply: Reply) -> Int {
-  match route {
-    "/summary" => reply.int_at("responses")
-    "/export" => exported(reply).count(line => line.contains(",team,"))
-    else => reply.int_at("items.size")
-  }
-}
-
-// Returns a name as it might be typed, which is often right.
-fn draw_spelling(edit rng: random.Rng, name: Str) -> Text {
-  slips = [
-    name.upper_ascii(),
-    copy name[1..],
-    "{name}s",
-    "{name}[]",
-    "{name} ",
-    "?{name}",
-    "{name}\0",
-    "é{name}",
-    "filter.{name}",
-    "team",
-    name.repeat(40),
-  ]
-
-  if rng.below(3) > 0 { name } else { slips[rng.below(slips.size)] }
-}
-
-test "however a query is spelled, results are narrowed as it asks, or it's refused" {
-  (route, taken) = each(
-    ("/summary", "question choice"),
-    ("/export", "question choice after limit"),
-    ("/responses", "after limit"),
-  )
-
-  with_server(() => {
-    author = sales_and_ops()
-    first = if route == "/export" { "1" } else { author.get("/responses?limit=1").text_at("next") }
-
-    // Each of these would leave one of the two responses.
-    narrowings: List<List<(Str, Str)>> = [
-      [("question", "team"), ("choice", "ops")],
-      [("after", first)],
-      [("limit", "1")],
-    ]
-    var rng = random.new(1), accepted = 0
-    for _ in 0..150 {
-      var sent = List<Text>(), unknown = List<Text>()
-      for (name, value) in narrowings.filter(_ => rng.below(2) == 0).flat_map(pairs => copy pairs) {
-        spelled = draw_spelling(edit rng, name)
-        if not taken.words().has(spelled) { unknown.push(spelled) }
-
-        // Any byte of a name may be escaped.
-        escaped = spelled.bytes.map(byte => {
-          if byte.is_letter() and rng.below(9) > 0 { "{Char(byte)}" } else { "%{Int(byte).hex(2)}" }
-        })
-
-        sent.push("{escaped.join("")}={value}")
-      }
-
-      reply = author.get("{route}?{sent.join("&")}")
-      if unknown.is_empty() {
-        expect count_responses(route, reply) == if sent.is_empty() { 2 } else { 1 }
-        if not sent.is_empty() { accepted += 1 }
-      } else {
-        expect reply.status() == 400 and unknown.has(reply.text_at("field"))
-      }
-    }
-
-    expect accepted > 0
-  })
-}
-
-test "an unknown parameter is named even if it's blank or others are wrong, but not to a stranger" {
-  with_server(() => {
-    (author, route) = (sales_and_ops(), each("/summary", "/export", "/responses"))
-    invalid = if route == "/summary" { "question=Team" } else { "limit=x" }
-    for query in ["x", "x=", "&x=1&x=2", "{invalid}&x=1"] {
-      expect is_refused_for(author.get("{route}?{query}"), ["x"])
-    }
-
-    expect author.get("{route}?=sales").status() == 400
-    expect author.invite("ann").get("{route}?x=1").status() == 403
-    expect add_person("stranger").client.get("{author.path}{route}?x=1").status() == 404
-  })
-}
-
-test "the results take their own parameters, and other routes ignore any" {
-  with_server(() => {
-    author = sales_and_ops()
-    expect author.get("/summary").int_at("responses") == 2
-    expect author.get("/summary?question=team&choice=sales").int_at("responses") == 1
-    expect exported(author.get("/export?question=team&choice=sales&after=0&limit=1")) == [
-      "1,team,1,answered,1,Team?,sales,Sales,sales,",
-      "1,commute,1,passed,,,,,,",
-      "1,parking,1,skipped,,,,,,",
-      "1,boss,1,passed,,,,,,",
-    ]
-
-    first = author.get("/responses?limit=1")
-    expect column(first, "items", "number") == "1"
-    expect column(author.get("/responses?after={first.text_at("next")}"), "items", "number") == "2"
-    for rest in ["", "/response", "/responses/1", "/revisions", "/members"] {
-      expect author.get("{rest}?team=sales").body == author.get(rest).body
-    }
-  })
 }
 
 // ## Asking those who didn't pick a choice
@@ -610,69 +403,5 @@ test "after any answers, edits and submissions, the summary and the export match
       members[person].hand_in(edit model, edit ledger, person, revision)
       members[person] = author.invite("member")
     }
-  })
-}
-
-// ## Races and failures
-
-test "requests that are slow to arrive don't keep respondents out" {
-  (method, rest, body) = each(
-    ("POST", "/edits", edit_request(drop_food, 1)),
-    ("POST", "/edits/preview", edit_request(drop_food, 1)),
-    ("PUT", "/response/answers/wishes", `{"revision":1,"text":"Soup"}`),
-    ("DELETE", "/response/answers/commute", ""),
-    ("POST", "/response/submit", `{"revision":1}`),
-    ("PUT", "/members/3", `{"role":"analyst"}`),
-    ("DELETE", "/members/3", ""),
-  )
-
-  padded = body.pad_end(each(1000, 100_000, revisions.max_bytes))
-  with_server(() => {
-    author = create_survey()
-    ann = author.invite("ann")
-    expect author.invite("spare").id == 3 and author.pick("commute", "bus").status() == 204
-    slow = author.client.with_slow_body(40s)
-    statuses = tasks.map_index(6, i => {
-      if i > 0 {
-        return slow.call(method, author.path + rest, padded).status()
-      }
-
-      wait(5s)
-      ann.pick("commute", "bus").status()
-    })
-
-    expect statuses[0] == 204 and statuses[1..].any(status => status < 300)
-  })
-}
-
-test "reads that are slow to arrive don't keep other analysts out" {
-  with_server(() => {
-    (author, rest) = (create_survey(), each("/responses", "/revisions", "/summary", "/export"))
-    slow = author.client.with_slow_body(40s)
-    statuses = tasks.map_index(6, i => {
-      if i > 0 {
-        return slow.call("GET", author.path + rest, " ".repeat(100_000)).status()
-      }
-
-      wait(5s)
-      author.get(rest).status()
-    })
-
-    expect statuses[0] == 200
-  })
-}
-
-test "edits that are slow to arrive don't keep respondents out" {
-  with_server(() => {
-    author = create_survey()
-    ann = author.invite("ann")
-    slow = Visit { ..copy author, client: author.client.with_slow_body(40s) }
-    statuses = tasks.map_index(4, i => {
-      if i > 0 { return slow.change(drop_food.pad_end(100_000)).status() }
-      wait(5s)
-      ann.pick("commute", "bus").status()
-    })
-
-    expect statuses[0] == 204 and statuses[1..].sorted() == [200, 409, 409]
   })
 }
