@@ -79,19 +79,10 @@ test "whatever its words, an edit is made just if its preview says so, and keeps
       expect previewed.status() == made.status()
       if text == "\0" {
         expect made.status() == 400 and previewed.body == made.body
+        expect made.text_at("field") == "edits[0]"
       } else {
         expect made.status() == 200 and author.get().body.contains(words)
       }
-    }
-  })
-}
-
-test "a prompt with a NUL is refused by a preview, as it is by the edit" {
-  with_server(() => {
-    author = create_survey()
-    change = `{"op":"reword_question","question":"meals","prompt":"Which\u0000?"}`
-    for reply in [author.preview(change), author.change(change)] {
-      expect reply.status() == 400 and reply.text_at("field") == "edits[0]"
     }
   })
 }

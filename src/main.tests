@@ -4,7 +4,6 @@
 
 import json
 import random
-import tasks
 import server/db { Schema }
 import server/scenarios { Reply }
 import server/test_db

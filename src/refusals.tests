@@ -2,7 +2,7 @@ import random
 import server/scenarios { Reply }
 import ./core/samples { staff_survey }
 import ./main { with_server }
-import ./stories { edits_with_words, perks_survey, perks_with, teams_survey }
+import ./stories { edits_with_words, teams_survey }
 import ./visits { Visit, add_person, admin, column, create_survey, edit_request, exported }
 
 with scenarios
@@ -148,18 +148,6 @@ test "the results take their own parameters, and other routes ignore any" {
 
 // ## Text that can't be stored
 
-test "a NUL in a new survey or a text answer is refused with its field" {
-  with_server(() => {
-    (author, ann) = perks_with("perks=gym often=rarely why:Far")
-    created = author.client.post("/surveys", perks_survey.replace("How often?", `How\u0000often?`))
-    expect created.status() == 400 and created.text_at("field").starts_with("questions[1]")
-
-    said = ann.say("why", "Too\0far")
-    expect said.status() == 400 and said.text_at("field") == "text"
-    expect ann.get("/response").text_at("answers.2.text") == "Far"
-  })
-}
-
 // Returns the body with a NUL in each of its strings in turn, beside the member or the item of a
 // list that has it, such as "title" or "questions[3]". The strings have no brackets or quotes.
 fn with_each_nul(body: Str) -> List<(Text, Text)> {
@@ -186,6 +174,7 @@ test "a NUL in any string of any request gets a 400 that says where it is" {
   with_server(() => {
     author = create_survey()
     (ann, path) = (author.invite("ann"), author.path)
+    ann.fill_in("wishes:Tea")
     changes = edit_request(edits_with_words.join(",").replace("WORDS", `"Words"`), 1)
     for (client, method, route, body) in [
       (admin(), "POST", "/accounts", `{"name":"Bo"}`),
@@ -196,10 +185,16 @@ test "a NUL in any string of any request gets a 400 that says where it is" {
       (author.client, "POST", "{path}/edits/preview", changes),
       (author.client, "POST", "{path}/edits", changes),
     ] {
+      before = ann.get("/response").body
       for (sent, field) in with_each_nul(body) {
         reply = client.call(method, route, sent)
         expect reply.status() == 400 and reply.text_at("field").starts_with(field)
+
+        // Only an item of a list has parts that could be named.
+        if not field.ends_with("]") { expect reply.text_at("field") == field }
       }
+
+      expect ann.get("/response").body == before
 
       // Words that only spell out the escape are fine.
       spelled = ["Bo", "Soup", "Words", "Can you park?"]

@@ -3,19 +3,20 @@ import server/scenarios { wait }
 import ./main { with_server }
 import ./revisions
 import ./stories { drop_food }
-import ./visits { Visit, create_survey, edit_request }
+import ./visits { create_survey, edit_request }
 
 with scenarios
 
 test "requests that are slow to arrive don't keep respondents out" {
-  (method, rest, body) = each(
-    ("POST", "/edits", edit_request(drop_food, 1)),
-    ("POST", "/edits/preview", edit_request(drop_food, 1)),
-    ("PUT", "/response/answers/wishes", `{"revision":1,"text":"Soup"}`),
-    ("DELETE", "/response/answers/commute", ""),
-    ("POST", "/response/submit", `{"revision":1}`),
-    ("PUT", "/members/3", `{"role":"analyst"}`),
-    ("DELETE", "/members/3", ""),
+  // Each is sent five times. The first to be handled gets one status, and its repeats the other.
+  (method, rest, body, first, repeat) = each(
+    ("POST", "/edits", edit_request(drop_food, 1), 200, 409),
+    ("POST", "/edits/preview", edit_request(drop_food, 1), 200, 200),
+    ("PUT", "/response/answers/wishes", `{"revision":1,"text":"Soup"}`, 204, 204),
+    ("DELETE", "/response/answers/commute", "", 204, 404),
+    ("POST", "/response/submit", `{"revision":1}`, 200, 409),
+    ("PUT", "/members/3", `{"role":"analyst"}`, 204, 204),
+    ("DELETE", "/members/3", "", 204, 404),
   )
 
   padded = body.pad_end(each(1000, 100_000, revisions.max_bytes))
@@ -33,7 +34,7 @@ test "requests that are slow to arrive don't keep respondents out" {
       ann.pick("commute", "bus").status()
     })
 
-    expect statuses[0] == 204 and statuses[1..].any(status => status < 300)
+    expect statuses[0] == 204 and statuses[1..].sorted() == [first, repeat, repeat, repeat, repeat]
   })
 }
 
@@ -51,20 +52,5 @@ test "reads that are slow to arrive don't keep other analysts out" {
     })
 
     expect statuses[0] == 200
-  })
-}
-
-test "edits that are slow to arrive don't keep respondents out" {
-  with_server(() => {
-    author = create_survey()
-    ann = author.invite("ann")
-    slow = Visit { ..copy author, client: author.client.with_slow_body(40s) }
-    statuses = tasks.map_index(4, i => {
-      if i > 0 { return slow.change(drop_food.pad_end(100_000)).status() }
-      wait(5s)
-      ann.pick("commute", "bus").status()
-    })
-
-    expect statuses[0] == 204 and statuses[1..].sorted() == [200, 409, 409]
   })
 }
