@@ -3,7 +3,7 @@ import tasks
 import server/scenarios
 import ./core/samples { choice_removal, staff_survey }
 import ./main { with_server }
-import ./stories { drop_food, edits_with_words, merge_transit, perks_with }
+import ./stories { drop_food, edits_with_words, merge_transit, perks_with, yes_or_no_survey }
 import ./visits { Visit, column, create_survey }
 
 with scenarios
@@ -83,6 +83,36 @@ test "whatever its words, an edit is made just if its preview says so, and keeps
       } else {
         expect made.status() == 200 and author.get().body.contains(words)
       }
+    }
+  })
+}
+
+test "a rewording that its request undoes still makes a new version" {
+  with_server(() => {
+    author = create_survey(body: yes_or_no_survey)
+    made = author.change(`
+      {"op":"reword_question","question":"a","prompt":"Other words?"},
+      {"op":"reword_question","question":"a","prompt":"A?"}
+      `)
+    expect column(made, "verdicts", "class") == "new_version new_version"
+    shown = author.get()
+    expect shown.int_at("revision") == 2 and shown.int_at("questions.0.version") == 3
+
+    stale = author.pick("a", "yes", revision: 1)
+    expect stale.status() == 409 and stale.text_at("code") == "question_changed"
+    expect author.pick("a", "yes", revision: 2).status() == 204
+  })
+}
+
+test "a request has 1 to 100 edits" {
+  with_server(() => {
+    (author, count) = (create_survey(body: yes_or_no_survey), each(0, 100, 101))
+    change = `{"op":"set_required","question":"a","required":true}`
+    reply = author.preview(List.filled_by(count, _ => change).join(","))
+    if count == 100 {
+      expect reply.status() == 200
+    } else {
+      expect reply.status() == 400 and reply.text_at("field") == "edits"
     }
   })
 }

@@ -5,7 +5,7 @@
 import json
 import random
 import server/db { Schema }
-import server/scenarios { Reply }
+import server/scenarios { Reply, anonymous }
 import server/test_db
 import ./core/actions
 import ./core/edits { Edit }
@@ -20,6 +20,13 @@ with scenarios
 // Starts the real server beside an empty database, on a simulated network and clock.
 pub fn with_server(scene: fn()) {
   test_db.run(main, database.Migrations.steps, settings: ["ADMIN_TOKEN={admin_token}"], scene)
+}
+
+test "the health check needs no token" {
+  with_server(() => {
+    expect anonymous().get("/healthz").status() == 200
+    expect anonymous().get("/surveys").status() == 401
+  })
 }
 
 // ## Against the models

@@ -32,6 +32,21 @@ pub const edits_with_words: List<Text> = [
   merge_transit.replace(`"Public transport"`, "WORDS"),
 ]
 
+// ## A survey of two questions
+
+pub const yes_or_no_survey: Str = `
+  {
+    "title": "Yes or no",
+    "sections": [{"id": "s", "title": "S"}],
+    "questions": [
+      {"id": "a", "section": "s", "prompt": "A?", "kind": "single",
+       "choices": [{"id": "yes", "label": "Yes"}, {"id": "no", "label": "No"}]},
+      {"id": "b", "section": "s", "prompt": "B?", "kind": "single",
+       "choices": [{"id": "yes", "label": "Yes"}, {"id": "no", "label": "No"}]}
+    ]
+  }
+  `
+
 // ## A survey about perks
 
 pub const perks_survey: Str = `

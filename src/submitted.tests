@@ -2,8 +2,10 @@
 
 import tasks
 import server/scenarios
+import ./core/samples { choice_removal }
 import ./main { with_server }
-import ./stories { drop_food, merge_transit, survey_of_many_batches, teams_story }
+import ./stories { drop_food, merge_transit, survey_of_many_batches, teams_story, yes_or_no_survey }
+import ./visits { column, create_survey, exported }
 
 with scenarios
 
@@ -26,6 +28,21 @@ test "a filter needs a live question, and one of its current or removed choices"
         expect reply.status() == 400 and reply.text_at("field") == field
       }
     }
+  })
+}
+
+test "a filter may name a removed choice that nobody was offered, and matches no response" {
+  with_server(() => {
+    author = create_survey(body: yes_or_no_survey)
+    author.add_response("a=yes")
+    add_maybe = `{"op":"add_choice","question":"a","choice":{"id":"maybe","label":"Maybe"}}`
+    expect author.change(add_maybe).status() == 200
+    expect author.change(choice_removal("a", "maybe"), 2).status() == 200
+    expect column(author.get("/summary"), "questions.0.choices", "id") == "yes no"
+
+    filtered = author.get("/summary?question=a&choice=maybe")
+    expect filtered.status() == 200 and filtered.int_at("responses") == 0
+    expect exported(author.get("/export?question=a&choice=maybe")).is_empty()
   })
 }
 

@@ -1,7 +1,9 @@
 import server/scenarios
-import ./core/samples { staff_survey }
+import ./core/question { Choice, NewQuestion }
+import ./core/samples { slug, staff_survey }
+import ./core/survey { Section }
 import ./main { with_server }
-import ./visits { add_person, admin }
+import ./visits { add_person, admin, column }
 
 with scenarios
 
@@ -25,6 +27,56 @@ test "a survey with a broken condition is refused, with the reason" {
     expect reply.status() == 422 and reply.text_at("code") == "broken_condition"
     expect reply.text_at("error") == "parking depends on commute having the choice boat"
     expect ann.get("/surveys").int_at("items.size") == 0
+  })
+}
+
+// Returns a new survey with so many sections, and one question with so many choices.
+fn survey_of_size(sections: Size, choices: Size) -> Text {
+  asked = NewQuestion {
+    id: "a",
+    section: "s0",
+    prompt: "A?",
+    kind: :single,
+    choices: List.filled_by(choices, i => Choice { id: slug("c{i}"), label: "C" }),
+  }
+
+  json.encode(NewSurvey {
+    title: "Large",
+    sections: List.filled_by(sections, i => Section { id: slug("s{i}"), title: "S" }),
+    questions: [asked],
+  })
+}
+
+test "a survey has up to 50 sections, and a question up to 50 choices" {
+  with_server(() => {
+    ann = add_person("ann").client
+    expect ann.post("/surveys", survey_of_size(sections: 50, choices: 2)).status() == 201
+    expect ann.post("/surveys", survey_of_size(sections: 1, choices: 50)).status() == 201
+    for (body, code) in [
+      (survey_of_size(sections: 51, choices: 2), "too_large"),
+      (survey_of_size(sections: 1, choices: 51), "bad_choices"),
+    ] {
+      refused = ann.post("/surveys", body)
+      expect refused.status() == 422 and refused.text_at("code") == code
+    }
+  })
+}
+
+test "surveys are listed by title, and paging misses none that share one" {
+  with_server(() => {
+    ann = add_person("ann").client
+    for title in ["B", "A", "B"] {
+      expect ann.post("/surveys", staff_survey.replace("Staff survey", title)).status() == 201
+    }
+
+    first = ann.get("/surveys?limit=1")
+    second = ann.get("/surveys?limit=1&after={first.text_at("next")}")
+    last = ann.get("/surveys?limit=1&after={second.text_at("next")}")
+    expect not last.body.contains(`"next"`)
+
+    pages = [first, second, last]
+    expect pages.map(page => column(page, "items", "title")) == ["A", "B", "B"]
+    expect Set.of(pages.map(page => column(page, "items", "id"))).size == 3
   })
 }
 

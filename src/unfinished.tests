@@ -1,7 +1,7 @@
 import server/scenarios
 import ./core/samples { choice_removal }
 import ./main { with_server }
-import ./stories { drop_lunch, parking_for_bikes, perks_with }
+import ./stories { drop_lunch, parking_for_bikes, perks_with, yes_or_no_survey }
 import ./visits { column, create_survey }
 
 with scenarios
@@ -25,6 +25,21 @@ test "a notice of a lost answer stays until the question is answered again" {
     expect author.pick("commute", "bike", 2).status() == 204
     expect author.pick("parking", "yes", 2).status() == 204
     expect column(author.get("/response"), "lost", "question") == "instead"
+  })
+}
+
+test "a removed member's response is fitted too, and is theirs again if they're added back" {
+  with_server(() => {
+    author = create_survey(body: yes_or_no_survey)
+    ann = author.invite("ann")
+    ann.fill_in("a=yes b=yes")
+    expect author.remove(ann).status() == 204 and ann.get("/response").status() == 404
+
+    made = author.change(`{"op":"remove_question","question":"b"}`)
+    expect made.status() == 200 and made.json_at("impact") == `{"unfinished":1,"at_risk":["b"]}`
+
+    expect author.set_role(ann.id, "respondent").status() == 204 and ann.answered() == "a"
+    expect ann.get("/response").json_at("lost") == `[{"question":"b","reason":"removed"}]`
   })
 }
 
