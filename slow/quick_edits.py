@@ -8,10 +8,10 @@ import time
 from concurrent.futures import ThreadPoolExecutor
 
 sys.path.insert(0, os.path.join(os.path.dirname(__file__), "..", "test"))
-from harness import analyze, call, create_survey, invite, ok, server, stop_autovacuum, yes_or_no
+from harness import (analyze, answer, call, create_survey, edit, invite, ok, removal, server,
+                     stop_autovacuum, submit, yes_or_no)
 
 QUESTIONS = 20
-YES = {"revision": 1, "choices": ["yes"]}
 
 
 def survey_with(people):
@@ -21,20 +21,19 @@ def survey_with(people):
 
 def answer_all(survey, people):
     """Every second one submits."""
-    def answer(at):
+    def respond(at):
         for number in range(QUESTIONS):
-            ok(people[at], "PUT", f"{survey}/response/answers/q{number}", YES)
+            answer(people[at], survey, f"q{number}")
         if at % 2:
-            ok(people[at], "POST", f"{survey}/response/submit", {"revision": 1})
+            submit(people[at], survey)
 
     with ThreadPoolExecutor(3) as pool:
-        list(pool.map(answer, range(len(people))))
+        list(pool.map(respond, range(len(people))))
 
 
 def remove_quickly(author, survey, revision, question):
-    removal = {"revision": revision, "edits": [{"op": "remove_question", "question": question}]}
     began = time.monotonic()
-    report = ok(author, "POST", f"{survey}/edits", removal)
+    report = edit(author, survey, [removal(question)], revision)
     took = time.monotonic() - began
     print(f"removing {question}: {took:.2f} s", flush=True)
     assert took < 1
@@ -51,7 +50,7 @@ def rush():
     with ThreadPoolExecutor(6) as pool:
         editing = pool.submit(remove_quickly, author, survey, 1, "q1")
         time.sleep(0.5)
-        answers = [pool.submit(call, last, "PUT", f"{survey}/response/answers/q{n}", YES) for n in range(2, 7)]
+        answers = [pool.submit(answer, last, survey, f"q{n}", via=call) for n in range(2, 7)]
         statuses = [each.result()[0] for each in answers]
         assert statuses == [204] * 5, statuses
         assert editing.result() == {"unfinished": 500, "at_risk": ["q1"]}
@@ -64,8 +63,8 @@ def rush():
 def tiny():
     for _ in range(3000):
         author, survey = create_survey([yes_or_no(0)])
-        ok(author, "PUT", f"{survey}/response/answers/q0", YES)
-        ok(author, "POST", f"{survey}/response/submit", {"revision": 1})
+        answer(author, survey, "q0")
+        submit(author, survey)
 
     author, survey, people = survey_with(3000)
     answer_all(survey, people)

@@ -1,21 +1,21 @@
 #!/usr/bin/env python3
 """People answer through two copies of the server while the author keeps editing. Each submitted
 answer has to have the wording that its respondent was shown, and only a replaced one may be lost."""
+import functools
 import itertools
 import time
 from concurrent.futures import ThreadPoolExecutor
 
-from harness import PORT, call, create_survey, invite, ok, server, yes_or_no
+from harness import PORT, answer, call, create_survey, edit, invite, ok, server, submit, yes_or_no
 
 
 def respond(token, port):
-    seen = {}
+    seen, own_copy = {}, functools.partial(call, port=port)
     while True:
         view = ok(token, "GET", f"{survey}/response", port=port)
         asked = next((each for each in view["questions"] if "selected" not in each), None)
-        body = {"revision": view["revision"]}
         if asked is None:
-            status, reply = call(token, "POST", f"{survey}/response/submit", body, port)
+            status, reply = submit(token, survey, view["revision"], via=own_copy)
             if status == 200:
                 return reply["number"], seen
             assert reply["code"] == "survey_changed", reply
@@ -23,8 +23,7 @@ def respond(token, port):
 
         if asked["id"] in seen:
             assert asked["id"] == "q0" and view["lost"] == [{"question": "q0", "reason": "replaced"}]
-        path = f"{survey}/response/answers/{asked['id']}"
-        status, reply = call(token, "PUT", path, {**body, "choices": ["yes"]}, port)
+        status, reply = answer(token, survey, asked["id"], revision=view["revision"], via=own_copy)
         if status == 204:
             seen[asked["id"]] = (asked["section_title"], asked["wording"])
         else:
@@ -49,7 +48,7 @@ with server(), server(PORT + 1), ThreadPoolExecutor(8) as pool:
     tokens = [invite(author, survey) for _ in range(40)]
     people = [pool.submit(respond, token, PORT + at % 2) for at, token in enumerate(tokens)]
     for revision in itertools.takewhile(lambda _: not people[-1].done(), range(1, 200)):
-        ok(author, "POST", f"{survey}/edits", {"revision": revision, "edits": edits_after(revision)})
+        edit(author, survey, edits_after(revision), revision)
         time.sleep(0.05)
 
     shown = dict(person.result() for person in people)

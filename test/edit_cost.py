@@ -6,7 +6,8 @@ that it reads. Unlike a time, that count doesn't depend on the machine."""
 import itertools
 import os
 
-from harness import analyze, create_survey, invite, ok, rows_read, server, sql, stop_autovacuum, yes_or_no
+from harness import (analyze, answer, create_survey, edit, invite, removal, rows_read, server, sql,
+                     stop_autovacuum, submit, yes_or_no)
 
 QUESTIONS, PEOPLE = 10, 400  # Half of them have submitted.
 MOST_ROWS = 3 * PEOPLE * QUESTIONS
@@ -34,17 +35,14 @@ class Story:
         self.author, self.survey = create_survey([yes_or_no(n) for n in range(QUESTIONS + WARM_UPS)])
         self.id, self.revision = self.survey.removeprefix("/surveys/"), 1
         early = invite(self.author, self.survey)
-        self.answer(early, "q0")
-        ok(early, "POST", f"{self.survey}/response/submit", {"revision": 1})
-        self.answer(self.author, "q0")
-
-    def answer(self, token, question):
-        ok(token, "PUT", f"{self.survey}/response/answers/{question}", {"revision": 1, "choices": ["yes"]})
+        answer(early, self.survey, "q0")
+        submit(early, self.survey)
+        answer(self.author, self.survey, "q0")
 
     def remove(self, question):
-        removal = {"revision": self.revision, "edits": [{"op": "remove_question", "question": question}]}
+        report = edit(self.author, self.survey, [removal(question)], self.revision)
         self.revision += 1
-        return ok(self.author, "POST", f"{self.survey}/edits", removal)["impact"]
+        return report["impact"]
 
     def add_others(self, surveys, people, questions):
         copies = f"generate_series(1, {surveys}) n"
@@ -67,8 +65,8 @@ class Story:
 
     def early_edits(self):
         for number in range(QUESTIONS, QUESTIONS + WARM_UPS):
-            self.answer(self.author, f"q{number}")
-            self.answer(self.author, "q0")
+            answer(self.author, self.survey, f"q{number}")
+            answer(self.author, self.survey, "q0")
             self.remove(f"q{number}")
 
         # As if a question that's gone had been reworded many times.

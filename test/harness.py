@@ -7,9 +7,12 @@ import subprocess
 import sys
 import tempfile
 import time
+import zlib
 
 ADMIN = "the-admin-token-for-scripts"
 PORT = int(os.environ["PORT"])
+PSQL = ["psql", "-qAt", "-v", "ON_ERROR_STOP=1", os.environ["DATABASE_URL"]]
+YES = {"choices": ["yes"]}
 
 
 @contextlib.contextmanager
@@ -30,6 +33,15 @@ def ok(token, method, path, body=None, port=PORT):
     status, reply = call(token, method, path, body, port)
     assert status < 300, (method, path, status, reply)
     return reply
+
+
+def checksum(token, path):
+    """Returns a reply's status and checksum, without keeping its body."""
+    with send(token, "GET", path) as reply:
+        total = 0
+        while piece := reply.read(1 << 20):
+            total = zlib.crc32(piece, total)
+        return reply.status, total
 
 
 @contextlib.contextmanager
@@ -61,9 +73,13 @@ def timed(what):
     print(f"{what}: {time.monotonic() - began:.2f} s", flush=True)
 
 
+def new_token(account):
+    return ok(ADMIN, "POST", f"/accounts/{account}/token")["token"]
+
+
 def add_account():
     account = ok(ADMIN, "POST", "/accounts", {"name": "someone"})["id"]
-    return account, ok(ADMIN, "POST", f"/accounts/{account}/token")["token"]
+    return account, new_token(account)
 
 
 def create_survey(questions):
@@ -73,10 +89,33 @@ def create_survey(questions):
     return author, "/surveys/" + ok(author, "POST", "/surveys", survey)["id"]
 
 
-def invite(author, survey):
+def add_member(author, survey, role):
+    """Returns their account and their token."""
     account, token = add_account()
-    ok(author, "PUT", f"{survey}/members/{account}", {"role": "respondent"})
-    return token
+    ok(author, "PUT", f"{survey}/members/{account}", {"role": role})
+    return account, token
+
+
+def invite(author, survey):
+    return add_member(author, survey, "respondent")[1]
+
+
+# These three have to succeed. To get a status and a reply instead, pass `via=call`.
+
+def answer(token, survey, question, given=YES, revision=1, via=ok):
+    return via(token, "PUT", f"{survey}/response/answers/{question}", {"revision": revision, **given})
+
+
+def submit(token, survey, revision=1, via=ok):
+    return via(token, "POST", f"{survey}/response/submit", {"revision": revision})
+
+
+def edit(token, survey, edits, revision=1, via=ok, route="edits"):
+    return via(token, "POST", f"{survey}/{route}", {"revision": revision, "edits": edits})
+
+
+def removal(question):
+    return {"op": "remove_question", "question": question}
 
 
 def yes_or_no(number):
@@ -85,17 +124,18 @@ def yes_or_no(number):
 
 
 def sql(*transactions):
-    psql = ["psql", "-qAt", "-v", "ON_ERROR_STOP=1", os.environ["DATABASE_URL"]]
-    return subprocess.check_output(psql + [f"--command={each}" for each in transactions], text=True).strip()
+    return subprocess.check_output(PSQL + [f"--command={each}" for each in transactions], text=True).strip()
 
 
-def stop_autovacuum():
-    tables = sql("select relname from pg_stat_user_tables").split()
+def stop_autovacuum(*tables):
+    """With no tables, it's stopped for all of them."""
+    tables = tables or sql("select relname from pg_stat_user_tables").split()
     sql(";".join(f"alter table {table} set (autovacuum_enabled = false)" for table in tables))
 
 
-def analyze():
-    sql("set client_min_messages = error; analyze")
+def analyze(*tables):
+    """With no tables, it analyzes all of them."""
+    sql(f"set client_min_messages = error; analyze {', '.join(tables)}")
 
 
 def rows_read(after="%"):

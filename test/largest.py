@@ -3,7 +3,7 @@
 many responses to fill in. 20 makes the largest page of results, and takes a few minutes."""
 import sys
 
-from harness import call, create_survey, invite, ok, send, server, timed
+from harness import answer, call, create_survey, edit, invite, ok, removal, send, server, submit, timed
 
 RESPONSES = int(sys.argv[1]) if len(sys.argv) > 1 else 1
 CHOICES = [str(number) for number in range(50)]
@@ -29,32 +29,29 @@ def barred(number):
     return {**question, "show_if": conditions}
 
 
-def exercise(question, answer, lines_each):
+def exercise(question, given, lines_each):
     print(question.__name__)
     author, survey = create_survey([question(number) for number in range(200)])
     people = [invite(author, survey) for _ in range(RESPONSES)]
     with timed(f"{200 * RESPONSES} answers"):
         for person in people:
             for number in range(200):
-                ok(person, "PUT", f"{survey}/response/answers/q{number}", {"revision": 1, **answer})
-
-    def edit(edits, route="edits"):
-        return call(author, "POST", f"{survey}/{route}", {"revision": 1, "edits": edits})
+                answer(person, survey, f"q{number}", given)
 
     def reword(prompt):
         return [{"op": "reword_question", "question": f"q{n}", "prompt": prompt} for n in range(99)]
 
     one_more = {"op": "add_question", "question": wordy(200)}
-    assert edit([one_more])[1]["verdicts"][0]["code"] == "too_large"
-    assert edit(reword("🙂" * 1000))[1]["code"] == "too_large"
+    assert edit(author, survey, [one_more], via=call)[1]["verdicts"][0]["code"] == "too_large"
+    assert edit(author, survey, reword("🙂" * 1000), via=call)[1]["code"] == "too_large"
     for route in ["edits/preview", "edits"]:
         with timed(f"100 {route}"):
-            status, report = edit(reword("!") + [{"op": "remove_question", "question": "q199"}], route)
+            status, report = edit(author, survey, reword("!") + [removal("q199")], via=call, route=route)
         assert status == 200 and report["impact"] == {"unfinished": RESPONSES, "at_risk": ["q199"]}, report
 
     for person in people:
         assert len(ok(person, "GET", f"{survey}/response")["answers"]) == 199
-        ok(person, "POST", f"{survey}/response/submit", {"revision": 2})
+        submit(person, survey, revision=2)
     with timed("a page of results"):
         page = ok(author, "GET", f"{survey}/responses")
     assert [len(item["answers"]) for item in page["items"]] == [199] * RESPONSES

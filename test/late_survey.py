@@ -3,7 +3,8 @@
 its statistics, and if those miss the new survey, it reads all of the survey's rows for each row that
 it wants. So each route may only read rows in proportion to its job, both before autovacuum has come
 by and after. Unlike a time, that count doesn't depend on the machine."""
-from harness import add_account, analyze, create_survey, ok, rows_read, send, server, sql, stop_autovacuum, yes_or_no
+from harness import (add_account, analyze, answer, create_survey, removal, rows_read, send, server, sql,
+                     stop_autovacuum, yes_or_no)
 
 QUESTIONS = 10
 OLD_PEOPLE, PEOPLE = 12_000, 1_000  # Half of each have submitted.
@@ -12,7 +13,7 @@ OLD_PEOPLE, PEOPLE = 12_000, 1_000  # Half of each have submitted.
 def filled_survey(people):
     author, survey = create_survey([yes_or_no(number) for number in range(QUESTIONS)])
     for number in range(QUESTIONS):
-        ok(author, "PUT", f"{survey}/response/answers/q{number}", {"revision": 1, "choices": ["yes"]})
+        answer(author, survey, f"q{number}")
 
     own = f"'{survey.removeprefix('/surveys/')}'"
     others = f"generate_series(1001, {1000 + people}) n"
@@ -38,7 +39,7 @@ def autovacuum():
     tables = sql(f"select relname, {due_at} from pg_class join pg_stat_user_tables using (relname)")
     for table, most in (line.split("|") for line in tables.splitlines()):
         if int(sql(f"select count(*) from {table}")) > float(most):
-            sql(f"analyze {table}")
+            analyze(table)
 
 
 with server():
@@ -53,11 +54,11 @@ A_PAGE = 20 * ONE_PERSON
 EVERYONE = 3 * PEOPLE * QUESTIONS
 EVERY_RESULT = 2 * PEOPLE * QUESTIONS
 
-removal = {"revision": 1, "edits": [{"op": "remove_question", "question": "q0"}]}
+AN_EDIT = {"revision": 1, "edits": [removal("q0")]}
 CALLS = [
     ("GET", "", None, ONE_PERSON),
-    ("POST", "/edits/preview", removal, 10 * PEOPLE),
-    ("POST", "/edits", removal, EVERYONE),
+    ("POST", "/edits/preview", AN_EDIT, 10 * PEOPLE),
+    ("POST", "/edits", AN_EDIT, EVERYONE),
     ("GET", "/response", None, ONE_PERSON),
     ("PUT", "/response/answers/q1", {"revision": 1, "choices": ["no"]}, ONE_PERSON),
     ("DELETE", "/response/answers/q2", None, ONE_PERSON),

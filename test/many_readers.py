@@ -1,12 +1,9 @@
 #!/usr/bin/env python3
 """People ask at once for the largest replies that each route has. Each has to get the reply, or be
 told to try again."""
-import os
-import subprocess
-import zlib
 from concurrent.futures import ThreadPoolExecutor
 
-from harness import create_survey, ok, send, server
+from harness import analyze, answer, checksum, create_survey, edit, ok, server, sql, submit
 
 ESCAPED = "\x01"  # It takes six bytes in JSON.
 CHOICES = [str(number) for number in range(50)]
@@ -16,18 +13,10 @@ def text_question(number):
     return {"id": f"q{number}", "section": "s", "prompt": "?", "kind": "text"}
 
 
-def answer(author, survey, question, revision, **given):
-    ok(author, "PUT", f"{survey}/response/answers/{question}", {"revision": revision, **given})
-
-
-def edit(author, survey, revision, edits):
-    return ok(author, "POST", f"{survey}/edits", {"revision": revision, "edits": edits})["revision"]
-
-
 def long_texts():
     author, survey = create_survey([text_question(number) for number in range(200)])
     for number in range(200):
-        answer(author, survey, f"q{number}", 1, text="x" + ESCAPED * 1999)
+        answer(author, survey, f"q{number}", {"text": "x" + ESCAPED * 1999})
     return author, survey, 1
 
 
@@ -43,17 +32,17 @@ def long_wordings(label_size):
     for first in range(0, 200, 5):
         ids = [f"q{number}" for number in range(first, first + 5)]
         edits = [{"op": "replace_question", "question": each, **wording} for each in ids]
-        revision = edit(author, survey, revision, edits)
+        revision = edit(author, survey, edits, revision)["revision"]
         for each in ids:
-            answer(author, survey, each, revision, choices=CHOICES)
+            answer(author, survey, each, {"choices": CHOICES}, revision)
         edits = [{**change, "question": each} for each in ids for change in shortening]
-        revision = edit(author, survey, revision, edits)
+        revision = edit(author, survey, edits, revision)["revision"]
     return author, survey, revision
 
 
 def submit_twenty(author, survey, revision):
     """Submits the author's response, and 19 copies of it."""
-    ok(author, "POST", f"{survey}/response/submit", {"revision": revision})
+    submit(author, survey, revision)
     own = f"'{survey.removeprefix('/surveys/')}'"
     others = "generate_series(1002, 1020) n"
     copying = f"""
@@ -63,25 +52,15 @@ def submit_twenty(author, survey, revision):
         select survey_id, n, question, version, revision, section_title, choices, text
         from {others}, answer where survey_id = {own} order by n, position"""
     submitting = f"insert into submission select {own}, n, n - 1000, {revision} from {others}"
-    analyzing = "analyze question_version, response, answer, submission"
-    statements = ["-c", copying, "-c", submitting, "-c", analyzing]
-    subprocess.run(["psql", "-q", os.environ["DATABASE_URL"], *statements], check=True)
-
-
-def fetch(token, path):
-    """Returns a reply's status and checksum."""
-    with send(token, "GET", path) as reply:
-        checksum = 0
-        while piece := reply.read(1 << 20):
-            checksum = zlib.crc32(piece, checksum)
-        return reply.status, checksum
+    sql(copying, submitting)
+    analyze("question_version", "response", "answer", "submission")
 
 
 def read_at_once(readers, token, path):
-    alone = fetch(token, path)
+    alone = checksum(token, path)
     assert alone[0] == 200, (path, alone)
     with ThreadPoolExecutor(readers) as pool:
-        replies = list(pool.map(lambda _: fetch(token, path), range(readers)))
+        replies = list(pool.map(lambda _: checksum(token, path), range(readers)))
     assert alone in replies, (path, replies)
     assert all(reply == alone or reply[0] in (429, 503) for reply in replies), (path, replies)
 

@@ -7,11 +7,11 @@ import time
 import zlib
 from concurrent.futures import ThreadPoolExecutor
 
-from harness import create_survey, invite, ok, send, server, sql, timed, yes_or_no
+from harness import (analyze, answer, checksum, create_survey, edit, invite, ok, send, server, sql,
+                     stop_autovacuum, submit, timed, yes_or_no)
 
 QUESTIONS, PEOPLE = 50, 10_000
-ANALYZE = "analyze question_version, response, answer, submission"
-YES = {"revision": 1, "choices": ["yes"]}
+TABLES = ["question_version", "response", "answer", "submission"]
 
 
 def filled_survey(people):
@@ -45,14 +45,6 @@ def read(route):
         return reply.read()
 
 
-def checksum(route):
-    with send(author, "GET", survey + route) as reply:
-        total = 0
-        while piece := reply.read(1 << 20):
-            total = zlib.crc32(piece, total)
-        return reply.status, total
-
-
 def read_alone():
     with timed("the summary"):
         summary = read("/summary")
@@ -72,11 +64,11 @@ def read_alone():
 def answer_beside_a_crowd(bodies):
     routes = ["/summary", "/export"] * 20
     with ThreadPoolExecutor(len(routes)) as pool:
-        reading = [pool.submit(checksum, route) for route in routes]
+        reading = [pool.submit(checksum, author, survey + route) for route in routes]
         waits = []
         while not any(each.done() for each in reading):
             began = time.monotonic()
-            ok(respondent, "PUT", f"{survey}/response/answers/q0", YES)
+            answer(respondent, survey, "q0")
             waits.append(time.monotonic() - began)
             time.sleep(0.05)
 
@@ -94,8 +86,8 @@ def edit_beside_stalled_downloads(export):
         stalled = [stack.enter_context(send(author, "GET", f"{survey}/export")) for _ in range(5)]
         assert [reply.status for reply in stalled] == [200] * 5
         merge = {"op": "merge_choices", "question": "q0", "choices": ["yes", "no"], "into": {"id": "any", "label": "Any"}}
-        ok(author, "POST", f"{survey}/edits", {"revision": 1, "edits": [merge]})
-        ok(respondent, "POST", f"{survey}/response/submit", {"revision": 2})
+        edit(author, survey, [merge])
+        submit(respondent, survey, revision=2)
 
         assert ok(author, "GET", f"{survey}/summary")["responses"] == PEOPLE + 1
         assert b"10001,q0,1,answered,1,?,yes,Yes,any,\r\n" in read(f"/export?after={PEOPLE}")
@@ -103,10 +95,9 @@ def edit_beside_stalled_downloads(export):
 
 
 with server():
-    for table in ["question_version", "response", "answer", "submission"]:
-        sql(f"alter table {table} set (autovacuum_enabled = false)")
+    stop_autovacuum(*TABLES)
     filled_survey(200)
-    sql(ANALYZE)
+    analyze(*TABLES)
     with timed("setting up"):
         author, survey = filled_survey(PEOPLE)
     respondent = invite(author, survey)

@@ -2,7 +2,7 @@
 """Two analysts are downloading an export of 74 MB when the admin replaces the first one's token."""
 import http.client
 
-from harness import ADMIN, add_account, create_survey, invite, ok, send, server
+from harness import add_member, answer, create_survey, invite, new_token, send, server, submit
 
 CHOICES = [f"c{number}" for number in range(50)]
 
@@ -12,25 +12,20 @@ def wide_question(number):
     return {"id": f"q{number}", "section": "s", "prompt": "p" * 1000, "kind": "multiple", "choices": choices}
 
 
-def add_analyst():
-    account, token = add_account()
-    ok(author, "PUT", f"{survey}/members/{account}", {"role": "analyst"})
-    return account, token
-
-
 with server():
     author, survey = create_survey([wide_question(number) for number in range(20)])
     for _ in range(60):
         person = invite(author, survey)
         for number in range(20):
-            ok(person, "PUT", f"{survey}/response/answers/q{number}", {"revision": 1, "choices": CHOICES})
-        ok(person, "POST", f"{survey}/response/submit", {"revision": 1})
+            answer(person, survey, f"q{number}", {"choices": CHOICES})
+        submit(person, survey)
 
-    (account, leaked), (_, other) = add_analyst(), add_analyst()
+    account, leaked = add_member(author, survey, "analyst")
+    _, other = add_member(author, survey, "analyst")
     with send(leaked, "GET", f"{survey}/export") as first, send(other, "GET", f"{survey}/export") as second:
         start = second.read(1 << 20)
         assert first.read(1 << 20) == start
-        renewed = ok(ADMIN, "POST", f"/accounts/{account}/token")["token"]
+        renewed = new_token(account)
         try:
             raise AssertionError(f"the old token read {len(first.read()):,} more bytes, to the end")
         except (http.client.IncompleteRead, ConnectionError):
