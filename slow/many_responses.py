@@ -7,13 +7,8 @@ import time
 from concurrent.futures import ThreadPoolExecutor
 
 sys.path.insert(0, os.path.join(os.path.dirname(__file__), "..", "test"))
+import filling
 from harness import answer, create_survey, edit, invite, removal, server, sql, timed, yes_or_no
-
-COPY_RESPONSE = """
-    insert into response select survey_id, n from response, generate_series(1001, 10999) n;
-    insert into answer (survey_id, account_id, question, version, revision, section_title, choices)
-    select survey_id, n, question, version, revision, section_title, choices
-    from generate_series(1001, 10999) n, answer order by n"""
 
 with server(), ThreadPoolExecutor(64) as pool:
     author, survey = create_survey([yes_or_no(number) for number in range(50)])
@@ -22,7 +17,7 @@ with server(), ThreadPoolExecutor(64) as pool:
     for number in range(50):
         answer(author, survey, f"q{number}")
     with timed("setting up"):
-        sql(COPY_RESPONSE)
+        filling.add_responses(survey, range(1001, 11000), filling.COPIES)
 
     with timed("an edit that costs no answer"):
         assert edit(author, survey, [{"op": "move_question", "question": "q0"}])["impact"]["at_risk"] == []

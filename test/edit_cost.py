@@ -6,6 +6,7 @@ that it reads. Unlike a time, that count doesn't depend on the machine."""
 import itertools
 import os
 
+import filling
 from harness import (analyze, answer, create_survey, edit, invite, removal, rows_read, server, sql,
                      stop_autovacuum, submit, yes_or_no)
 
@@ -16,24 +17,19 @@ WARM_UPS = 8  # Postgres may settle on a statement's plan once it has run it fiv
 os.environ["SQL_POOL"] = "1"  # The edit gets the connection that made the earlier plans.
 
 
-def new_responses(surveys, people, questions):
-    """Returns the SQL. `surveys` is a pattern for their ids. The first person submits, and every second."""
-    everyone = f"survey, generate_series(1001, {1000 + people}) n where id like '{surveys}'"
-    answering = f"""
-        insert into account (id, name) select generate_series(1001, {1000 + people}), 'someone'
-        on conflict do nothing;
-        insert into st_seat (tenant, who, role) select id, n, 'respondent' from {everyone};
-        insert into response select id, n from {everyone};
-        insert into answer (survey_id, account_id, question, version, revision, section_title, choices)
-        select id, n, 'q' || q, 1, 1, 'S', array['yes']
-        from generate_series(0, {questions - 1}) q, {everyone} order by id, n"""
-    return answering, f"insert into submission select id, n, n, 1 from {everyone} and n % 2 = 1"
+def fill(surveys, count, questions):
+    """The first person submits, and every second."""
+    people = range(1001, 1001 + count)
+    filling.add_accounts(people)
+    filling.add_respondents(surveys, people)
+    filling.add_responses(surveys, people, filling.picks(questions))
+    filling.add_submissions(surveys, people[::2], numbers=people[::2])
 
 
 class Story:
     def __init__(self):
         self.author, self.survey = create_survey([yes_or_no(n) for n in range(QUESTIONS + WARM_UPS)])
-        self.id, self.revision = self.survey.removeprefix("/surveys/"), 1
+        self.id, self.revision = filling.id_of(self.survey), 1
         early = invite(self.author, self.survey)
         answer(early, self.survey, "q0")
         submit(early, self.survey)
@@ -51,8 +47,8 @@ class Story:
             insert into question_version select 'other ' || n, question, version, wording
             from {copies}, question_version where survey_id = '{self.id}' and question = any(
               select 'q' || generate_series(0, {questions - 1}));
-            insert into revision select 'other ' || n, 1, '{{}}' from {copies}""",
-            *new_responses("other %", people, questions))
+            insert into revision select 'other ' || n, 1, '{{}}' from {copies}""")
+        fill("other %", people, questions)
 
     def tiny_surveys(self):
         self.add_others(500, 1, 1)
@@ -73,7 +69,7 @@ class Story:
         sql(f"insert into question_version select '{self.id}', 'gone', generate_series(1, 10000), '{{}}'")
 
     def the_rush(self):
-        sql(*new_responses(self.id, PEOPLE, QUESTIONS))
+        fill(self.survey, PEOPLE, QUESTIONS)
 
 
 def orders():

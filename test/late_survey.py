@@ -3,6 +3,7 @@
 its statistics, and if those miss the new survey, it reads all of the survey's rows for each row that
 it wants. So each route may only read rows in proportion to its job, both before autovacuum has come
 by and after. Unlike a time, that count doesn't depend on the machine."""
+import filling
 from harness import (add_account, analyze, answer, create_survey, removal, rows_read, send, server, sql,
                      stop_autovacuum, yes_or_no)
 
@@ -10,20 +11,15 @@ QUESTIONS = 10
 OLD_PEOPLE, PEOPLE = 12_000, 1_000  # Half of each have submitted.
 
 
-def filled_survey(people):
+def half_submitted_survey(count):
     author, survey = create_survey([yes_or_no(number) for number in range(QUESTIONS)])
     for number in range(QUESTIONS):
         answer(author, survey, f"q{number}")
 
-    own = f"'{survey.removeprefix('/surveys/')}'"
-    others = f"generate_series(1001, {1000 + people}) n"
-    sql(f"""
-        insert into st_seat (tenant, who, role) select {own}, n, 'respondent' from {others};
-        insert into response select {own}, n from {others};
-        insert into answer (survey_id, account_id, question, version, revision, section_title, choices)
-        select survey_id, n, question, version, revision, section_title, choices
-        from {others}, answer where survey_id = {own} order by n""")
-    sql(f"insert into submission select {own}, n, n / 2 - 500, 1 from {others} where n % 2 = 0")
+    people = range(1001, 1001 + count)
+    filling.add_respondents(survey, people)
+    filling.add_responses(survey, people, filling.COPIES)
+    filling.add_submissions(survey, people[1::2], numbers=range(1, count // 2 + 1))
     return author, survey
 
 
@@ -44,9 +40,9 @@ def autovacuum():
 
 with server():
     stop_autovacuum()  # The real one would run at a different point each time.
-    filled_survey(OLD_PEOPLE)
+    half_submitted_survey(OLD_PEOPLE)
     analyze()
-    unnoticed, noticed = filled_survey(PEOPLE), filled_survey(PEOPLE)
+    unnoticed, noticed = half_submitted_survey(PEOPLE), half_submitted_survey(PEOPLE)
     guest, _ = add_account()
 
 ONE_PERSON = 40 * QUESTIONS

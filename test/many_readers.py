@@ -3,7 +3,8 @@
 told to try again."""
 from concurrent.futures import ThreadPoolExecutor
 
-from harness import analyze, answer, checksum, create_survey, edit, ok, server, sql, submit
+import filling
+from harness import analyze, answer, checksum, create_survey, edit, ok, server, submit
 
 ESCAPED = "\x01"  # It takes six bytes in JSON.
 CHOICES = [str(number) for number in range(50)]
@@ -43,16 +44,9 @@ def long_wordings(label_size):
 def submit_twenty(author, survey, revision):
     """Submits the author's response, and 19 copies of it."""
     submit(author, survey, revision)
-    own = f"'{survey.removeprefix('/surveys/')}'"
-    others = "generate_series(1002, 1020) n"
-    copying = f"""
-        insert into response select {own}, n from {others};
-        insert into answer
-          (survey_id, account_id, question, version, revision, section_title, choices, text)
-        select survey_id, n, question, version, revision, section_title, choices, text
-        from {others}, answer where survey_id = {own} order by n, position"""
-    submitting = f"insert into submission select {own}, n, n - 1000, {revision} from {others}"
-    sql(copying, submitting)
+    others = range(1002, 1021)
+    filling.add_responses(survey, others, filling.COPIES)
+    filling.add_submissions(survey, others, numbers=range(2, 21), revision=revision)
     analyze("question_version", "response", "answer", "submission")
 
 

@@ -7,24 +7,20 @@ import time
 import zlib
 from concurrent.futures import ThreadPoolExecutor
 
-from harness import (analyze, answer, checksum, create_survey, edit, invite, ok, send, server, sql,
+import filling
+from harness import (analyze, answer, checksum, create_survey, edit, invite, ok, send, server,
                      stop_autovacuum, submit, timed, yes_or_no)
 
 QUESTIONS, PEOPLE = 50, 10_000
 TABLES = ["question_version", "response", "answer", "submission"]
 
 
-def filled_survey(people):
+def submitted_survey(count):
     """Every fourth response says no to everything."""
     author, survey = create_survey([yes_or_no(number) for number in range(QUESTIONS)])
-    own = f"'{survey.removeprefix('/surveys/')}'"
-    numbers = f"generate_series(1, {people}) n"
-    sql(f"""
-        insert into response select {own}, 1000 + n from {numbers};
-        insert into answer (survey_id, account_id, question, version, revision, section_title, choices)
-        select {own}, 1000 + n, 'q' || q, 1, 1, 'S', array[case when n % 4 = 0 then 'no' else 'yes' end]
-        from {numbers}, generate_series(0, {QUESTIONS - 1}) q order by n""")
-    sql(f"insert into submission select {own}, 1000 + n, n, 1 from {numbers}")
+    people = range(1001, 1001 + count)
+    filling.add_responses(survey, people, filling.picks(QUESTIONS, "case when n % 4 = 0 then 'no' else 'yes' end"))
+    filling.add_submissions(survey, people, numbers=range(1, count + 1))
     return author, survey
 
 
@@ -96,10 +92,10 @@ def edit_beside_stalled_downloads(export):
 
 with server():
     stop_autovacuum(*TABLES)
-    filled_survey(200)
+    submitted_survey(200)
     analyze(*TABLES)
     with timed("setting up"):
-        author, survey = filled_survey(PEOPLE)
+        author, survey = submitted_survey(PEOPLE)
     respondent = invite(author, survey)
 
     bodies = read_alone()
