@@ -1,4 +1,6 @@
-// Who is calling, and which rows they may reach. Every statement takes its tables from here.
+// Who may reach which rows. Every statement takes its tables from here.
+
+part access/sign_in, access/tables
 
 import error
 import json { Json }
@@ -15,50 +17,6 @@ import ./core/question { ChoiceIds, Slug }
 
 // ## Accounts
 
-const user_rank = 0
-pub const admin_rank = 1
-
-data AccountId is Row { id: Int }
-
-// Who signed in, and with which of an account's tokens.
-pub type Login { id: Text, token_hash: [u8; 32]? = none }
-pub Login is Equal
-
-// The admin's token is a setting, and has no account. Every other is stored as its hash.
-pub fn sign_in(request: http.SignInRequest, admin_token: keys.Key) -> auth.SignIn<Login> {
-  proof = auth.verify_key("ADMIN_TOKEN", request.bearer(), admin_token) catch e {
-    return auth.key_unavailable(e)
-  }
-
-  if proof is not none {
-    return auth.by_proof_lookup_with_id(
-      proof,
-      _ => :found(Login { id: "admin" }, admin_rank),
-      it => it.id,
-    )
-  }
-
-  auth.by_hash_with_id(
-    request.bearer(),
-    hash => {
-      owner = Accounts.whole().find_by_token<AccountId>("token_hash", hash) else return :unknown
-      :found(Login { id: "{owner.id}", token_hash: hash }, user_rank)
-    },
-    it => it.id,
-  )
-}
-
-fn account_of(user: SignedIn<Login>) -> Int {
-  user.id.id.to_int() else fail error.forbidden("the admin has no account")
-}
-
-pub type Accounts {}
-
-Accounts is tables.OfMember {
-  name = "account"
-  member_column = "id"
-}
-
 pub fn accounts(admin: Staff<Login>) -> sql.Writable<Accounts, sql.Everyone> {
   Accounts.whole().for_staff(admin)
 }
@@ -67,8 +25,8 @@ pub fn account_exists(edit tx: Tx, id: Int) -> Bool {
   tx.find<AccountId>(Accounts.whole().any_owner_read<AccountId>("true"), id) is not none
 }
 
-// ## A survey's tables
-// Each survey is a tenant, with members of its own.
+// ## Surveys
+// Each is a tenant, with members of its own.
 
 pub type Role = respondent | analyst | author
 pub Role is Json
@@ -76,62 +34,6 @@ pub Role is Row
 
 pub data Seat is Row { role: Role }
 type Seats = tables.Seats<Seat>
-
-pub type Surveys {}
-
-Surveys is tables.OfTenant {
-  name = "survey"
-  tenant_column = "id"
-}
-
-pub Surveys is row_ids.Table {
-  fn column() -> row_ids.Column { Surveys.whole().ids_in("id") }
-}
-
-pub type Revisions {}
-
-Revisions is tables.OfTenant {
-  name = "revision"
-  tenant_column = "survey_id"
-}
-
-pub type Versions {}
-
-Versions is tables.OfTenant {
-  name = "question_version"
-  tenant_column = "survey_id"
-}
-
-pub type Responses {}
-
-Responses is tables.OfTenant {
-  name = "response"
-  tenant_column = "survey_id"
-}
-
-pub type AnswerRows {}
-
-AnswerRows is tables.OfTenant {
-  name = "answer"
-  tenant_column = "survey_id"
-  mentions = ["account_id"]  // Each function below narrows these rows as it does their responses.
-}
-
-pub type Submissions {}
-
-Submissions is tables.OfTenant {
-  name = "submission"
-  tenant_column = "survey_id"
-  mentions = ["account_id"]
-}
-
-pub type Notices {}
-
-Notices is tables.OfTenant {
-  name = "lost_answer"
-  tenant_column = "survey_id"
-  mentions = ["account_id"]
-}
 
 // Has Postgres use its indexes for the rest of the transaction. A connection keeps its plans, even
 // for the database's own checks on each row, so a scan that suited a small table would go on after
@@ -171,15 +73,6 @@ fn admit_member(user: SignedIn<Login>, path: InSurvey, edit tx: Tx) -> Member {
   member
 }
 
-// The library tests a membership whenever it's used, but a token only as its request arrives, and
-// every 30 s. So each of a member's transactions calls this, once it has waited for its turn.
-pub fn Member.check_token(self, edit tx: Tx) {
-  holders = Accounts.whole().any_owner_read<AccountId>("token_hash = {@login.token_hash}")
-  if tx.find<AccountId>(holders, @account) is none {
-    fail error.new(401, "your token has been replaced", code: "token_replaced")
-  }
-}
-
 pub Member is verbs.Caller<Login> {
   checks = ["member"]
   fn admit(take by: SignedIn<Login>, given: InSurvey, edit tx: Tx) -> Member {
@@ -196,17 +89,6 @@ pub fn Member.own_response(self) -> sql.Writable<Responses> {
 
 pub fn Member.own_answers(self) -> sql.Writable<AnswerRows> {
   AnswerRows.writable(@survey).restrict_to("account_id = {@account}")
-}
-
-pub data StoredAnswer is Row {
-  account_id: Int,
-  question: Slug,
-  version: Int,
-  revision: Int,
-  section_title: Text,
-  choices: ChoiceIds,
-  text: Text?,
-  position: Int,
 }
 
 pub fn Member.own_stored_answers(self) -> sql.Rows<StoredAnswer> {
