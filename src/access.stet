@@ -147,25 +147,6 @@ pub fn Analyst.submitted_answers(self, accounts: [Int]) -> sql.Rows<StoredAnswer
   @member.answers_of(accounts, is_submitted: true)
 }
 
-pub data SubmittedAnswer is Row {
-  number: Int,
-  question: Slug,
-  version: Int,
-  choices: ChoiceIds,
-  text: Text?,
-}
-
-// The answers in the submitted responses from number `first` to `last`. The range and `offset 0`
-// make Postgres go by the tables' keys, even if its statistics miss the survey.
-pub fn Analyst.answers_in(self, first: Int, last: Int) -> sql.Rows<SubmittedAnswer> {
-  """
-    select number, question, version, choices, text from {@submissions()}, lateral (
-      select * from {AnswerRows.readable(@member.survey)}
-      where answer.account_id = submission.account_id offset 0) as given
-    where number between {first} and {last}
-    """
-}
-
 // ## Authors
 
 pub check Author { pub readonly member: Member }

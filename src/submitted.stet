@@ -7,9 +7,9 @@ import sql { Row }
 import server/db { Tx }
 import server/http
 import server/row
-import ./access { Analyst, SubmittedAnswer }
+import ./access { Analyst }
 import ./core/filters { Filter }
-import ./core/question { Question, Slug }
+import ./core/question { ChoiceIds, Question, Slug }
 import ./core/response { Answer, Answers }
 import ./revisions { Revision }
 import ./turns
@@ -87,31 +87,32 @@ pub fn each_response(
   }
 }
 
-data Submission is Row { number: Int, revision: Int }
+data Submission is Row { account_id: Int, number: Int, revision: Int }
+data Given is Row { account_id: Int, question: Slug, version: Int, choices: ChoiceIds, text: Text? }
 
 fn load_batch(edit tx: Tx, analyst: Analyst, selection: Selection, after: Int) -> List<Response> {
   submissions = tx.all<Submission>("""
-    select number, revision from {analyst.submissions()}
+    select account_id, number, revision from {analyst.submissions()}
     where number > {after} and number <= {selection.last_number} order by number limit {batch_size}
     """)
 
-  last = submissions.last() else return []
-  var by_number = Map.of(submissions, each => {
-    (each.number, Response { number: each.number, revision: each.revision })
+  if submissions.is_empty() { return [] }
+  var by_account = Map.of(submissions, each => {
+    (each.account_id, Response { number: each.number, revision: each.revision })
   })
 
-  rows = tx.all<SubmittedAnswer>("""
-    select number, question, version, choices, case when {selection.has_texts} then text end as text
-    from {analyst.answers_in(submissions[0].number, last.number)}
+  rows = tx.all<Given>("""
+    select account_id, question, version, choices, case when {selection.has_texts} then text end as text
+    from {analyst.submitted_answers(by_account.keys())}
     """)
 
   for given in take rows {
-    edit response = by_number[given.number]
+    edit response = by_account[given.account_id]
     if given.text is some(text) { response.texts[given.question] = text }
     response.answers.put(given.question, Answer { version: given.version, choices: given.choices })
   }
 
-  by_number.values()
+  by_account.values()
 }
 
 // What the `previous` basis knows isn't searched for again.
