@@ -1,6 +1,6 @@
 // Who may reach which rows. Every statement takes its tables from here.
 
-part access/sign_in, access/tables
+part access/by_keys, access/sign_in, access/tables
 
 import error
 import json { Json }
@@ -35,15 +35,6 @@ pub Role is Row
 pub data Seat is Row { role: Role }
 type Seats = tables.Seats<Seat>
 
-// Has Postgres use its indexes for the rest of the transaction. A connection keeps its plans, even
-// for the database's own checks on each row, so a scan that suited a small table would go on after
-// a rush. JIT goes by the same estimates, and can only slow statements as short as these.
-pub fn go_by_keys(edit tx: Tx) {
-  _ = tx.one<Text>(
-    "select set_config('enable_seqscan', 'off', true) || set_config('jit', 'off', true)"
-  )
-}
-
 pub fn surveys_of(user: SignedIn<Login>) -> sql.Rows<Surveys> {
   Surveys.readable_in(Seats.tenants_of(user.owner()))
 }
@@ -66,9 +57,17 @@ pub check Member { survey: owned.Tenant, role: Role, pub readonly account: Int, 
 pub data InSurvey { survey: Text }
 
 fn admit_member(user: SignedIn<Login>, path: InSurvey, edit tx: Tx) -> Member {
+  begin(edit tx, same => {
+    (survey, seat) = Seats.admit_in(edit same, user.owner(), path.survey)
+    Member { survey, role: seat.role, account: account_of(user), login: user.id }
+  })
+}
+
+// Each of a member's transactions begins here. Finding them may mean waiting for the survey's lock,
+// so their token is checked after that.
+fn begin(edit tx: Tx, find_member: fn(edit Tx) -> Member fails error.Error) -> Member {
   go_by_keys(edit tx)
-  (survey, seat) = Seats.admit_in(edit tx, user.owner(), path.survey)
-  member = Member { survey, role: seat.role, account: account_of(user), login: user.id }
+  member = find_member(edit tx)
   member.check_token(edit tx)
   member
 }
@@ -95,19 +94,6 @@ pub fn Member.own_stored_answers(self) -> sql.Rows<StoredAnswer> {
   "select * from {@own_answers()}"
 }
 
-// The answers of those accounts that have submitted, or of those that haven't. `offset 0` makes
-// Postgres look up one account at a time. If its statistics took the survey for a tiny one, it
-// would otherwise go through all of the survey's answers.
-fn Member.answers_of(self, accounts: [Int], is_submitted: Bool) -> sql.Rows<StoredAnswer> {
-  """
-    select given.* from unnest({accounts}::bigint[]) as wanted (id), lateral (
-      select * from {AnswerRows.readable(@survey)}
-      where answer.account_id = wanted.id and {is_submitted} = exists (
-        select 1 from {Submissions.readable(@survey)} where submission.account_id = wanted.id)
-      offset 0) as given
-    """
-}
-
 pub fn Member.own_notices(self) -> sql.Writable<Notices> {
   Notices.writable(@survey).restrict_to("account_id = {@account}")
 }
@@ -120,11 +106,6 @@ pub fn Member.own_submission(self) -> sql.Writable<Submissions> {
 pub fn Member.next_submission_number(self, edit tx: Tx) -> Int {
   last = tx.one<Int>("select number from {@submissions_by_number()} order by number desc limit 1")
   (last else 0) + 1
-}
-
-// Every row meets the condition. Postgres only uses the index of numbers if there is one.
-fn Member.submissions_by_number(self) -> sql.Rows<Submissions> {
-  Submissions.readable(@survey).where("number > 0")
 }
 
 // ## Analysts
@@ -141,7 +122,15 @@ pub Analyst is verbs.Caller<Login> {
   }
 }
 
-pub fn Analyst.submissions(self) -> sql.Rows<Submissions> { @member.submissions_by_number() }
+// Reads in a further transaction, after the one that admitted them.
+pub fn Analyst.snapshot<R: Owned>(self, step: fn(edit Tx) -> R fails error.Error) -> R {
+  db.snapshot(tx => {
+    _ = begin(edit tx, _ => @member)
+    step(edit tx)
+  })
+}
+
+pub fn Analyst.submissions(self) -> sql.Rows<Submission> { @member.submissions_by_number() }
 
 pub fn Analyst.submitted_answers(self, accounts: [Int]) -> sql.Rows<StoredAnswer> {
   @member.answers_of(accounts, is_submitted: true)
@@ -168,7 +157,7 @@ pub fn Author.versions(self) -> sql.Writable<Versions> { Versions.writable(@memb
 pub data Respondent is Row { account_id: Int }
 
 // An edit has to reach other people's unfinished responses, but its author mustn't see them. So
-// package.stet lets only src/unfinished call these four. None leaves Postgres a join to plan.
+// package.stet lets only src/unfinished call these four.
 pub fn Author.unfinished_responses(self) -> sql.Rows<Respondent> {
   """
     select account_id from {Responses.readable(@member.survey)}
@@ -181,8 +170,8 @@ pub fn Author.unfinished_answers(self, accounts: [Int]) -> sql.Rows<StoredAnswer
 }
 
 // The database refuses to delete these if they've been submitted.
-pub fn Author.deletable_answers(self, account: Int) -> sql.Writable<AnswerRows> {
-  AnswerRows.writable(@member.survey).where("account_id = {account}")
+pub fn Author.deletable_answers(self, account: Int, questions: [Text]) -> sql.Writable<AnswerRows> {
+  AnswerRows.writable(@member.survey).where("account_id = {account} and {is_to_any_of(questions)}")
 }
 
 pub fn Author.notices(self) -> sql.Writable<Notices> { Notices.writable(@member.survey) }

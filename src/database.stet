@@ -128,9 +128,8 @@ pub Migrations is db.Schema {
     ),
     db_rules.on_delete("wording_is_kept", "question_version", "false"),
 
-    // By default a table's statistics are only renewed once a tenth of it has changed. Until then
-    // Postgres takes a new survey to have one row, and scans all of its rows for each that it
-    // wants.
+    // These five have autovacuum renew a table's statistics after any change. No statement relies
+    // on that any more, since each finds its rows by their keys (access/by_keys.stet).
     db.step(
       "analyze_question_version_promptly",
       """
@@ -167,9 +166,8 @@ pub Migrations is db.Schema {
         """,
     ).ignorable(),
 
-    // If Postgres takes a survey for a tiny one, any index that begins with `survey_id` seems as
-    // good as the primary key for finding an account's submission. This one holds every row too,
-    // but can only serve a statement that has a condition on `number`.
+    // This index holds every row, but can only serve a statement that has a condition on `number`.
+    // access/by_keys.stet says why.
     db.step(
       "index_submission_by_number",
       """
@@ -182,8 +180,7 @@ pub Migrations is db.Schema {
       "alter table submission drop constraint submission_survey_id_number_key",
     ).ignorable(),
 
-    // This is `revision_matches_its_versions` with `offset 0`, which makes Postgres look up each
-    // version. It could otherwise compare each question with every version that the survey has had.
+    // This is `revision_matches_its_versions` with `offset 0`, which access/by_keys.stet explains.
     db_rules.on_insert(
       "revision_has_its_versions",
       "revision",

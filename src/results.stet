@@ -2,12 +2,11 @@
 
 import error
 import json { Json }
-import sql { Row }
 import server/db { Page, Tx }
 import server/http
 import server/owned
 import server/verbs { Verbs }
-import ./access { Analyst, Login }
+import ./access { Analyst, Login, Submission }
 import ./answers { AnswerView }
 import ./refusals
 
@@ -15,8 +14,6 @@ pub fn add_routes(edit router: http.Router<Login>) {
   router.query("GET /surveys/:survey/responses", list_responses)
   router.query("GET /surveys/:survey/responses/:number", show_response)
 }
-
-data Submitted is Row { account_id: Int, number: Int, revision: Int, submitted_at: Moment }
 
 data SubmittedView is Json {
   number: Int,
@@ -32,21 +29,17 @@ fn list_responses(
   paging: http.Later<owned.Wanted<20>>,
 ) -> Page<SubmittedView> {
   refusals.check_query_names(request, ["after", "limit"])
-
-  // Numbers are unique, but `page` can't tell that of the table, whose index has a condition.
-  rows: sql.Rows<Submitted> =
-    "select account_id, number, revision, submitted_at from {analyst.submissions()}"
-  page = tx.page<Submitted>(rows, "number", paging.read().page())
+  page = tx.page<Submission>(analyst.submissions(), "number", paging.read().page())
   Page { items: with_answers(edit tx, analyst, page.items), next: page.next }
 }
 
 fn show_response(analyst: Analyst, edit tx: Tx, number: Int) -> SubmittedView {
   found =
-    error.found(tx.one<Submitted>("select * from {analyst.submissions()} where number = {number}"))
+    error.found(tx.one<Submission>("select * from {analyst.submissions()} where number = {number}"))
   with_answers(edit tx, analyst, [found])[0]
 }
 
-fn with_answers(edit tx: Tx, analyst: Analyst, responses: [Submitted]) -> List<SubmittedView> {
+fn with_answers(edit tx: Tx, analyst: Analyst, responses: [Submission]) -> List<SubmittedView> {
   accounts = responses.map(response => response.account_id)
   var given = answers.as_given(edit tx, analyst.member, analyst.submitted_answers(accounts))
   responses.map(response => SubmittedView {

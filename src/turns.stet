@@ -68,10 +68,6 @@ const batches_at_once = 3
 // reply may have begun.
 pub fn read_in_turn<R: Owned>(analyst: Analyst, step: fn(edit Tx) -> R fails error.Error) -> R {
   slots.run_when_free("results", () => batches_at_once, forever, () => {
-    tasks.limit_waits(30s, () => db.snapshot(tx => {
-      access.go_by_keys(edit tx)
-      analyst.member.check_token(edit tx)
-      step(edit tx)
-    }))
+    tasks.limit_waits(30s, () => analyst.snapshot(step))
   }) else fail error.new(503, "the server is busy", code: "busy")
 }

@@ -44,11 +44,8 @@ fn losses(edit tx: Tx, author: Author, survey: Survey, accounts: [Int]) -> List<
 // Deletes the answers, and leaves each respondent a notice.
 fn remove(edit tx: Tx, author: Author, lost: [Lost]) {
   for own in lost.chunks_by(loss => loss.account_id) {
-    rows = author.deletable_answers(own[0].account_id)
-    questions = own.map(loss => loss.question)
-
-    // Without the subquery, Postgres would plan this again for each account.
-    tx.execute("delete from {rows} where question = any((select {questions}::text[])::text[])")
+    rows = author.deletable_answers(own[0].account_id, own.map(loss => loss.question))
+    tx.execute("delete from {rows}")
   }
 
   _ = tx.insert_all(author.notices(), lost)

@@ -39,8 +39,8 @@ fn account_of(user: SignedIn<Login>) -> Int {
 }
 
 // The library tests a membership whenever it's used, but a token only as its request arrives, and
-// every 30 s. So each of a member's transactions calls this, once it has waited for its turn.
-pub fn Member.check_token(self, edit tx: Tx) {
+// every 30 s. So each of a member's transactions checks it again.
+fn Member.check_token(self, edit tx: Tx) {
   holders = Accounts.whole().any_owner_read<AccountId>("token_hash = {@login.token_hash}")
   if tx.find<AccountId>(holders, @account) is none {
     fail error.new(401, "your token has been replaced", code: "token_replaced")

@@ -64,6 +64,8 @@ Notices is tables.OfTenant {
   mentions = ["account_id"]
 }
 
+pub data Submission is Row { account_id: Int, number: Int, revision: Int, submitted_at: Moment }
+
 pub data StoredAnswer is Row {
   account_id: Int,
   question: Slug,
