@@ -33,13 +33,27 @@ pub data Condition { question: Slug, any_of: ChoiceIds? = none, none_of: ChoiceI
 pub Condition is Json { null_is_none = false }
 pub type Conditions = List<Condition> where it.size <= 10
 
+pub type Sort = any_of | none_of
+
+pub fn Condition.sort(self) -> Sort {
+  if @none_of is not none { :none_of } else { :any_of }
+}
+
 // Returns the choices that it names, whichever sort it is.
 pub fn Condition.choices(self) -> [Slug] {
   if @any_of is some(ids) { return ids }
   @none_of else panic("a condition has one of its two lists")
 }
 
-// The claims' own word for those.
+// Returns a condition of the same sort on the same question.
+pub fn Condition.with_choices(self, take ids: ChoiceIds) -> Condition {
+  match @sort() {
+    :any_of => Condition { question: @question, any_of: ids }
+    :none_of => Condition { question: @question, none_of: ids }
+  }
+}
+
+// The claims' own word for its choices.
 pub spec fn Condition.named(self) -> [Slug] { @any_of else @none_of else [] }
 
 pub data Question is Json {

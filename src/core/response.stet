@@ -67,7 +67,10 @@ pub spec fn fits(survey: Survey, answers: Answers) -> Bool {
 fn is_met(condition: Condition, picks: Picks) -> Bool {
   picked = picks.get(condition.question) else return false
   has_one = picked.any(id => condition.choices().has(id))
-  if condition.any_of is none { not has_one } else { has_one }
+  match condition.sort() {
+    :any_of => has_one
+    :none_of => not has_one
+  }
 }
 
 pub fn is_reachable(asked: Question, picks: Picks) -> Bool {

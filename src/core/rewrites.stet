@@ -71,35 +71,34 @@ pub fn RelabelChoice.make(self, edit content: Content) {
 pub data RemoveChoice { question: Slug, choice: Slug }
 
 pub fn RemoveChoice.make(self, edit content: Content) {
-  change_question(edit content, @question, asked => {
-    _ = choice_at(asked, @choice)
-    asked.wording.choices.retain(choice => choice.id != @choice)
-    asked.removed_choices.push(@choice)
-  })
-
-  // Whoever picked only this choice loses their answer, which mustn't take others with it. An
-  // `any_of` is only met by a pick that can't be removed, but a `none_of` is met by this one.
-  for other in content.questions {
-    if has_only_none_of(other, @question) { fail @refusal(other, content.questions) }
-  }
+  at = content.question_at(@question)
+  narrowed = @removed_from(copy content.questions[at])
+  check_costs_no_other_answer(narrowed, content.questions)
+  content.questions[at] = narrowed
 }
 
-// The way round is no use for a choice that a condition lists, since that couldn't be set again.
-fn RemoveChoice.refusal(self, dependent: Question, questions: [Question]) -> Flaw {
-  for other in questions {
-    if other.show_if.any(it => it.question == @question and it.choices().has(@choice)) {
-      return Flaw.missing_choice(other.id, @question, @choice)
-    }
-  }
+fn RemoveChoice.removed_from(self, take asked: Question) -> Question {
+  _ = choice_at(asked, @choice)
+  asked.wording.choices.retain(choice => choice.id != @choice)
+  asked.removed_choices.push(@choice)
+  asked
+}
 
-  why = "{dependent.id} depends on {@question} through none_of alone, so removing a choice could cost its answers"
+// Whoever picked only the removed choice loses their answer, which mustn't take others with it. An
+// `any_of` is only met by a pick that can't be removed, but a `none_of` is met by this one.
+fn check_costs_no_other_answer(narrowed: Question, questions: [Question]) {
+  dependent = questions.first_where(other => has_only_none_of(other, narrowed.id)) else return
+
+  // The way round ends by setting the conditions again, so it's only offered if they'd be sound.
+  survey.check_conditions_on(narrowed, questions)
+  why = "{dependent.id} depends on {narrowed.id} through none_of alone, so removing a choice could cost its answers"
   way_round = "clear the condition, remove the choice and set the condition again, in one request"
-  Flaw(:broken_condition, "{why}. To remove it anyway, {way_round}")
+  fail Flaw(:broken_condition, "{why}. To remove it anyway, {way_round}")
 }
 
 fn has_only_none_of(dependent: Question, source: Slug) -> Bool {
   on_source = dependent.show_if.filter(condition => condition.question == source)
-  not on_source.is_empty() and on_source.all(condition => condition.any_of is none)
+  not on_source.is_empty() and on_source.all(condition => condition.sort() == :none_of)
 }
 
 // The new choice takes the place of the first that's listed.
@@ -182,11 +181,7 @@ fn MergeChoices.follow_in(self, owner: Str, edit condition: Condition) {
   }
 
   merged: ChoiceIds = named.filter(id => not @choices.has(id)) + [@into.id]
-  condition = if condition.any_of is none {
-    Condition { question: @question, none_of: merged }
-  } else {
-    Condition { question: @question, any_of: merged }
-  }
+  condition = condition.with_choices(merged)
 }
 
 fn choice_at(asked: Question, id: Str) -> Int {

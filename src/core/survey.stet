@@ -91,10 +91,6 @@ pub data Flaw is Json { code: FlawCode, message: Text }
 
 pub fn Flaw.new(code: FlawCode, take message: Text) -> Flaw { Flaw { code, message } }
 
-pub fn Flaw.missing_choice(owner: Str, source: Str, choice: Str) -> Flaw {
-  Flaw(:broken_condition, "{owner} depends on {source} having the choice {choice}")
-}
-
 // Puts the questions in their sections' order, and keeps their order within each section.
 pub fn Survey.checked(take content: Content) -> Survey {
   claim if succeeds and offer_nothing_retired((old content).questions) { result.reuses_no_id() }
@@ -245,8 +241,21 @@ fn check_condition(owner: Str, condition: Condition, earlier: [Question]) {
     "{owner} depends on {condition.question}, which has to come before it",
   )
 
+  check_choices(owner, condition, source)
+}
+
+// Checks just the conditions that name `source`, against the choices that it has.
+pub fn check_conditions_on(source: Question, questions: [Question]) {
+  for asked in questions {
+    for condition in asked.show_if {
+      if condition.question == source.id { check_choices(asked.id, condition, source) }
+    }
+  }
+}
+
+fn check_choices(owner: Str, condition: Condition, source: Question) {
   if condition.choices().first_where(id => not source.wording.offers(id)) is some(missing) {
-    fail Flaw.missing_choice(owner, source.id, missing)
+    fail Flaw(:broken_condition, "{owner} depends on {source.id} having the choice {missing}")
   }
 }
 
