@@ -30,7 +30,7 @@ fn send_export(
   filter_query: http.Later<FilterQuery>,
   range_query: http.Later<Range>,
 ) {
-  refusals.check_query_names(request, ["question", "choice", "after", "limit"])
+  refusals.check_query_names(request, refusals.names_in<FilterQuery> + refusals.names_in<Range>)
   (query, range) = (filter_query.read(), range_query.read())
   selection = submitted.Selection {
     ..submitted.select(analyst, query),

@@ -1,6 +1,7 @@
 // Refuses requests, and turns the core's failures into replies.
 
 import error
+import format
 import json
 import url
 import server/http
@@ -11,6 +12,9 @@ pub fn of_flaw(flaw: Flaw) -> error.Error {
   refusal = error.new(422, "the survey has a flaw", code: "{flaw.code}")
   error.with_sentence(refusal, `{why}`, [("why", flaw.message)])
 }
+
+// The names of the parameters that a query is read from.
+pub const names_in<T: http.Query>: List<Str> = format.names_of<T, http.InQuery>()
 
 // The library ignores a query's unknown names, so a misnamed filter would give everyone's results.
 // Call this before reading the query, so that the name is reported even if a value is wrong too.

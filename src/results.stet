@@ -22,13 +22,15 @@ data SubmittedView is Json {
   answers: List<AnswerView>,
 }
 
+type Paging = owned.Wanted<20>
+
 fn list_responses(
   analyst: Analyst,
   edit tx: Tx,
   request: http.Request,
-  paging: http.Later<owned.Wanted<20>>,
+  paging: http.Later<Paging>,
 ) -> Page<SubmittedView> {
-  refusals.check_query_names(request, ["after", "limit"])
+  refusals.check_query_names(request, refusals.names_in<Paging>)
   page = tx.page<Submission>(analyst.submissions(), "number", paging.read().page())
   Page { items: with_answers(edit tx, analyst, page.items), next: page.next }
 }

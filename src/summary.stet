@@ -20,7 +20,7 @@ pub fn add_routes(edit router: http.Router<Login>) {
 data Summary is Json { revision: Int, responses: Int, questions: List<Entry> }
 
 fn summarize(analyst: Analyst, request: http.Request, query: http.Later<FilterQuery>) -> Summary {
-  refusals.check_query_names(request, ["question", "choice"])
+  refusals.check_query_names(request, refusals.names_in<FilterQuery>)
   selection = submitted.select(analyst, query.read())
   var counted = Tallies(selection.live.survey)
   submitted.each_response(analyst, selection, (response, basis) => {
