@@ -72,26 +72,22 @@ pub data RemoveChoice { question: Slug, choice: Slug }
 
 pub fn RemoveChoice.make(self, edit content: Content) {
   at = content.question_at(@question)
-  narrowed = @removed_from(copy content.questions[at])
-  check_costs_no_other_answer(narrowed, content.questions)
-  content.questions[at] = narrowed
-}
+  _ = choice_at(content.questions[at], @choice)
+  @check_costs_no_other_answer(content.questions)
 
-fn RemoveChoice.removed_from(self, take asked: Question) -> Question {
-  _ = choice_at(asked, @choice)
+  edit asked = content.questions[at]
   asked.wording.choices.retain(choice => choice.id != @choice)
   asked.removed_choices.push(@choice)
-  asked
 }
 
-// Whoever picked only the removed choice loses their answer, which mustn't take others with it. An
+// Whoever picked only this choice loses their answer, which mustn't take others with it. An
 // `any_of` is only met by a pick that can't be removed, but a `none_of` is met by this one.
-fn check_costs_no_other_answer(narrowed: Question, questions: [Question]) {
-  dependent = questions.first_where(other => has_only_none_of(other, narrowed.id)) else return
+fn RemoveChoice.check_costs_no_other_answer(self, questions: [Question]) {
+  dependent = questions.first_where(other => has_only_none_of(other, @question)) else return
 
   // The way round ends by setting the conditions again, so it's only offered if they'd be sound.
-  survey.check_conditions_on(narrowed, questions)
-  why = "{dependent.id} depends on {narrowed.id} through none_of alone, so removing a choice could cost its answers"
+  survey.check_conditions_on(@question, questions, is_offered: id => id != @choice)
+  why = "{dependent.id} depends on {@question} through none_of alone, so removing a choice could cost its answers"
   way_round = "clear the condition, remove the choice and set the condition again, in one request"
   fail Flaw(:broken_condition, "{why}. To remove it anyway, {way_round}")
 }

@@ -241,21 +241,24 @@ fn check_condition(owner: Str, condition: Condition, earlier: [Question]) {
     "{owner} depends on {condition.question}, which has to come before it",
   )
 
-  check_choices(owner, condition, source)
+  check_choices(owner, condition, id => source.wording.offers(id))
 }
 
-// Checks just the conditions that name `source`, against the choices that it has.
-pub fn check_conditions_on(source: Question, questions: [Question]) {
+// Checks just the conditions that name `source`, against the choices that it would offer.
+pub fn check_conditions_on(source: Str, questions: [Question], is_offered: fn(Slug) -> Bool) {
   for asked in questions {
     for condition in asked.show_if {
-      if condition.question == source.id { check_choices(asked.id, condition, source) }
+      if condition.question == source { check_choices(asked.id, condition, is_offered) }
     }
   }
 }
 
-fn check_choices(owner: Str, condition: Condition, source: Question) {
-  if condition.choices().first_where(id => not source.wording.offers(id)) is some(missing) {
-    fail Flaw(:broken_condition, "{owner} depends on {source.id} having the choice {missing}")
+fn check_choices(owner: Str, condition: Condition, is_offered: fn(Slug) -> Bool) {
+  if condition.choices().first_where(id => not is_offered(id)) is some(missing) {
+    fail Flaw(
+      :broken_condition,
+      "{owner} depends on {condition.question} having the choice {missing}",
+    )
   }
 }
 
