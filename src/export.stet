@@ -6,7 +6,7 @@ import server/http
 import server/sheets
 import server/verbs { Verbs }
 import ./access { Analyst, Login }
-import ./core/lines { Sheet }
+import ./core/lines { Line, LineWriter, cell }
 import ./core/outcomes
 import ./core/question { Slug, Wording }
 import ./refusals
@@ -40,41 +40,51 @@ fn send_export(
   }
 
   out.send_with(http.bytes(200, sheets.content_type, []).as_attachment("responses.csv"), to => {
-    var sheet = Sheet(), wordings = Wordings {}
-    sheet.add_line(lines.header.map(name => name[..]))
-    to.add("\u{feff}{sheet.take_text()}")
+    var writer = LineWriter(), wordings = Wordings {}
+    to.add("\u{feff}{writer.take_text()}")
     submitted.each_response(analyst, selection, (response, basis) => {
-      add_response(edit to, analyst, response, basis, edit wordings)
+      add_response(edit to, edit writer, analyst, response, basis, edit wordings)
     })
   })
 }
 
 fn add_response(
   edit to: http.BodyWriter,
+  edit writer: LineWriter,
   analyst: Analyst,
   response: Response,
   basis: Basis,
   edit wordings: Wordings,
 ) {
-  var sheet = Sheet()
   judged = outcomes.outcomes(basis.revision.survey, response.answers)
   for at, asked in basis.revision.survey.content.questions {
-    place: [Str] = ["{response.number}", asked.id, "{asked.same_since}"]
-    match judged[at] {
-      :passed => sheet.add_line(place + ["passed"])
-      :skipped => sheet.add_line(place + ["skipped"])
-      :answered(answer) => {
-        wording = wordings.of(analyst, asked.id, answer.version)
-        start = place + ["answered", "{answer.version}", wording.prompt]
-        if response.texts.get(asked.id) is some(text) { sheet.add_line(start + ["", "", "", text]) }
-        for pick in lines.picks(answer, wording, basis.latest[asked.id]) {
-          sheet.add_line(copy start + [pick.choice, pick.label, pick.counted_as])
-        }
+    var line = Line {
+      response: response.number,
+      question: cell(asked.id),
+      same_since: asked.same_since,
+      status: lines.status_of(judged[at]),
+    }
+
+    if judged[at] is :answered(answer) {
+      wording = wordings.of(analyst, asked.id, answer.version)
+      line.version = answer.version
+      line.prompt = cell(wording.prompt)
+      if response.texts.get(asked.id) is some(text) {
+        writer.add(Line { ..copy line, text: cell(text) })
       }
+
+      for pick in lines.picks(answer, wording, basis.latest[asked.id]) {
+        line.choice = cell(pick.choice)
+        line.label = cell(pick.label)
+        line.counted_as = cell(pick.counted_as)
+        writer.add(line)
+      }
+    } else {
+      writer.add(line)
     }
 
     // One response can have 10,000 lines, each with a long prompt.
-    to.add(sheet.take_text())
+    to.add(writer.take_text())
   }
 }
 

@@ -62,6 +62,21 @@ test "the export has each response as it was given, and what its picks count as"
   })
 }
 
+test "each column of people's words gets a mark if it could run as a formula" {
+  with_server(() => {
+    author = create_survey(body: `
+      {"title": "Signs", "sections": [{"id": "s", "title": "S"}],
+       "questions": [
+         {"id": "-a", "section": "s", "prompt": "=A", "kind": "single",
+          "choices": [{"id": "-c", "label": "+C"}]},
+         {"id": "-b", "section": "s", "prompt": "@B", "kind": "text"}]}
+      `)
+    author.add_response("-a=-c -b:+T")
+    expect exported(author.get("/export"))
+      == ["1,'-a,1,answered,1,'=A,'-c,'+C,'-c,", "1,'-b,1,answered,1,'@B,,,,'+T"]
+  })
+}
+
 test "a filtered export keeps the responses' numbers, and its limit counts those that pass" {
   with_server(() => {
     (author, ops) = (teams_story(3), "/export?question=team&choice=ops")

@@ -1,14 +1,44 @@
 // The lines of an export.
 
 import csv
-import ./outcomes { counts_for }
+import ./outcomes { Outcome, counts_for }
 import ./question { Question, Slug, Wording }
 import ./response { Answer }
 
-pub const header: List<Text> = [
-  "response", "question", "same_since", "status", "version", "prompt", "choice", "label",
-  "counted_as", "text",
-]
+// Its fields are the export's columns. Those that are left out are empty.
+pub data Line is csv.Csv {
+  response: Int,
+  question: Cell,
+  same_since: Int,
+  status: Status,
+  version: Int? = none,
+  prompt: Cell? = none,
+  choice: Cell? = none,
+  label: Cell? = none,
+  counted_as: Cell? = none,
+  text: Cell? = none,
+}
+
+pub type Status = answered | passed | skipped
+
+pub table status_of(outcome: Outcome) -> Status {
+  :answered(_) => :answered
+  :passed      => :passed
+  :skipped     => :skipped
+}
+
+// Someone's words, as `cell` has made them safe for a spreadsheet.
+pub type Cell = distinct Text
+
+pub fn cell(words: Str) -> Cell {
+  Cell(if could_run(words) { "'{words}" } else { copy words })
+}
+
+// Some spreadsheets take the full-width signs too, or skip a tab or a line ending before one.
+fn could_run(words: Str) -> Bool {
+  words.chars.first()
+    is some('=' | '+' | '-' | '@' | '＝' | '＋' | '－' | '＠' | '\t' | '\r' | '\n')
+}
 
 pub data Pick { choice: Slug, label: Text, counted_as: Slug }
 
@@ -29,25 +59,19 @@ pub fn picks(answer: Answer, wording: Wording, latest: Question) -> List<Pick> {
   })
 }
 
-// `csv.Writer.for_people` isn't used, since it also puts marks inside what people wrote.
-pub type Sheet { writer: csv.Writer = csv.Writer.for_programs(',') }
+pub type LineWriter { writer: csv.Writer }
 
-pub fn Sheet.new() -> Sheet { Sheet {} }
-
-// Returns the lines that were added since the last call.
-pub fn Sheet.take_text(edit self) -> Text { @writer.take_text() }
-
-// The cells that are left out at its end are empty.
-pub fn Sheet.add_line(edit self, cells: [Str]) {
-  for cell in cells {
-    if could_run(cell) { @writer.write_cell("'{cell}") } else { @writer.write_cell(cell) }
-  }
-
-  for _ in cells.size..header.size { @writer.write_cell("") }
-  @writer.end_row()
+// It begins with the header. `csv.Writer.for_people` isn't used, since that also puts marks inside
+// what people wrote.
+pub fn LineWriter.new() -> LineWriter {
+  var writer = csv.Writer.for_programs(',')
+  writer.write_header<Line>()
+  LineWriter { writer }
 }
 
-// Some spreadsheets take the full-width signs too, or skip a tab or a line ending before one.
-fn could_run(cell: Str) -> Bool {
-  cell.chars.first() is some('=' | '+' | '-' | '@' | '＝' | '＋' | '－' | '＠' | '\t' | '\r' | '\n')
+pub fn LineWriter.add(edit self, line: Line) {
+  @writer.write_record(line) catch _ { panic("the header has each of a line's columns") }
 }
+
+// Returns what has been written since the last call.
+pub fn LineWriter.take_text(edit self) -> Text { @writer.take_text() }

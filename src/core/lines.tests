@@ -1,21 +1,34 @@
 import ./samples { answers_of, edited, sample }
 
-fn line(cells: [Str]) -> Text {
-  var sheet = Sheet()
-  sheet.add_line(cells)
-  sheet.take_text()
+// Returns the CSV for a line with these cells, without the header.
+fn written(prompt: Str, choice: Str = "", label: Str = "", text: Str = "") -> Text {
+  var writer = LineWriter()
+  _ = writer.take_text()
+  writer.add(Line {
+    response: 1,
+    question: cell("q"),
+    same_since: 2,
+    status: :answered,
+    prompt: cell(prompt),
+    choice: cell(choice),
+    label: cell(label),
+    text: cell(text),
+  })
+
+  writer.take_text()
 }
 
-expect line(["1", "a,b", `"c"`, "d\r\ne", "é"]) == "1,\"a,b\",\"\"\"c\"\"\",\"d\r\ne\",é,,,,,\r\n"
+expect written("a,b", `"c"`, "d\r\ne", "é")
+  == "1,q,2,answered,,\"a,b\",\"\"\"c\"\"\",\"d\r\ne\",,é\r\n"
 
 test "a cell that could run as a formula gets a mark in front" {
-  cell = each("=1+1", "+1", "-1", "@SUM(A1)", "\t=1", "\r=1", "\n=1", "＝1", "-an-id")
-  expect csv.rows(line([cell]), ',')[0][0] == "'{cell}"
+  words = each("=1+1", "+1", "-1", "@SUM(A1)", "\t=1", "\r=1", "\n=1", "＝1", "-an-id")
+  expect csv.rows(written(words), ',')[0][5] == "'{words}"
 }
 
 test "any other cell reads back exactly" (rest: Text) {
-  for cell in ["a{rest}", "a,={rest}", "Pros:\n- {rest}", "'{rest}", "ann@{rest}"] {
-    expect csv.rows(line(["1", cell]), ',') == [["1", cell, "", "", "", "", "", "", "", ""]]
+  for words in ["a{rest}", "a,={rest}", "Pros:\n- {rest}", "'{rest}", "ann@{rest}"] {
+    expect csv.rows(written(words), ',') == [["1", "q", "2", "answered", "", words, "", "", "", ""]]
   }
 }
 
