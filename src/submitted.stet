@@ -7,7 +7,7 @@ import sql { Row }
 import server/db { Tx }
 import server/http
 import server/row
-import ./access { Analyst, Submission }
+import ./access { Analyst }
 import ./core/filters { Filter }
 import ./core/question { ChoiceIds, Question, Slug }
 import ./core/response { Answer, Answers }
@@ -87,11 +87,12 @@ pub fn each_response(
   }
 }
 
+data Numbered is Row { account_id: Int, number: Int, revision: Int }
 data Given is Row { account_id: Int, question: Slug, version: Int, choices: ChoiceIds, text: Text? }
 
 fn load_batch(edit tx: Tx, analyst: Analyst, selection: Selection, after: Int) -> List<Response> {
-  submissions = tx.all<Submission>("""
-    select * from {analyst.submissions()}
+  submissions = tx.all<Numbered>("""
+    select account_id, number, revision from {analyst.submissions()}
     where number > {after} and number <= {selection.last_number} order by number limit {batch_size}
     """)
 
