@@ -30,10 +30,10 @@ with server(), ThreadPoolExecutor(64) as pool:
         time.sleep(0.3)
         with timed("meanwhile, an answer to another survey"):
             answer(neighbor, other_survey, "q0")
-        was_held_up = editing.done()
+        edit_had_finished = editing.done()
         assert editing.result()["impact"]["at_risk"] == removed
 
     assert int(sql("select count(*) from lost_answer")) == 100_000
     for each in waiting:
         each.result()
-    assert not was_held_up, "another survey had to wait for the edit"
+    assert not edit_had_finished, "another survey had to wait for the edit"

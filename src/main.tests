@@ -10,7 +10,7 @@ import server/test_db
 import ./core/actions
 import ./core/edits { Edit }
 import ./core/ledger { Ledger }
-import ./core/model { Item, Model, Sheet, people }
+import ./core/model { AnswerSheet, Item, Model, people }
 import ./core/question { Slug }
 import ./submitted
 import ./visits { Visit, admin_token, column, create_survey, exported }
@@ -38,7 +38,7 @@ fn Visit.answer(self, item: Item, picked: List<Slug>?, revision: Int) -> Reply {
 }
 
 // Expects a reply to list the sheet's answers, each in the wording that it was given to.
-fn expect_answers(reply: Reply, sheet: Sheet) {
+fn expect_answers(reply: Reply, sheet: AnswerSheet) {
   expect column(reply, "answers", "question") == sheet.answers.keys().join(" ")
   for at, given in sheet.answers.values() {
     picked = given.shown.asked.choices.filter(choice => given.picked.has(choice.id))
@@ -48,7 +48,7 @@ fn expect_answers(reply: Reply, sheet: Sheet) {
   }
 }
 
-fn Visit.expect_response(self, model: Model, sheet: Sheet) {
+fn Visit.expect_response(self, model: Model, sheet: AnswerSheet) {
   shown = @get("/response")
   expect_answers(shown, sheet)
   if sheet.is_submitted {
@@ -156,7 +156,7 @@ fn Visit.hand_in(self, edit model: Model, edit ledger: Ledger, person: Int, revi
 
   expect @submit(revision).status() == 200
   ledger.file(model, model.sheets[person])
-  model.sheets[person] = Sheet {}
+  model.sheets[person] = AnswerSheet {}
 }
 
 test "after any answers, edits and submissions, the summary and the export match the model" {

@@ -18,18 +18,18 @@ pub fn add_routes(edit router: http.Router<Login>) {
   router.query("GET /surveys/:survey", show_survey)
 }
 
-data Summary is Json, Row { id: Id<Surveys>, title: Text }
+data TitledSurvey is Json, Row { id: Id<Surveys>, title: Text }
 
-fn create_survey(user: SignedIn<Login>, edit tx: Tx, new: NewSurvey) -> Created<Summary> {
+fn create_survey(user: SignedIn<Login>, edit tx: Tx, new: NewSurvey) -> Created<TitledSurvey> {
   survey = new.checked() catch Flaw(flaw) { fail refusals.of_flaw(flaw) }
   revisions.check_size(survey)
   author = access.add_survey(edit tx, user, new.title)
   revisions.publish(edit tx, author, Revision { number: 1, survey })
-  Created(Summary { id: author.survey_id(), title: new.title })
+  Created(TitledSurvey { id: author.survey_id(), title: new.title })
 }
 
-fn list_surveys(user: SignedIn<Login>, paging: owned.Wanted<100>) -> Page<Summary> {
-  db.page<Summary>(access.surveys_of(user), "title, id", paging.page())
+fn list_surveys(user: SignedIn<Login>, paging: owned.Wanted<100>) -> Page<TitledSurvey> {
+  db.page<TitledSurvey>(access.surveys_of(user), "title, id", paging.page())
 }
 
 fn show_survey(member: Member, edit tx: Tx) -> RevisionView {

@@ -26,11 +26,13 @@ pub fn at_risk(changes: [Edit], verdicts: [Verdict], before: Survey, after: Surv
 
   on_new_path = rerouted(changes, verdicts, after)
   before.content.questions.map(was => was.id).filter(id => {
-    after.question(id) is none or changes.any(change => spoils(change, id)) or on_new_path.has(id)
+    after.question(id) is none
+      or changes.any(change => replaces_or_removes_choice(change, id))
+      or on_new_path.has(id)
   })
 }
 
-fn spoils(change: Edit, id: Slug) -> Bool {
+fn replaces_or_removes_choice(change: Edit, id: Slug) -> Bool {
   match change {
     :replace_question(it) => it.question == id
     :remove_choice(it) => it.question == id

@@ -3,7 +3,7 @@
 // shares types with the real code, and none of its functions.
 
 import ./edits { Edit }
-import ./model { Given, Item, Model, Sheet }
+import ./model { AnswerSheet, Given, Item, Model }
 import ./question { Slug }
 import ./tallies { ChoiceCount, Entry, VersionCount }
 
@@ -74,7 +74,7 @@ pub fn Ledger.publish(edit self, before: Model, changes: [Edit]) {
   @live = live
 }
 
-pub fn Ledger.file(edit self, model: Model, sheet: Sheet) {
+pub fn Ledger.file(edit self, model: Model, sheet: AnswerSheet) {
   marks = List.filled_by(model.items.size, at => {
     given = copy sheet.answers.get(model.items[at].asked.id)
     unanswered = if model.asks(sheet, model.items[at]) { "passed" } else { "skipped" }

@@ -19,7 +19,8 @@ pub fn Item.choice_ids(self) -> List<Slug> { @asked.choices.map(choice => choice
 // `picked` stays as it was given, and `means` follows the merges and removals.
 pub data Given { shown: Item, picked: List<Slug>, means: List<Slug>, is_spoiled: Bool = false }
 
-pub data Sheet {
+// One person's response.
+pub data AnswerSheet {
   answers: Map<Slug, Given> = Map(),
   notices: Map<Slug, Reason> = Map(),
   is_submitted: Bool = false,
@@ -29,7 +30,7 @@ pub data Model {
   sections: List<Section>,
   items: List<Item>,
   used_ids: List<Slug>,
-  sheets: List<Sheet>,
+  sheets: List<AnswerSheet>,
 }
 
 pub const people = 3
@@ -40,13 +41,13 @@ pub fn Model.new() -> Model {
     sections: new.sections,
     items: new.questions.map(asked => Item { asked }),
     used_ids: new.questions.map(asked => asked.id),
-    sheets: List.filled(people, Sheet {}),
+    sheets: List.filled(people, AnswerSheet {}),
   }
 }
 
 // ## Answering
 
-pub fn Model.asks(self, sheet: Sheet, item: Item) -> Bool {
+pub fn Model.asks(self, sheet: AnswerSheet, item: Item) -> Bool {
   item.asked.show_if.all(condition => {
     source = @items.first_where(other => other.asked.id == condition.question)
       else panic("a condition has outlived its question")
@@ -58,9 +59,11 @@ pub fn Model.asks(self, sheet: Sheet, item: Item) -> Bool {
   })
 }
 
-pub fn Model.path(self, sheet: Sheet) -> List<Item> { @items.filter(item => @asks(sheet, item)) }
+pub fn Model.path(self, sheet: AnswerSheet) -> List<Item> {
+  @items.filter(item => @asks(sheet, item))
+}
 
-pub fn Model.missing(self, sheet: Sheet) -> List<Slug> {
+pub fn Model.missing(self, sheet: AnswerSheet) -> List<Slug> {
   @path(sheet)
     .filter(item => item.asked.required and not sheet.answers.has(item.asked.id))
     .map(item => item.asked.id)
@@ -285,7 +288,7 @@ pub fn Model.at_risk(self, changes: [Edit]) -> List<Slug> {
   ids.filter(id => named.has(id) or rerouted.has(id) or next.lies_behind(id, rerouted))
 }
 
-fn Model.why_lost(self, sheet: Sheet, id: Slug, given: Given) -> Reason? {
+fn Model.why_lost(self, sheet: AnswerSheet, id: Slug, given: Given) -> Reason? {
   item = @items.first_where(each => each.asked.id == id) else return :removed
   if given.is_spoiled { :replaced } else if not @asks(sheet, item) { :unreachable } else { none }
 }

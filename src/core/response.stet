@@ -86,7 +86,8 @@ fn picks_left(asked: Question, answer: Answer) -> List<Slug> {
   answer.choices.map(id => asked.successor_of(id)).filter(id => asked.wording.offers(id))
 }
 
-fn is_replaced(asked: Question, answer: Answer) -> Bool {
+// Its question has been replaced, or its last pick has been removed.
+fn is_spoiled(asked: Question, answer: Answer) -> Bool {
   claim result == not still_answers(answer, asked)
 
   has_pick_left = answer.choices.any(id => asked.wording.offers(asked.successor_of(id)))
@@ -130,7 +131,7 @@ pub fn standing(survey: Survey, answers: Answers) -> Picks {
     invariant every done in questions[..at] { picks.has(done.id) == stands(done, answers, picks) }
 
     answer = answers.get(asked.id) else continue
-    if is_replaced(asked, answer) or not is_reachable(asked, picks) { continue }
+    if is_spoiled(asked, answer) or not is_reachable(asked, picks) { continue }
 
     spec before = picks
     picks[asked.id] = picks_left(asked, answer)
@@ -260,7 +261,7 @@ pub fn losses(survey: Survey, answers: Answers) -> List<Loss> {
 
 fn why_lost(survey: Survey, id: Str, answer: Answer) -> Reason {
   asked = survey.question(id) else return :removed
-  if is_replaced(asked, answer) { :replaced } else { :unreachable }
+  if is_spoiled(asked, answer) { :replaced } else { :unreachable }
 }
 
 // ## Answering and submitting
