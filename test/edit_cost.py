@@ -7,8 +7,8 @@ import itertools
 import os
 
 import filling
-from harness import (analyze, answer, create_survey, edit, invite, removal, rows_read, server, sql,
-                     stop_autovacuum, submit, yes_or_no)
+from harness import (analyze, answer, create_survey, edit, empty_database, invite, removal, rows_read,
+                     server, sql, stop_autovacuum, submit, yes_or_no)
 
 QUESTIONS, PEOPLE = 10, 400  # Half of them have submitted.
 MOST_ROWS = 3 * PEOPLE * QUESTIONS
@@ -81,7 +81,7 @@ def orders():
 
 
 def rows_read_after(events):
-    sql("set client_min_messages = error; drop schema public cascade; create schema public")
+    empty_database()
     with server():
         stop_autovacuum()
         story = Story()

@@ -54,3 +54,10 @@ def add_submissions(surveys, people, numbers, revision=1):
         insert into submission (survey_id, account_id, number, revision)
         select id, n, number, {revision}
         from {chosen(surveys)}, rows from ({series(people)}, {series(numbers)}) pair (n, number)""")
+
+
+def add_results(survey, people, questions):
+    """They answer the first few `yes_or_no` questions, and submit in that order. Every fourth account
+    says no to everything."""
+    add_responses(survey, people, picks(questions, "case when n % 4 = 0 then 'no' else 'yes' end"))
+    add_submissions(survey, people, numbers=range(1, len(people) + 1))

@@ -45,10 +45,10 @@ def checksum(token, path):
 
 
 @contextlib.contextmanager
-def server(port=PORT):
+def server(port=PORT, program=os.environ["PROGRAM"]):
     with tempfile.TemporaryFile() as log:
         settings = {**os.environ, "PORT": str(port), "ADMIN_TOKEN": ADMIN}
-        process = subprocess.Popen([os.environ["PROGRAM"]], env=settings, stdout=log, stderr=log)
+        process = subprocess.Popen([program], env=settings, stdout=log, stderr=log)
         try:
             for _ in range(600):
                 assert process.poll() is None, "the server stopped"
@@ -125,6 +125,10 @@ def yes_or_no(number):
 
 def sql(*transactions):
     return subprocess.check_output(PSQL + [f"--command={each}" for each in transactions], text=True).strip()
+
+
+def empty_database():
+    sql("set client_min_messages = error; drop schema public cascade; create schema public")
 
 
 def stop_autovacuum(*tables):

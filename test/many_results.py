@@ -18,9 +18,7 @@ TABLES = ["question_version", "response", "answer", "submission"]
 def submitted_survey(count):
     """Every fourth response says no to everything."""
     author, survey = create_survey([yes_or_no(number) for number in range(QUESTIONS)])
-    people = range(1001, 1001 + count)
-    filling.add_responses(survey, people, filling.picks(QUESTIONS, "case when n % 4 = 0 then 'no' else 'yes' end"))
-    filling.add_submissions(survey, people, numbers=range(1, count + 1))
+    filling.add_results(survey, range(1001, 1001 + count), QUESTIONS)
     return author, survey
 
 
