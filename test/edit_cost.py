@@ -41,14 +41,7 @@ class Story:
         return report["impact"]
 
     def add_others(self, surveys, people, questions):
-        copies = f"generate_series(1, {surveys}) n"
-        sql(f"""
-            insert into survey select 'other ' || n, 'Other' from {copies};
-            insert into question_version select 'other ' || n, question, version, wording
-            from {copies}, question_version where survey_id = '{self.id}' and question = any(
-              select 'q' || generate_series(0, {questions - 1}));
-            insert into revision select 'other ' || n, 1, '{{}}' from {copies}""")
-        fill("other %", people, questions)
+        fill(filling.add_other_surveys(self.survey, surveys, questions), people, questions)
 
     def tiny_surveys(self):
         self.add_others(500, 1, 1)

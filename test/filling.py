@@ -27,6 +27,18 @@ def chosen(surveys):
     return f"(select id from survey where id like '{id_of(surveys)}') survey"
 
 
+def add_other_surveys(survey, count, questions):
+    """They have the survey's first few `yes_or_no` questions. Returns a pattern for their ids."""
+    copies = f"generate_series(1, {count}) n"
+    sql(f"""
+        insert into survey select 'other ' || n, 'Other' from {copies};
+        insert into question_version select 'other ' || n, question, version, wording
+        from {copies}, question_version where survey_id = '{id_of(survey)}' and question = any(
+          select 'q' || generate_series(0, {questions - 1}));
+        insert into revision select 'other ' || n, 1, '{{}}' from {copies}""")
+    return "other %"
+
+
 def add_accounts(people):
     sql(f"insert into account (id, name) select {series(people)}, 'someone' on conflict do nothing")
 
@@ -56,8 +68,8 @@ def add_submissions(surveys, people, numbers, revision=1):
         from {chosen(surveys)}, rows from ({series(people)}, {series(numbers)}) pair (n, number)""")
 
 
-def add_results(survey, people, questions):
+def add_results(surveys, people, questions):
     """They answer the first few `yes_or_no` questions, and submit in that order. Every fourth account
     says no to everything."""
-    add_responses(survey, people, picks(questions, "case when n % 4 = 0 then 'no' else 'yes' end"))
-    add_submissions(survey, people, numbers=range(1, len(people) + 1))
+    add_responses(surveys, people, picks(questions, "case when n % 4 = 0 then 'no' else 'yes' end"))
+    add_submissions(surveys, people, numbers=range(1, len(people) + 1))

@@ -143,6 +143,18 @@ def analyze(*tables):
 
 
 def rows_read(after="%"):
+    wait_for_counts(after)
+    return int(sql("""select (select sum(seq_tup_read) from pg_stat_user_tables)
+        + (select sum(idx_tup_read) from pg_stat_user_indexes)"""))
+
+
+def searches_made(after="%"):
+    """Each scan of a table or an index is one, however many rows it reads."""
+    wait_for_counts(after)
+    return int(sql("select sum(seq_scan) + sum(idx_scan) from pg_stat_user_tables"))
+
+
+def wait_for_counts(after):
     """A connection only reports its last counts as it ends. So this waits for all others to end, or
     just for those whose application's name is `after`."""
     others = f"""select 1 from pg_stat_activity where datname = current_database()
@@ -150,5 +162,3 @@ def rows_read(after="%"):
         and application_name like '{after}'"""
     while sql(others):
         time.sleep(0.05)
-    return int(sql("""select (select sum(seq_tup_read) from pg_stat_user_tables)
-        + (select sum(idx_tup_read) from pg_stat_user_indexes)"""))
