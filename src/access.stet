@@ -132,6 +132,11 @@ pub fn Analyst.snapshot<R: Owned>(self, step: fn(edit Tx) -> R fails error.Error
 
 pub fn Analyst.submissions(self) -> sql.Rows<Submission> { @member.submissions_by_number() }
 
+// The next `count` submitted responses after number `after`, up to number `last`.
+pub fn Analyst.submitted_batch(self, after: Int, last: Int, count: Int) -> sql.Rows<BatchRow> {
+  @member.batch_by_number(after, last, count)
+}
+
 pub fn Analyst.submitted_answers(self, accounts: [Int]) -> sql.Rows<StoredAnswer> {
   @member.answers_of(accounts, is_submitted: true)
 }

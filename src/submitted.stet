@@ -3,13 +3,12 @@
 // the last number of each fixes the moment, and no connection is held from one batch to the next.
 
 import error
-import sql { Row }
 import server/db { Tx }
 import server/http
 import server/row
-import ./access { Analyst }
+import ./access { Analyst, BatchRow }
 import ./core/filters { Filter }
-import ./core/question { ChoiceIds, Question, Slug }
+import ./core/question { Question, Slug }
 import ./core/response { Answer, Answers }
 import ./revisions { Revision }
 import ./turns
@@ -87,32 +86,27 @@ pub fn each_response(
   }
 }
 
-data Numbered is Row { account_id: Int, number: Int, revision: Int }
-data Given is Row { account_id: Int, question: Slug, version: Int, choices: ChoiceIds, text: Text? }
-
 fn load_batch(edit tx: Tx, analyst: Analyst, selection: Selection, after: Int) -> List<Response> {
-  submissions = tx.all<Numbered>("""
-    select account_id, number, revision from {analyst.submissions()}
-    where number > {after} and number <= {selection.last_number} order by number limit {batch_size}
+  rows = tx.all<BatchRow>("""
+    select number, revision, question, version, choices,
+      case when {selection.has_texts} then text end as text
+    from {analyst.submitted_batch(after, selection.last_number, batch_size)} order by number
     """)
 
-  if submissions.is_empty() { return [] }
-  var by_account = Map.of(submissions, each => {
-    (each.account_id, Response { number: each.number, revision: each.revision })
-  })
+  var batch = List<Response>()
+  for found in take rows {
+    if batch.last()?.number != found.number {
+      batch.push(Response { number: found.number, revision: found.revision })
+    }
 
-  rows = tx.all<Given>("""
-    select account_id, question, version, choices, case when {selection.has_texts} then text end as text
-    from {analyst.submitted_answers(by_account.keys())}
-    """)
-
-  for given in take rows {
-    edit response = by_account[given.account_id]
-    if given.text is some(text) { response.texts[given.question] = text }
-    response.answers.put(given.question, Answer { version: given.version, choices: given.choices })
+    question = take found.question else continue
+    edit response = batch[batch.size - 1]
+    if found.text is some(text) { response.texts[question] = text }
+    (version, choices) = (row.required(found.version), row.required(take found.choices))
+    response.answers.put(question, Answer { version, choices })
   }
 
-  by_account.values()
+  batch
 }
 
 // What the `previous` basis knows isn't searched for again.

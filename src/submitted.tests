@@ -46,6 +46,26 @@ test "a filter may name a removed choice that nobody was offered, and matches no
   })
 }
 
+test "each response is read whole and once, wherever a batch ends and even with no answers" {
+  count = each(batch_size - 1, batch_size, 2 * batch_size + 1)
+  with_server(() => {
+    author = create_survey(body: yes_or_no_survey)
+    var expected = List<Text>()
+    for number in 1..=count {
+      author.add_response(["", "b=no", "a=yes b=no"][number % 3])
+      a = if number % 3 == 2 { "answered,1,A?,yes,Yes,yes," } else { "passed,,,,,," }
+      b = if number % 3 == 0 { "passed,,,,,," } else { "answered,1,B?,no,No,no," }
+      expected += ["{number},a,1,{a}", "{number},b,1,{b}"]
+    }
+
+    expect exported(author.get("/export")) == expected
+    expect author.get("/summary").int_at("responses") == count
+    for after in [count, Int.max_value()] {
+      expect exported(author.get("/export?after={after}")).is_empty()
+    }
+  })
+}
+
 test "results show the moment that they began, whatever is edited and submitted meanwhile" {
   route = each("/summary", "/export")
   with_server(() => {

@@ -13,7 +13,8 @@
 // - Only a table's primary key can be searched by `survey_id` alone, since a second such index
 //   would seem just as good for finding one account's row.
 //
-// test/edit_cost.py and test/late_survey.py count the rows that are read.
+// test/edit_cost.py and test/late_survey.py count the rows that are read, and test/results_cost.py
+// counts searches and plans too.
 part of access
 
 // Has Postgres use its indexes for the rest of the transaction. JIT goes by the same estimates, and
@@ -32,6 +33,24 @@ fn Member.answers_of(self, accounts: [Int], is_submitted: Bool) -> sql.Rows<Stor
       where answer.account_id = wanted.id and {is_submitted} = exists (
         select 1 from {Submissions.readable(@survey)} where submission.account_id = wanted.id)
       offset 0) as given
+    """
+}
+
+// The summary and the export go through every response, so this mustn't be folded into
+// `answers_of`. That searches for each account's submission again, which made a short survey's
+// results take a third longer. Here a submission is read once, and leads straight to its answers.
+//
+// The three numbers are in subqueries so that Postgres can't see them. If it could, it would plan
+// each batch of a large survey afresh, which takes longer than reading it.
+fn Member.batch_by_number(self, after: Int, last: Int, count: Int) -> sql.Rows<BatchRow> {
+  """
+    select number, batch.revision, question, version, choices, text from (
+      select * from {@submissions_by_number()}
+      where number > (select {after}::bigint) and number <= (select {last}::bigint)
+      order by number limit (select {count}::bigint)) as batch
+    left join lateral (
+      select * from {AnswerRows.readable(@survey)} where answer.account_id = batch.account_id
+      offset 0) as given on true
     """
 }
 

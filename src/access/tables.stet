@@ -76,3 +76,14 @@ pub data StoredAnswer is Row {
   text: Text?,
   position: Int,
 }
+
+// A submitted response has one of these for each answer. If it has no answers, it has one with just
+// its number and revision.
+pub data BatchRow is Row {
+  number: Int,
+  revision: Int,
+  question: Slug?,
+  version: Int?,
+  choices: ChoiceIds?,
+  text: Text?,
+}
