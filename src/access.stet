@@ -103,10 +103,7 @@ pub fn Member.own_submission(self) -> sql.Writable<Submissions> {
 }
 
 // Under the survey's lock, numbers are committed in order, so an analyst who pages misses none.
-pub fn Member.next_submission_number(self, edit tx: Tx) -> Int {
-  last = tx.one<Int>("select number from {@submissions_by_number()} order by number desc limit 1")
-  (last else 0) + 1
-}
+pub fn Member.next_submission_number(self, edit tx: Tx) -> Int { @last_number(edit tx) + 1 }
 
 // ## Analysts
 // An author counts as one.
@@ -131,6 +128,8 @@ pub fn Analyst.snapshot<R: Owned>(self, step: fn(edit Tx) -> R fails error.Error
 }
 
 pub fn Analyst.submissions(self) -> sql.Rows<Submission> { @member.submissions_by_number() }
+
+pub fn Analyst.last_submission_number(self, edit tx: Tx) -> Int { @member.last_number(edit tx) }
 
 // The next `count` submitted responses after number `after`, up to number `last`.
 pub fn Analyst.submitted_batch(self, after: Int, last: Int, count: Int) -> sql.Rows<BatchRow> {

@@ -34,8 +34,7 @@ pub fn select(analyst: Analyst, query: FilterQuery) -> Selection {
   turns.read_in_turn(analyst, tx => {
     live = revisions.current(edit tx, analyst.member)
     filter = query.filter(live)
-    last = tx.one<Int>("select coalesce(max(number), 0) from {analyst.submissions()}")
-    Selection { live, last_number: row.required(last), filter }
+    Selection { live, last_number: analyst.last_submission_number(edit tx), filter }
   })
 }
 

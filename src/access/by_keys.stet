@@ -64,6 +64,12 @@ fn Member.submissions_by_number(self) -> sql.Rows<Submission> {
     """
 }
 
+// It's 0 until somebody submits. For `max(number)`, Postgres may read all of the survey's
+// submissions.
+fn Member.last_number(self, edit tx: Tx) -> Int {
+  tx.one<Int>("select number from {@submissions_by_number()} order by number desc limit 1") else 0
+}
+
 // Without the subquery, Postgres would plan the statement again for each list.
 fn is_to_any_of(questions: [Text]) -> sql.Fragment<AnswerRows> {
   "question = any((select {questions}::text[])::text[])"
