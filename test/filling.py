@@ -68,8 +68,8 @@ def add_submissions(surveys, people, numbers, revision=1):
         from {chosen(surveys)}, rows from ({series(people)}, {series(numbers)}) pair (n, number)""")
 
 
-def add_results(surveys, people, questions):
+def add_results(surveys, people, questions, first_number=1):
     """They answer the first few `yes_or_no` questions, and submit in that order. Every fourth account
     says no to everything."""
     add_responses(surveys, people, picks(questions, "case when n % 4 = 0 then 'no' else 'yes' end"))
-    add_submissions(surveys, people, numbers=range(1, len(people) + 1))
+    add_submissions(surveys, people, numbers=range(first_number, first_number + len(people)))

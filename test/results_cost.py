@@ -32,12 +32,13 @@ def most_plans_of_a_statement():
 
 
 class Story:
-    def __init__(self, people, questions):
-        self.people, self.questions = people, questions
+    def __init__(self, accounts, questions):
+        """The accounts submit in that order."""
+        self.accounts, self.people, self.questions, self.submitted = accounts, len(accounts), questions, 0
         self.author, self.survey = create_survey([yes_or_no(number) for number in range(questions)])
 
     def add_others(self, surveys, people):
-        filling.add_results(filling.add_other_surveys(self.survey, surveys, 1), range(1001, 1001 + people), 1)
+        filling.add_results(filling.add_other_surveys(self.survey, surveys, 1), range(people), 1)
 
     def tiny_surveys(self):
         self.add_others(300, 1)
@@ -53,9 +54,16 @@ class Story:
             with send(self.author, "GET", f"{self.survey}/export") as reply:
                 assert reply.read().count(b"\n") == 1
 
+    def submit_up_to(self, last):
+        accounts = self.accounts[self.submitted:last]
+        filling.add_results(self.survey, accounts, self.questions, first_number=self.submitted + 1)
+        self.submitted = last
+
+    def the_first_response(self):
+        self.submit_up_to(1)
+
     def the_rush(self):
-        """The highest account submits first."""
-        filling.add_results(self.survey, range(1000 + self.people, 1000, -1), self.questions)
+        self.submit_up_to(self.people)
 
     def read_results(self):
         summary = ok(self.author, "GET", f"{self.survey}/summary")
@@ -74,19 +82,23 @@ def stories():
             for events in itertools.permutations([others, "the_rush", *maybe]):
                 if events[-1] != others:  # They'd come too late to affect a plan.
                     at = events.index("the_rush")
-                    yield 1000, 3, [*events[:at], "early_reads", *events[at:]]
+                    yield range(1000)[::-1], 3, [*events[:at], "early_reads", *events[at:]]
 
-    yield 1000, 50, ["the_rush"]
+    yield range(1000)[::-1], 50, ["the_rush"]
+
+    # Accounts that come in order keep the primary key small, so that it looks the cheaper index.
+    yield range(2000), 1, ["the_first_response", "statistics", "the_rush"]
 
     # It takes this many for a plan that's made for one batch to look cheaper than the kept one.
-    yield 50_000, 3, ["the_rush", "statistics"]
+    yield range(50_000), 3, ["the_rush", "statistics"]
 
 
-def excesses(people, questions, events):
+def excesses(accounts, questions, events):
+    people = len(accounts)
     empty_database()
     with server():
         stop_autovacuum()
-        story = Story(people, questions)
+        story = Story(accounts, questions)
         for event in events:
             getattr(story, event)()
 
