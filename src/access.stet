@@ -57,7 +57,7 @@ pub check Member { survey: owned.Tenant, role: Role, pub readonly account: Int, 
 pub data InSurvey { survey: Text }
 
 fn admit_member(user: SignedIn<Login>, path: InSurvey, edit tx: Tx) -> Member {
-  begin(edit tx, same => {
+  begin(edit tx, avoids_sorts: false, same => {
     (survey, seat) = Seats.admit_in(edit same, user.owner(), path.survey)
     Member { survey, role: seat.role, account: account_of(user), login: user.id }
   })
@@ -65,8 +65,12 @@ fn admit_member(user: SignedIn<Login>, path: InSurvey, edit tx: Tx) -> Member {
 
 // Each of a member's transactions begins here. Finding them may mean waiting for the survey's lock,
 // so their token is checked after that.
-fn begin(edit tx: Tx, find_member: fn(edit Tx) -> Member fails error.Error) -> Member {
-  go_by_keys(edit tx)
+fn begin(
+  edit tx: Tx,
+  avoids_sorts: Bool,
+  find_member: fn(edit Tx) -> Member fails error.Error,
+) -> Member {
+  go_by_keys(edit tx, avoids_sorts)
   member = find_member(edit tx)
   member.check_token(edit tx)
   member
@@ -122,7 +126,7 @@ pub Analyst is verbs.Caller<Login> {
 // Reads in a further transaction, after the one that admitted them.
 pub fn Analyst.snapshot<R: Owned>(self, step: fn(edit Tx) -> R fails error.Error) -> R {
   db.snapshot(tx => {
-    _ = begin(edit tx, _ => @member)
+    _ = begin(edit tx, avoids_sorts: true, _ => @member)
     step(edit tx)
   })
 }

@@ -19,10 +19,15 @@ part of access
 
 // Has Postgres use its indexes for the rest of the transaction. JIT goes by the same estimates, and
 // can only slow statements as short as these.
-fn go_by_keys(edit tx: Tx) {
-  _ = tx.one<Text>(
-    "select set_config('enable_seqscan', 'off', true) || set_config('jit', 'off', true)"
-  )
+//
+// If it `avoids_sorts`, rows come in an index's order wherever there's one. Otherwise Postgres may
+// find the next few submissions by sorting all of the survey's. That's only for the summary and the
+// export, since for other statements an index in the right order may go through every survey.
+fn go_by_keys(edit tx: Tx, avoids_sorts: Bool = false) {
+  _ = tx.one<Text>("""
+    select set_config('enable_seqscan', 'off', true) || set_config('jit', 'off', true)
+      || set_config('enable_sort', (not {avoids_sorts})::text, true)
+    """)
 }
 
 // The answers of those accounts that have submitted, or of those that haven't.
